@@ -1,0 +1,14 @@
+# Notes
+
+## Open questions about the spec
+- **What counts as a way to "settle the remainder"?** It could be any labeling that obeys rule 1, only those that can't be taken further, or only those that leave nothing undecided. The caller chooses. The default is the first, since it includes the other two.
+- **What does the budget count?** The spec doesn't say. It counts steps of work, so that a call gives the same answer on every machine. A caller may also limit how many settlements are listed.
+- **When is the attack path looked for, in rule 3?** A change can create a path or cut one, so the rule is taken to cover a claim that has no path to the other before the change and none after it.
+
+## Rules that must always hold
+1. A claim is accepted exactly when all its attackers are defeated, and defeated exactly when an accepted claim attacks it.
+2. The default verdict never rests on circular support.
+3. Changing a claim with no attack path to another never alters that other's default label.
+4. An explanation shows only real attacks and real labels, and leaves out no challenge to a claim that isn't defeated.
+5. Every settlement that's listed obeys rule 1, and overturns nothing that the default verdict decided.
+6. The search for settlements stays within its budget, and never calls a list complete when one is missing.
