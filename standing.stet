@@ -2,6 +2,13 @@
 
 pub module
 
+import ./core/attack_graph { AttackGraph }
+import ./core/grounded
+import ./core/rules
+
+// One of `:accepted`, `:defeated` and `:undecided`.
+pub type Label = rules.Label
+
 // Refers to a claim in a Debate. Nothing ties it to one debate, so use it only with the debate that
 // it came from, or a copy of that. `index` counts the claims that were added before this one.
 pub type Id { pub readonly index: Size }
@@ -77,4 +84,39 @@ pub fn Debate.object_to(edit self, target: Id, take content: T) -> Id {
   objection = @add(content)
   @add_attack(objection, target)
   objection
+}
+
+// The default label of each claim. It's a snapshot, so later changes to the debate don't affect it.
+pub type Verdict { graph: AttackGraph, labeling: grounded.Labeling }
+
+// Labels every claim, in time that's linear in the number of claims and attacks.
+pub fn Debate.evaluate(self) -> Verdict {
+  graph = @graph()
+  labeling = grounded.label_all(graph)
+  Verdict { graph, labeling }
+}
+
+fn Debate.graph(self) -> AttackGraph {
+  var targets = List.filled(@claims.size, List<Size>())
+  for attack in @attacks { targets[attack.0.index].push(attack.1.index) }
+  AttackGraph.from_targets(targets)
+}
+
+// Says whether the claim was in the debate when that was evaluated.
+pub fn Verdict.has(self, id: Id) -> Bool { id.index < @graph.size() }
+
+pub fn Verdict.label(self, id: Id) -> Label {
+  require @has(id)
+
+  @labeling.labels[id.index]
+}
+
+// Returns the claims that have this label, in the order that they were added.
+pub fn Verdict.labeled(self, label: Label) -> List<Id> {
+  var ids = List<Id>()
+  for index, each_label in @labeling.labels {
+    if each_label == label { ids.push(Id { index }) }
+  }
+
+  ids
 }

@@ -1,0 +1,3 @@
+// What it means for a labeling to be right.
+
+pub type Label = accepted | defeated | undecided

@@ -1,0 +1,71 @@
+// Small debates for the tests, and a slow model that's written from the spec's words.
+
+import standing { Debate, Id, Label }
+
+pub type Node = Int where 0 <= it < 7
+
+// A debate as plain numbers. Each attack is an attacker and its target.
+pub data Sketch { size: Int, attacks: List<(Int, Int)> }
+
+pub fn Sketch.of(attacks: [(Node, Node)]) -> Sketch {
+  Sketch { size: 7, attacks: attacks.map(attack => (Int(attack.0), Int(attack.1))) }
+}
+
+// Reads a list such as "ab bc d", in which a attacks b, b attacks c, and d stands apart.
+pub fn Sketch.parse(text: Str) -> Sketch {
+  var sketch = Sketch { size: 0, attacks: [] }
+  for word in text.words() {
+    nodes = word.bytes.map(letter => Int(letter - 'a'))
+    for node in nodes { sketch.size = max(sketch.size, node + 1) }
+    if nodes is [attacker, target] { sketch.attacks.push((attacker, target)) }
+  }
+
+  sketch
+}
+
+// Calls `visit` with every debate of this many claims.
+pub fn each_sketch(size: Int, visit: fn(Sketch)) {
+  for bits in 0..(1 << (size * size)) {
+    var attacks = List<(Int, Int)>()
+    for pair in 0..size * size {
+      if ((bits >> pair) & 1) == 1 { attacks.push((pair / size, pair % size)) }
+    }
+
+    visit(Sketch { size, attacks })
+  }
+}
+
+// The claims are the letters from a on.
+pub fn Sketch.debate(self) -> Debate<Text> {
+  var debate = Debate<Text>.new(), ids = List<Id>()
+  for node in 0..@size { ids.push(debate.add("{Char(u8('a' + node))}")) }
+  for (attacker, target) in @attacks { debate.add_attack(ids[attacker], ids[target]) }
+  debate
+}
+
+// The label that the spec's two rules give a claim, from the labels of its attackers.
+fn Sketch.ruling(self, labels: [Label], node: Int) -> Label {
+  if @attacks.all(((from, to)) => to != node or labels[from] is :defeated) { return :accepted }
+  if @attacks.any(((from, to)) => to == node and labels[from] is :accepted) { return :defeated }
+  :undecided
+}
+
+pub fn Sketch.default_labels(self) -> List<Label> {
+  var labels = List.filled(@size, Label.undecided)
+  loop {
+    next = List.filled_by(@size, node => @ruling(labels, node))
+    if next == labels { return labels }
+    labels = next
+  }
+}
+
+// Writes + for accepted, - for defeated and ? for undecided.
+pub fn signs(labels: [Label]) -> Text {
+  labels
+    .map(label => match label {
+      :accepted => "+"
+      :defeated => "-"
+      :undecided => "?"
+    })
+    .join("")
+}
