@@ -88,17 +88,38 @@ pub fn Debate.object_to(edit self, target: Id, take content: T) -> Id {
 
 // The default label of each claim. It's a snapshot, so later changes to the debate don't affect it.
 pub type Verdict { graph: AttackGraph, labeling: grounded.Labeling }
+  claim rules.is_consistent(@graph, @labeling.labels)
+  claim rules.is_well_founded(@graph, @labeling.labels, @labeling.rounds)
 
 // Labels every claim, in time that's linear in the number of claims and attacks.
 pub fn Debate.evaluate(self) -> Verdict {
+  claim result.is_of(self)
+  claim result.is_consistent_with(self)
+  claim result.is_well_founded_in(self)
+  claim terminates
+
   graph = @graph()
   labeling = grounded.label_all(graph)
   Verdict { graph, labeling }
 }
 
 fn Debate.graph(self) -> AttackGraph {
+  claim @is_drawn_by(result)
+
   var targets = List.filled(@claims.size, List<Size>())
-  for attack in @attacks { targets[attack.0.index].push(attack.1.index) }
+  for attack in @attacks {
+    invariant targets.size == @claims.size
+    invariant every from in 0..targets.size {
+      every to in targets[from] { @has_attack(Id { index: from }, Id { index: to }) }
+    }
+
+    invariant every other in @attacks {
+      _rest.has(other) or targets[other.0.index].has(other.1.index)
+    }
+
+    targets[attack.0.index].push(attack.1.index)
+  }
+
   AttackGraph.from_targets(targets)
 }
 
@@ -120,3 +141,55 @@ pub fn Verdict.labeled(self, label: Label) -> List<Id> {
 
   ids
 }
+
+// The verdict is about exactly this debate's claims and attacks.
+pub spec fn Verdict.is_of<T: Owned>(self, debate: Debate<T>) -> Bool { debate.is_drawn_by(@graph) }
+
+spec fn Debate.is_drawn_by(self, graph: AttackGraph) -> Bool {
+  graph.size() == @claims.size and every attacker: Id, target: Id {
+    @has_attack(attacker, target)
+      == (@has(target) and graph.attackers[target.index].has(attacker.index))
+  }
+}
+
+// A claim is accepted exactly when all its attackers are defeated, and defeated exactly when an
+// accepted claim attacks it.
+pub spec fn Verdict.is_consistent_with<T: Owned>(self, debate: Debate<T>) -> Bool {
+  @is_of(debate) and every id: Id {
+    if debate.has(id) {
+      all_defeated = every attacker: Id {
+        if debate.has_attack(attacker, id) { @label(attacker) is :defeated }
+      }
+
+      any_accepted = any attacker: Id {
+        debate.has_attack(attacker, id) and @label(attacker) is :accepted
+      }
+
+      (@label(id) is :accepted) == all_defeated and (@label(id) is :defeated) == any_accepted
+    }
+  }
+}
+
+// Each decision rests only on decisions from earlier rounds, so that none can rest on itself.
+pub spec fn Verdict.is_well_founded_in<T: Owned>(self, debate: Debate<T>) -> Bool {
+  @is_of(debate) and every id: Id {
+    if debate.has(id) {
+      match @label(id) {
+        :accepted => every attacker: Id {
+          if debate.has_attack(attacker, id) {
+            @label(attacker) is :defeated and @round(attacker) < @round(id)
+          }
+        }
+        :defeated => any attacker: Id {
+          debate.has_attack(attacker, id)
+            and @label(attacker) is :accepted
+            and @round(attacker) < @round(id)
+        }
+        :undecided => true
+      }
+    }
+  }
+}
+
+// When a claim was decided.
+pub spec fn Verdict.round(self, id: Id) -> Size { @labeling.rounds.get(id.index) else 0 }
