@@ -97,6 +97,7 @@ pub fn Debate.evaluate(self) -> Verdict {
   claim result.is_consistent_with(self)
   claim result.is_well_founded_in(self)
   claim terminates
+  claim never panics
 
   graph = @graph()
   labeling = grounded.label_all(graph)

@@ -24,6 +24,7 @@ pub fn label_all(graph: AttackGraph) -> Labeling {
     invariant labeling.is_sound(graph, round) and labeling.decided(accepted, :accepted, round)
     invariant labeling.has_defeated_all(graph, accepted) and labeling.has_accepted_all(graph, [])
     invariant labeling.has_answered(graph, answered)
+    invariant round <= 2 * (graph.size() - labeling.undecided_count() - accepted.size)
     decreases labeling.undecided_count() + accepted.size
 
     defeated = labeling.defeat_targets(graph, accepted, round + 1)
@@ -43,10 +44,12 @@ fn Labeling.accept_unattacked(edit self, graph: AttackGraph) -> List<Size> {
 
   claim @is_sound(graph, 0) and @decided(result, :accepted, 0)
   claim @has_defeated_all(graph, result) and @has_accepted_all(graph, [])
+  claim @undecided_count() + result.size <= graph.size()
 
   var accepted = List<Size>()
   for node, attackers in graph.attackers {
     invariant @labels.size == graph.size() and @decided(accepted, :accepted, 0)
+    invariant @undecided_count() + accepted.size <= graph.size()
     invariant every other in 0..graph.size() {
       if other < node and graph.attackers[other].size == 0 {
         @labels[other] is :accepted and accepted.has(other)

@@ -45,3 +45,32 @@ test "a verdict lists claims by label, and isn't changed by a later objection" {
   expect not verdict.has(late)
   expect debate.evaluate().labeled(:accepted) == [b, late]
 }
+
+test "a change to one claim leaves alone the claims that it has no path to" (
+  attacks: List<(Node, Node)>,
+  changed: Node,
+  toggles: List<(Node, Bool)>,
+) {
+  sketch = Sketch.of(attacks)
+  var debate = sketch.debate(), either = copy sketch
+  ids = debate.ids()
+  before = labels_of(debate)
+  for (other, is_outgoing) in toggles {
+    (from, to) = if is_outgoing { (changed, other) } else { (other, changed) }
+    either.attacks.push((from, to))
+    if debate.has_attack(ids[from], ids[to]) {
+      debate.remove_attack(ids[from], ids[to])
+    } else {
+      debate.add_attack(ids[from], ids[to])
+    }
+  }
+
+  var reached = Set<Int>.of([Int(changed)])
+  for _ in ids {
+    for (from, to) in either.attacks {
+      if reached.has(from) { reached.add(to) }
+    }
+  }
+
+  for node, label in labels_of(debate) { expect reached.has(node) or label == before[node] }
+}
