@@ -2,6 +2,8 @@
 
 pub module
 
+part explanation
+
 import ./core/attack_graph { AttackGraph }
 import ./core/grounded
 import ./core/rules

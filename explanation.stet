@@ -1,0 +1,113 @@
+// Explains a default label as a tree of challenges and answers.
+
+part of standing
+
+// An answer is the accepted claim that defeats its parent. A challenge is any other attack.
+pub type Role = subject | challenge | answer
+
+// Only a claim's first step has children, or a tree could be exponentially larger than its debate.
+// A later one holds the position of the first, and is `:circular` if that is among its ancestors.
+pub type Mention = first | repeated(Size) | circular(Size)
+
+// One node of the tree. `parent` and `children` are positions in the explanation's steps.
+pub data Step {
+  id: Id,
+  label: Label,
+  role: Role,
+  mention: Mention,
+  depth: Size,
+  parent: Size?,
+  children: List<Size>,
+}
+
+// The steps are in reading order, with the root first. They're a flat list so that no chain of
+// defenses is too long to build, copy or walk.
+pub type Explanation { pub readonly steps: List<Step> }
+
+// Under a claim that's accepted or undecided are all its challenges. Under one that's defeated is
+// the attacker that was accepted first, which is the one with the shortest defense.
+pub fn Verdict.explain(self, id: Id) -> Explanation {
+  require @has(id)
+
+  claim result.steps.size > 0 and result.steps[0].id == id
+  claim every step in result.steps { @is_truthful(step, result.steps) }
+
+  var steps = List<Step>(), first_steps = Map<Size, Size>(), ancestors = List<Size>()
+  var waiting: List<(Size, Size?)> = [(id.index, none)]
+  while waiting.pop() is some((node, parent)) {
+    invariant every step in steps { @is_truthful(step, steps) }
+    invariant if steps.is_empty() { waiting == [(id.index, none)] } else { steps[0].id == id }
+    invariant every entry in waiting {
+      entry.0 < @graph.size()
+        and if entry.1 is some(above) {
+          above < steps.size and @is_reason(entry.0, steps[above].id.index)
+        }
+    }
+
+    at = steps.size
+    depth = if parent is some(above) { steps[above].depth + 1 } else { 0 }
+    ancestors.truncate(depth)
+    mention = mention_of(first_steps.get(node), steps, ancestors)
+    role = role_under(parent.map(above => steps[above].label))
+    steps.push(Step {
+      id: Id { index: node },
+      label: @labeling.labels[node],
+      role,
+      mention,
+      depth,
+      parent,
+      children: [],
+    })
+
+    if parent is some(above) { steps[above].children.push(at) }
+
+    if mention is :first {
+      first_steps[node] = at
+      ancestors.push(at)
+      for reason in reverse @reasons(node) { waiting.push((reason, at)) }
+    }
+  }
+
+  Explanation { steps }
+}
+
+// Returns the attackers that a node's label rests on.
+fn Verdict.reasons(self, node: Size) -> List<Size> {
+  proved require node < @graph.size()
+
+  claim every reason in result { @is_reason(reason, node) }
+
+  attackers = @graph.attackers[node]
+  if @labeling.labels[node] is not :defeated { return attackers }
+  answers = attackers.filter(attacker => @labeling.labels[attacker] is :accepted)
+  [answers.min_by(answer => @labeling.rounds[answer]) else panic("something defeated this claim")]
+}
+
+fn role_under(parent: Label?) -> Role {
+  label = parent else return :subject
+  if label is :defeated { :answer } else { :challenge }
+}
+
+// `ancestors` has one step for each depth above the step that's being added.
+fn mention_of(first_step: Size?, steps: [Step], ancestors: [Size]) -> Mention {
+  first = first_step else return :first
+  if ancestors.get(steps[first].depth) == first { :circular(first) } else { :repeated(first) }
+}
+
+// A step has its claim's label, and attacks its parent. If the parent is decided, then the step has
+// the opposite label, and was decided earlier.
+pub spec fn Verdict.is_truthful(self, step: Step, steps: [Step]) -> Bool {
+  if not @has(step.id) or step.label != @label(step.id) { return false }
+  above = step.parent else return true
+  above < steps.size and @is_reason(step.id.index, steps[above].id.index)
+}
+
+spec fn Verdict.is_reason(self, attacker: Size, target: Size) -> Bool {
+  labels = @labeling.labels
+  rounds = @labeling.rounds
+  target < @graph.size() and @graph.attackers[target].has(attacker) and match labels[target] {
+    :accepted => labels[attacker] is :defeated and rounds[attacker] < rounds[target]
+    :defeated => labels[attacker] is :accepted and rounds[attacker] < rounds[target]
+    :undecided => labels[attacker] is not :accepted
+  }
+}
