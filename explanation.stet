@@ -94,6 +94,38 @@ fn mention_of(first_step: Size?, steps: [Step], ancestors: [Size]) -> Mention {
   if ancestors.get(steps[first].depth) == first { :circular(first) } else { :repeated(first) }
 }
 
+// Deeper lines give their depth as a number, or a long chain's outline would be quadratic in size.
+const max_indent = 20
+
+// Writes the tree with one line for each step. `describe` gives the words of a claim.
+pub fn Explanation.outline(self, describe: fn(Id) -> Text) -> Text {
+  var text = ""
+  for step in @steps {
+    text.add("  ".repeat(min(step.depth, max_indent)))
+    if step.depth > max_indent { text.add("(depth {step.depth}) ") }
+    words = describe(step.id).lines().join(" ")
+    text.add("{step.lead_in()}{words} [{step.label.name}{step.remark()}]\n")
+  }
+
+  text
+}
+
+fn Step.lead_in(self) -> Str {
+  match @role {
+    :subject => ""
+    :challenge => "challenged by: "
+    :answer => if @depth == 1 { "defeated by: " } else { "answered by: " }
+  }
+}
+
+fn Step.remark(self) -> Str {
+  match @mention {
+    :first => if @children.is_empty() { ", unchallenged" } else { "" }
+    :repeated(_) => ", see above"
+    :circular(_) => ", circular"
+  }
+}
+
 // A step has its claim's label, and attacks its parent. If the parent is decided, then the step has
 // the opposite label, and was decided earlier.
 pub spec fn Verdict.is_truthful(self, step: Step, steps: [Step]) -> Bool {

@@ -1,0 +1,46 @@
+import standing { Debate }
+import ./model { Sketch }
+
+fn outline_of_first(debate: Debate<Text>) -> List<Text> {
+  text = debate.evaluate().explain(debate.ids()[0]).outline(id => debate.get(id))
+  text.lines().map(line => "{line}")
+}
+
+fn outline_of(attacks: Str) -> List<Text> { outline_of_first(Sketch.parse(attacks).debate()) }
+
+expect outline_of("a") == ["a [accepted, unchallenged]"]
+expect outline_of("ba") == ["a [defeated]", "  defeated by: b [accepted, unchallenged]"]
+
+expect outline_of("ba ca db dc") == [
+  "a [accepted]",
+  "  challenged by: b [defeated]",
+  "    answered by: d [accepted, unchallenged]",
+  "  challenged by: c [defeated]",
+  "    answered by: d [accepted, see above]",
+]
+
+expect outline_of("ab ba ca dc") == [
+  "a [undecided]",
+  "  challenged by: b [undecided]",
+  "    challenged by: a [undecided, circular]",
+  "  challenged by: c [defeated]",
+  "    answered by: d [accepted, unchallenged]",
+]
+
+test "a claim of several lines can't pass for several steps" {
+  var debate = Debate<Text>.new()
+  _ = debate.add("a\r\n  challenged by: b")
+  expect outline_of_first(debate) == ["a   challenged by: b [accepted, unchallenged]"]
+}
+
+test "a long chain stops being indented, and gives its depth" {
+  var debate = Debate<Text>.new(), last = debate.add("0")
+  for n in 1..=22 { last = debate.object_to(last, "{n}") }
+
+  margin = " ".repeat(40)
+  expect outline_of_first(debate)[20..] == [
+    "{margin}answered by: 20 [accepted]",
+    "{margin}(depth 21) challenged by: 21 [defeated]",
+    "{margin}(depth 22) answered by: 22 [accepted, unchallenged]",
+  ]
+}
