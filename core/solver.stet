@@ -1,0 +1,147 @@
+// Lists every way to give some variables truth values so that each clause has a true literal.
+//
+// It backtracks, and after each guess it assigns whatever the clauses force. Variables are guessed
+// in order, true first, so solutions come in descending order, with no repeats.
+
+import ./budget { Budget }
+
+// A variable, or its negation.
+pub type Literal { code: Size }
+
+pub fn Literal.of(variable: Size) -> Literal { Literal { code: 2 * variable } }
+
+pub fn Literal.negated(self) -> Literal { Literal { code: @code ^ 1 } }
+
+fn Literal.variable(self) -> Size { @code / 2 }
+
+// A clause watches its first two literals, and is only looked at when one of those becomes false.
+// The search for another resumes where it stopped, or a long clause would take quadratic time.
+type Clause { literals: List<Literal>, resume_at: Size = 2 }
+
+type Phase = searching | at_solution | exhausted
+
+pub type Solver {
+  clauses: List<Clause> = [],
+  watchers: List<List<Size>>,  // For each literal, the clauses that watch it.
+  truths: List<Bool>,          // For each literal, whether it's been made true.
+  trail: List<Literal> = [],   // The true literals, oldest first.
+  propagated: Size = 0,        // How much of the trail has been followed up.
+  guesses: List<Size> = [],    // The trail's positions whose other value is still to be tried.
+  next_variable: Size = 0,     // All the variables before this one have values.
+  phase: Phase = :searching,
+}
+
+pub fn Solver.new(variable_count: Size) -> Solver {
+  Solver {
+    watchers: List.filled(2 * variable_count, List<Size>()),
+    truths: List.filled(2 * variable_count, false),
+  }
+}
+
+// Clauses are added before the search starts.
+pub fn Solver.add_clause(edit self, take literals: List<Literal>) {
+  require literals.size >= 2
+
+  for literal in literals[..2] { @watchers[literal.code].push(@clauses.size) }
+  @clauses.push(Clause { literals })
+}
+
+pub fn Solver.is_true(self, literal: Literal) -> Bool { @truths[literal.code] }
+
+fn Solver.is_false(self, literal: Literal) -> Bool { @is_true(literal.negated()) }
+
+// Moves to the next solution, which `is_true` then reads. Returns false if there are no more. After
+// it runs out of steps, the solver can't be used again.
+pub fn Solver.find_next(edit self, edit budget: Budget) -> Bool {
+  if @phase is :at_solution { @backtrack() }
+  while @phase is :searching {
+    budget.spend(1)
+    if not @propagate(edit budget) {
+      @backtrack()
+    } else if 2 * @next_variable == @truths.size {
+      @phase = :at_solution
+    } else {
+      @guess_next_variable()
+    }
+  }
+
+  @phase is :at_solution
+}
+
+fn Solver.guess_next_variable(edit self) {
+  literal = Literal.of(@next_variable)
+  @next_variable += 1
+  if @is_true(literal) or @is_false(literal) { return }
+  @guesses.push(@trail.size)
+  @assign(literal)
+}
+
+fn Solver.assign(edit self, literal: Literal) {
+  @truths[literal.code] = true
+  @trail.push(literal)
+}
+
+// Undoes the latest guess and all that followed it, and takes its other value. This spends nothing,
+// since it undoes no more than was paid for.
+fn Solver.backtrack(edit self) {
+  at = @guesses.pop() else {
+    @phase = :exhausted
+    return
+  }
+
+  guess = @trail[at]
+  for literal in @trail[at..] { @truths[literal.code] = false }
+  @trail.truncate(at)
+  @propagated = at
+  @next_variable = guess.variable()
+  @assign(guess.negated())
+  @phase = :searching
+}
+
+// Assigns every literal that's the last hope of some clause. Returns false if a clause has none.
+fn Solver.propagate(edit self, edit budget: Budget) -> Bool {
+  while @propagated < @trail.size {
+    budget.spend(1)
+    if not @visit_watchers(@trail[@propagated].negated(), edit budget) { return false }
+    @propagated += 1
+  }
+
+  true
+}
+
+fn Solver.visit_watchers(edit self, falsified: Literal, edit budget: Budget) -> Bool {
+  for at in reverse 0..@watchers[falsified.code].size {
+    budget.spend(1)
+    index = @watchers[falsified.code][at]
+    edit clause = @clauses[index]
+    if clause.literals[0] != falsified { clause.literals.swap(0, 1) }
+    other = clause.literals[1]
+    if @truths[other.code] { continue }
+
+    if clause.replace_first_watch(@truths, edit budget) is some(watched) {
+      _ = @watchers[falsified.code].swap_remove(at)
+      @watchers[watched.code].push(index)
+    } else if @is_false(other) {
+      return false
+    } else {
+      @assign(other)
+    }
+  }
+
+  true
+}
+
+// Moves an unwatched literal that isn't false to the front, and returns it.
+fn Clause.replace_first_watch(edit self, truths: [Bool], edit budget: Budget) -> Literal? {
+  for _ in 2..@literals.size {
+    budget.spend(1)
+    at = @resume_at
+    @resume_at = if at + 1 == @literals.size { 2 } else { at + 1 }
+    if not truths[@literals[at].negated().code] {
+      @literals.swap(0, at)
+      return @literals[0]
+    }
+  }
+
+  none
+}

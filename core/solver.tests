@@ -1,0 +1,49 @@
+import ./budget { OutOfSteps }
+
+const variable_count = 5
+
+type Variable = Int where 0 <= it < variable_count
+type Term = (Variable, Bool)
+type Formula = List<(Term, Term, List<Term>)>
+
+fn solver_for(formula: Formula) -> Solver {
+  var solver = Solver.new(variable_count)
+  for (first, second, rest) in formula {
+    solver.add_clause(([first, second] + rest).map(((variable, value)) => {
+      if value { Literal.of(variable) } else { Literal.of(variable).negated() }
+    }))
+  }
+
+  solver
+}
+
+fn Solver.values(self) -> List<Bool> {
+  List.filled_by(variable_count, variable => @is_true(Literal.of(variable)))
+}
+
+// Tries every assignment, in descending order.
+fn solutions_of(formula: Formula) -> List<List<Bool>> {
+  var solutions = List<List<Bool>>()
+  for bits in reverse 0..(1 << variable_count) {
+    values = List.filled_by(variable_count, at => ((bits >> (variable_count - 1 - at)) & 1) == 1)
+    holds = formula.all(((first, second, rest)) => {
+      ([first, second] + rest).any(((variable, value)) => values[variable] == value)
+    })
+
+    if holds { solutions.push(values) }
+  }
+
+  solutions
+}
+
+test "it lists each solution once, in descending order" (formula: Formula) {
+  var solver = solver_for(formula), budget = Budget.new(1_000_000), found = List<List<Bool>>()
+  while solver.find_next(edit budget) { found.push(solver.values()) }
+  expect found == solutions_of(formula)
+  expect not solver.find_next(edit budget)
+}
+
+test "it stops when its budget is spent" {
+  var solver = Solver.new(100), budget = Budget.new(50)
+  expect solver.find_next(edit budget) fails OutOfSteps {}
+}
