@@ -2,10 +2,13 @@
 
 pub module
 
-part explanation
+part explanation, settlement
 
 import ./core/attack_graph { AttackGraph }
+import ./core/budget { Budget }
+import ./core/combinations { Combinations }
 import ./core/grounded
+import ./core/remainder { Remainder }
 import ./core/rules
 
 // One of `:accepted`, `:defeated` and `:undecided`.

@@ -59,6 +59,26 @@ pub fn Sketch.default_labels(self) -> List<Label> {
   }
 }
 
+// Tries every set of accepted claims. The second rule then says which of the others are defeated.
+pub fn Sketch.consistent_labelings(self) -> List<List<Label>> {
+  var labelings = List<List<Label>>()
+  for bits in 0..(1 << @size) {
+    var labels = List.filled_by(@size, node => if ((bits >> node) & 1) == 1 {
+      Label.accepted
+    } else {
+      :undecided
+    })
+
+    for (from, to) in @attacks {
+      if labels[from] is :accepted and labels[to] is :undecided { labels[to] = :defeated }
+    }
+
+    if labels == List.filled_by(@size, node => @ruling(labels, node)) { labelings.push(labels) }
+  }
+
+  labelings
+}
+
 // Writes + for accepted, - for defeated and ? for undecided.
 pub fn signs(labels: [Label]) -> Text {
   labels

@@ -1,0 +1,76 @@
+// Finds the ways to settle one dispute, by writing the rules as clauses for the solver.
+
+import ./attack_graph { AttackGraph }
+import ./budget { Budget }
+import ./remainder { Dispute, Remainder }
+import ./rules { Label }
+import ./solver { Literal, Solver }
+
+// A way to settle the dispute has a label for each of its members, which are numbered from 0.
+pub type DisputeSearch { size: Size, solver: Solver, pub readonly ways: List<List<Label>> = [] }
+
+pub fn DisputeSearch.new(
+  graph: AttackGraph,
+  remainder: Remainder,
+  dispute: Dispute,
+  edit budget: Budget,
+) -> DisputeSearch {
+  nodes = remainder.nodes[dispute.start..dispute.end]
+  for node in nodes {
+    budget.spend(steps_to_encode * (1 + graph.attackers[node].size))
+  }
+
+  var search = DisputeSearch { size: nodes.size, solver: Solver.new(2 * nodes.size) }
+  for member, node in nodes {
+    // An undecided node's other attackers are all defeated, so they make no difference.
+    attackers = graph.attackers[node]
+      .filter(attacker => remainder.default_labels[attacker] is :undecided)
+      .map(attacker => Size(remainder.slots[attacker] - dispute.start))
+
+    search.add_rules(member, attackers)
+  }
+
+  search
+}
+
+// About what the clauses for one claim or one attack cost, beside a step of the solver.
+const steps_to_encode = 10
+
+// Each member has two variables. Those for being accepted come first, and decide the others.
+fn accepted(member: Size) -> Literal { Literal.of(member) }
+
+fn DisputeSearch.defeated(self, member: Size) -> Literal { Literal.of(@size + member) }
+
+fn DisputeSearch.add_rules(edit self, member: Size, attackers: [Size]) {
+  is_accepted = accepted(member)
+  is_defeated = @defeated(member)
+  @solver.add_clause([is_accepted.negated(), is_defeated.negated()])
+
+  // It's accepted exactly when all its attackers are defeated.
+  @solver.add_clause([is_accepted] + attackers.map(attacker => @defeated(attacker).negated()))
+  for attacker in attackers {
+    @solver.add_clause([is_accepted.negated(), @defeated(attacker)])
+  }
+
+  // It's defeated exactly when one of its attackers is accepted.
+  @solver.add_clause([is_defeated.negated()] + attackers.map(accepted))
+  for attacker in attackers {
+    @solver.add_clause([is_defeated, accepted(attacker).negated()])
+  }
+}
+
+// Says whether `ways` has an item at `index`, searching until it does or there are no more.
+pub fn DisputeSearch.reach(edit self, index: Size, edit budget: Budget) -> Bool {
+  while @ways.size <= index {
+    if not @solver.find_next(edit budget) { return false }
+    budget.spend(@size)
+    @ways.push(List.filled_by(@size, member => @label(member)))
+  }
+
+  true
+}
+
+fn DisputeSearch.label(self, member: Size) -> Label {
+  if @solver.is_true(accepted(member)) { return :accepted }
+  if @solver.is_true(@defeated(member)) { :defeated } else { :undecided }
+}

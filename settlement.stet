@@ -1,0 +1,47 @@
+// Lists the self-consistent ways to settle the claims that the default verdict leaves undecided.
+
+part of standing
+
+// A label for every claim, which obeys both rules and keeps all that the default verdict decided.
+// The settlements of one search share the default labels, so each only stores the remainder's.
+pub type Settlement { remainder: Frozen<Remainder>, outcomes: List<Label> }
+
+// Only `:all` says that there are no others. With `:more`, there's at least one beyond `max_count`.
+pub type Settlements =
+  | all(List<Settlement>)
+  | more(List<Settlement>)
+  | out_of_steps(List<Settlement>)
+
+// There can be exponentially many settlements, and even one can be hard to find. So beyond one pass
+// over the debate, this takes time and memory in proportion to `max_steps` at most. A larger budget
+// lists the same settlements in the same order, and then goes on.
+pub fn Verdict.settle(self, max_steps: Size, max_count: Size? = none) -> Settlements {
+  remainder = Frozen.of(Remainder.new(@graph, @labeling.labels))
+  var budget = Budget.new(max_steps), combinations = Combinations.new(), found = List<Settlement>()
+  loop {
+    next = combinations.next(@graph, remainder, edit budget) catch _ { return :out_of_steps(found) }
+    outcomes = next else return :all(found)
+    if max_count == found.size { return :more(found) }
+    found.push(Settlement { remainder, outcomes })
+  }
+}
+
+pub fn Settlement.has(self, id: Id) -> Bool { id.index < @remainder.default_labels.size }
+
+pub fn Settlement.label(self, id: Id) -> Label {
+  require @has(id)
+
+  @remainder.label(id.index, @outcomes)
+}
+
+// Returns the claims that were undecided by default and have this label here, in the order that
+// they were added.
+pub fn Settlement.settled_as(self, label: Label) -> List<Id> {
+  var ids = List<Id>()
+  for slot, outcome in @outcomes {
+    if outcome == label { ids.push(Id { index: @remainder.nodes[slot] }) }
+  }
+
+  ids.sort()
+  ids
+}
