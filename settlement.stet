@@ -2,6 +2,12 @@
 
 part of standing
 
+// Which settlements to list:
+// - `:consistent` is all of them, down to the default verdict itself, which comes last.
+// - `:maximal` is those that no other settlement takes further. There's always at least one.
+// - `:total` is those that leave nothing undecided. There may be none.
+pub type Goal = dispute_search.Goal
+
 // A label for every claim, which obeys both rules and keeps all that the default verdict decided.
 // The settlements of one search share the default labels, so each only stores the remainder's.
 pub type Settlement { remainder: Frozen<Remainder>, outcomes: List<Label> }
@@ -15,9 +21,16 @@ pub type Settlements =
 // There can be exponentially many settlements, and even one can be hard to find. So beyond one pass
 // over the debate, this takes time and memory in proportion to `max_steps` at most. A larger budget
 // lists the same settlements in the same order, and then goes on.
-pub fn Verdict.settle(self, max_steps: Size, max_count: Size? = none) -> Settlements {
+pub fn Verdict.settle(
+  self,
+  max_steps: Size,
+  goal: Goal = :consistent,
+  max_count: Size? = none,
+) -> Settlements {
   remainder = Frozen.of(Remainder.new(@graph, @labeling.labels))
-  var budget = Budget.new(max_steps), combinations = Combinations.new(), found = List<Settlement>()
+  var budget = Budget.new(max_steps)
+  var combinations = Combinations.new(goal)
+  var found = List<Settlement>()
   loop {
     next = combinations.next(@graph, remainder, edit budget) catch _ { return :out_of_steps(found) }
     outcomes = next else return :all(found)

@@ -7,6 +7,7 @@ part explanation, settlement
 import ./core/attack_graph { AttackGraph }
 import ./core/budget { Budget }
 import ./core/combinations { Combinations }
+import ./core/dispute_search
 import ./core/grounded
 import ./core/remainder { Remainder }
 import ./core/rules

@@ -3,15 +3,15 @@
 
 import ./attack_graph { AttackGraph }
 import ./budget { Budget }
-import ./dispute_search { DisputeSearch }
+import ./dispute_search { DisputeSearch, Goal }
 import ./remainder { Remainder }
 import ./rules { Label }
 
 type Digit { search: DisputeSearch, choice: Size = 0 }
 
-pub type Combinations { digits: List<Digit> = [], has_started: Bool = false }
+pub type Combinations { goal: Goal, digits: List<Digit> = [], has_started: Bool = false }
 
-pub fn Combinations.new() -> Combinations { Combinations {} }
+pub fn Combinations.new(goal: Goal) -> Combinations { Combinations { goal } }
 
 // Returns a label for each of the remainder's nodes. Don't call it again once it has returned none,
 // or run out of steps.
@@ -43,7 +43,7 @@ fn Combinations.start(
 ) -> Bool {
   @has_started = true
   for dispute in remainder.disputes {
-    var search = DisputeSearch.new(graph, remainder, dispute, edit budget)
+    var search = DisputeSearch.new(graph, remainder, dispute, @goal, edit budget)
     if not search.reach(0, edit budget) { return false }
     @digits.push(Digit { search })
   }

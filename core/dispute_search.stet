@@ -6,13 +6,21 @@ import ./remainder { Dispute, Remainder }
 import ./rules { Label }
 import ./solver { Literal, Solver }
 
+pub type Goal = consistent | maximal | total
+
 // A way to settle the dispute has a label for each of its members, which are numbered from 0.
-pub type DisputeSearch { size: Size, solver: Solver, pub readonly ways: List<List<Label>> = [] }
+pub type DisputeSearch {
+  goal: Goal,
+  size: Size,
+  solver: Solver,
+  pub readonly ways: List<List<Label>> = [],
+}
 
 pub fn DisputeSearch.new(
   graph: AttackGraph,
   remainder: Remainder,
   dispute: Dispute,
+  goal: Goal,
   edit budget: Budget,
 ) -> DisputeSearch {
   nodes = remainder.nodes[dispute.start..dispute.end]
@@ -20,7 +28,7 @@ pub fn DisputeSearch.new(
     budget.spend(steps_to_encode * (1 + graph.attackers[node].size))
   }
 
-  var search = DisputeSearch { size: nodes.size, solver: Solver.new(2 * nodes.size) }
+  var search = DisputeSearch { goal, size: nodes.size, solver: Solver.new(2 * nodes.size) }
   for member, node in nodes {
     // An undecided node's other attackers are all defeated, so they make no difference.
     attackers = graph.attackers[node]
@@ -45,6 +53,7 @@ fn DisputeSearch.add_rules(edit self, member: Size, attackers: [Size]) {
   is_accepted = accepted(member)
   is_defeated = @defeated(member)
   @solver.add_clause([is_accepted.negated(), is_defeated.negated()])
+  if @goal is :total { @solver.add_clause([is_accepted, is_defeated]) }
 
   // It's accepted exactly when all its attackers are defeated.
   @solver.add_clause([is_accepted] + attackers.map(attacker => @defeated(attacker).negated()))
@@ -65,6 +74,10 @@ pub fn DisputeSearch.reach(edit self, index: Size, edit budget: Budget) -> Bool 
     if not @solver.find_next(edit budget) { return false }
     budget.spend(@size)
     @ways.push(List.filled_by(@size, member => @label(member)))
+
+    // A way that accepts more comes before any that accepts a subset of it, so the ways that aren't
+    // subsets of earlier ones are exactly the maximal ones.
+    if @goal is :maximal { @solver.exclude_subsets(@size, edit budget) }
   }
 
   true

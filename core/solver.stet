@@ -38,7 +38,7 @@ pub fn Solver.new(variable_count: Size) -> Solver {
   }
 }
 
-// Clauses are added before the search starts.
+// Other modules add their clauses before the search starts.
 pub fn Solver.add_clause(edit self, take literals: List<Literal>) {
   require literals.size >= 2
 
@@ -66,6 +66,31 @@ pub fn Solver.find_next(edit self, edit budget: Budget) -> Bool {
   }
 
   @phase is :at_solution
+}
+
+// Rules out each later solution in which none of the first `variable_count` variables is true that
+// is false in the current one. The next call of `find_next` goes on from here.
+pub fn Solver.exclude_subsets(edit self, variable_count: Size, edit budget: Budget) {
+  require @phase is :at_solution
+
+  // The clause watches the literals that became false last, as they're the first to be undone.
+  budget.spend(@trail.size)
+  var literals = List<Literal>()
+  for literal in reverse @trail {
+    variable = literal.variable()
+    if variable < variable_count and literal != Literal.of(variable) {
+      literals.push(literal.negated())
+    }
+  }
+
+  latest = literals.first() else {
+    @phase = :exhausted
+    return
+  }
+
+  if literals.size == 1 { literals.push(latest) }
+  @add_clause(literals)
+  while @phase is not :exhausted and @is_false(latest) { @backtrack() }
 }
 
 fn Solver.guess_next_variable(edit self) {

@@ -43,6 +43,19 @@ test "it lists each solution once, in descending order" (formula: Formula) {
   expect not solver.find_next(edit budget)
 }
 
+fn is_subset(a: [Bool], b: [Bool]) -> Bool { List.filled_by(a.size, at => a[at] and b[at]) == a }
+
+test "excluding subsets leaves just the largest solutions" (formula: Formula) {
+  var solver = solver_for(formula), budget = Budget.new(1_000_000), found = List<List<Bool>>()
+  while solver.find_next(edit budget) {
+    found.push(solver.values())
+    solver.exclude_subsets(variable_count, edit budget)
+  }
+
+  all = solutions_of(formula)
+  expect found == all.filter(a => all.all(b => a == b or not is_subset(a, b)))
+}
+
 test "it stops when its budget is spent" {
   var solver = Solver.new(100), budget = Budget.new(50)
   expect solver.find_next(edit budget) fails OutOfSteps {}

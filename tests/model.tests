@@ -1,6 +1,6 @@
 // Small debates for the tests, and a slow model that's written from the spec's words.
 
-import standing { Debate, Id, Label }
+import standing { Debate, Goal, Id, Label }
 
 pub type Node = Int where 0 <= it < 7
 
@@ -60,7 +60,7 @@ pub fn Sketch.default_labels(self) -> List<Label> {
 }
 
 // Tries every set of accepted claims. The second rule then says which of the others are defeated.
-pub fn Sketch.consistent_labelings(self) -> List<List<Label>> {
+fn Sketch.consistent_labelings(self) -> List<List<Label>> {
   var labelings = List<List<Label>>()
   for bits in 0..(1 << @size) {
     var labels = List.filled_by(@size, node => if ((bits >> node) & 1) == 1 {
@@ -77,6 +77,23 @@ pub fn Sketch.consistent_labelings(self) -> List<List<Label>> {
   }
 
   labelings
+}
+
+fn extends(more: [Label], less: [Label]) -> Bool {
+  for node, label in less {
+    if label is not :undecided and more[node] != label { return false }
+  }
+
+  more != less
+}
+
+pub fn Sketch.settlements(self, goal: Goal) -> List<List<Label>> {
+  all = @consistent_labelings()
+  all.filter(labels => match goal {
+    :consistent => true
+    :maximal => not all.any(other => extends(other, labels))
+    :total => not labels.has(:undecided)
+  })
 }
 
 // Writes + for accepted, - for defeated and ? for undecided.

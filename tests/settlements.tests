@@ -1,4 +1,4 @@
-import standing { Debate, Settlement, Settlements }
+import standing { Debate, Goal, Settlement, Settlements }
 import ./model { Node, Sketch, each_sketch, signs }
 
 const plenty = 10_000_000
@@ -7,27 +7,35 @@ fn signs_of(debate: Debate<Text>, found: [Settlement]) -> List<Text> {
   found.map(settlement => signs(debate.ids().map(id => settlement.label(id))))
 }
 
-fn all_of(sketch: Sketch) -> List<Text> {
+fn all_of(sketch: Sketch, goal: Goal) -> List<Text> {
   debate = sketch.debate()
-  :all(found) = debate.evaluate().settle(plenty) else panic("the budget is ample")
+  :all(found) = debate.evaluate().settle(plenty, goal) else panic("the budget is ample")
   signs_of(debate, found)
 }
 
-fn ways(attacks: Str) -> Text { all_of(Sketch.parse(attacks)).join(" ") }
+fn ways(attacks: Str, goal: Goal) -> Text { all_of(Sketch.parse(attacks), goal).join(" ") }
 
 test ways {
-  ""               => ""
-  "ba"             => "-+"
-  "aa"             => "?"
-  "ab ba"          => "+- -+ ??"
-  "ab bc ca"       => "???"
-  "ab ba ac bc cd" => "+--+ -+-+ ????"
-  "ac ca bd db"    => "++-- +--+ +?-? -++- --++ -?+? ?+?- ?-?+ ????"
+  "", :consistent               => ""
+  "ba", :consistent             => "-+"
+  "aa", :consistent             => "?"
+  "ab ba", :consistent          => "+- -+ ??"
+  "ab ba", :maximal             => "+- -+"
+  "ab bc ca", :consistent       => "???"
+  "ab bc ca", :maximal          => "???"
+  "ab bc ca", :total            => ""
+  "ab ba ac bc cd", :consistent => "+--+ -+-+ ????"
+  "ab ba bc cc", :maximal       => "+-? -+-"
+  "ab ba bc cc", :total         => "-+-"
+  "ac ca bd db", :consistent    => "++-- +--+ +?-? -++- --++ -?+? ?+?- ?-?+ ????"
 }
 
 fn check_against_model(sketch: Sketch) {
-  expect all_of(sketch).sorted()
-    == sketch.consistent_labelings().map(labels => signs(labels)).sorted()
+  for goal in Goal.all {
+    found = all_of(sketch, goal)
+    expect found.sorted() == sketch.settlements(goal).map(labels => signs(labels)).sorted()
+    expect goal is not :consistent or found.last() == signs(sketch.default_labels())
+  }
 }
 
 test "every debate of up to four claims has the model's settlements" {
@@ -50,13 +58,14 @@ test "larger debates have the model's settlements" (
 test "a budget only cuts the list short, and says so" (
   one_way: List<(Node, Node)>,
   mutual: List<(Node, Node)>,
+  goal: Goal,
   steps: u8,
   count: Node,
 ) {
   sketch = contested(one_way, mutual)
   debate = sketch.debate()
-  all = all_of(sketch)
-  match debate.evaluate().settle(8 * Int(steps), max_count: count) {
+  all = all_of(sketch, goal)
+  match debate.evaluate().settle(8 * Int(steps), goal, max_count: count) {
     :all(found) => expect signs_of(debate, found) == all and found.size <= count
     :more(found) => expect signs_of(debate, found) == all[..count] and all.size > count
     :out_of_steps(found) =>
@@ -90,4 +99,11 @@ test "a settlement lists only the claims that were left to it" {
   :more([first]) = debate.evaluate().settle(plenty, max_count: 1) else panic("there are nine")
   expect first.settled_as(:accepted) == [a, b] and first.settled_as(:defeated) == [c, d]
   expect first.settled_as(:undecided).is_empty()
+}
+
+test "a dispute that can't be settled isn't retried for each way to settle the others" {
+  var debate = standoffs(50)
+  liar = debate.add("This claim is false")
+  debate.add_attack(liar, liar)
+  expect debate.evaluate().settle(10_000, :total) is :all([])
 }
