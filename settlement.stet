@@ -11,6 +11,7 @@ pub type Goal = dispute_search.Goal
 // A label for every claim, which obeys both rules and keeps all that the default verdict decided.
 // The settlements of one search share the default labels, so each only stores the remainder's.
 pub type Settlement { remainder: Frozen<Remainder>, outcomes: List<Label> }
+  claim @outcomes.size == @remainder.nodes.size
 
 // Only `:all` says that there are no others. With `:more`, there's at least one beyond `max_count`.
 pub type Settlements =
@@ -27,14 +28,22 @@ pub fn Verdict.settle(
   goal: Goal = :consistent,
   max_count: Size? = none,
 ) -> Settlements {
+  claim every settlement in result.listed() { @is_settled_by(settlement) }
+
   remainder = Frozen.of(Remainder.new(@graph, @labeling.labels))
+  steps_to_check = remainder.nodes.sum(node => 1 + @graph.attackers[node].size)
   var budget = Budget.new(max_steps)
   var combinations = Combinations.new(goal)
   var found = List<Settlement>()
   loop {
+    invariant every settlement in found { @is_settled_by(settlement) }
+
     next = combinations.next(@graph, remainder, edit budget) catch _ { return :out_of_steps(found) }
     outcomes = next else return :all(found)
     if max_count == found.size { return :more(found) }
+
+    budget.spend(steps_to_check) catch _ { return :out_of_steps(found) }
+    if not remainder.is_settled_by(@graph, outcomes) { panic("the search broke the rules") }
     found.push(Settlement { remainder, outcomes })
   }
 }
@@ -57,4 +66,22 @@ pub fn Settlement.settled_as(self, label: Label) -> List<Id> {
 
   ids.sort()
   ids
+}
+
+pub spec fn Settlements.listed(self) -> [Settlement] {
+  match self {
+    :all(found) | :more(found) | :out_of_steps(found) => found
+  }
+}
+
+// The settlement obeys both rules, and overturns nothing that this verdict decided.
+pub spec fn Verdict.is_settled_by(self, settlement: Settlement) -> Bool {
+  labels = settlement.remainder.labels(settlement.outcomes)
+  rules.is_consistent(@graph, labels) and every id: Id {
+    settlement.has(id) == @has(id)
+      and if @has(id) {
+        settlement.label(id) == labels[id.index]
+          and (@label(id) is :undecided or settlement.label(id) == @label(id))
+      }
+  }
 }

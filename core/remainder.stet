@@ -3,7 +3,7 @@
 
 import graph as graphs
 import ./attack_graph { AttackGraph }
-import ./rules { Label }
+import ./rules { Label, is_consistent }
 
 pub type Remainder {
   pub readonly default_labels: List<Label>,
@@ -11,13 +11,25 @@ pub type Remainder {
   pub readonly disputes: List<Dispute>,
   pub readonly slots: List<Size>,  // For an undecided node, its position in `nodes`.
 }
+  claim @slots.size == @default_labels.size
+  claim every node in @nodes { node < @default_labels.size }
+  claim every node, label in @default_labels {
+    if label is :undecided { @slots[node] < @nodes.size and @nodes[@slots[node]] == node }
+  }
 
 // A range of the remainder's nodes.
 pub data Dispute { start: Size, end: Size }
 
 pub fn Remainder.new(graph: AttackGraph, take default_labels: List<Label>) -> Remainder {
+  claim result.default_labels == old default_labels
+
   var undecided = List<Size>(), linked = graphs.UnionFind.new()
   for node, label in default_labels {
+    invariant every other in undecided { other < node }
+    invariant every other in 0..node {
+      default_labels[other] is not :undecided or undecided.has(other)
+    }
+
     if label is not :undecided { continue }
     undecided.push(node)
     for attacker in graph.attackers[node] {
@@ -25,18 +37,61 @@ pub fn Remainder.new(graph: AttackGraph, take default_labels: List<Label>) -> Re
     }
   }
 
+  roots = linked.labels(default_labels.size)
+  groups = undecided.group_by(node => roots[node]).values()
   var nodes = List<Size>(), disputes = List<Dispute>()
-  for _, members in undecided.group_by(node => linked.find(node)) {
+  for at, members in groups {
+    invariant every node in nodes { node < default_labels.size }
+    invariant every done in 0..at {
+      every node in groups[done] { nodes.has(node) }
+    }
+
     disputes.push(Dispute { start: nodes.size, end: nodes.size + members.size })
     nodes.extend(members)
   }
 
+  prove every node in undecided { nodes.has(node) }
   var slots = List<Size>.filled(default_labels.size, 0)
-  for slot, node in nodes { slots[node] = slot }
+  for slot, node in nodes {
+    invariant slots.size == default_labels.size
+    invariant every done in 0..slot {
+      slots[nodes[done]] < slot and nodes[slots[nodes[done]]] == nodes[done]
+    }
+
+    slots[node] = slot
+  }
+
   Remainder { default_labels, nodes, disputes, slots }
 }
 
 // A node's label, if each of the remainder's nodes gets the outcome in its slot.
 pub fn Remainder.label(self, node: Size, outcomes: [Label]) -> Label {
   if @default_labels[node] is :undecided { outcomes[@slots[node]] } else { @default_labels[node] }
+}
+
+// Checks both rules for each of the remainder's nodes. It trusts nothing about the search.
+pub fn Remainder.is_settled_by(self, graph: AttackGraph, outcomes: [Label]) -> Bool {
+  proved require is_consistent(graph, @default_labels)
+
+  claim if result {
+    outcomes.size == @nodes.size and is_consistent(graph, @labels(outcomes))
+  }
+
+  outcomes.size == @nodes.size and @nodes.all(node => {
+    attackers = graph.attackers[node]
+    all_defeated = attackers.all(attacker => @label(attacker, outcomes) is :defeated)
+    any_accepted = attackers.any(attacker => @label(attacker, outcomes) is :accepted)
+    label = @label(node, outcomes)
+    (label is :accepted) == all_defeated and (label is :defeated) == any_accepted
+  })
+}
+
+pub spec fn Remainder.labels(self, outcomes: [Label]) -> [Label] {
+  range_list(0, @default_labels.size).map(node => {
+    if @default_labels[node] is :undecided {
+      outcomes.get(@slots[node]) else :undecided
+    } else {
+      @default_labels[node]
+    }
+  })
 }
