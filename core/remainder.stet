@@ -21,6 +21,8 @@ pub type Remainder {
 pub data Dispute { start: Size, end: Size }
 
 pub fn Remainder.new(graph: AttackGraph, take default_labels: List<Label>) -> Remainder {
+  proved require default_labels.size == graph.size()
+
   claim result.default_labels == old default_labels
 
   var undecided = List<Size>(), linked = graphs.UnionFind.new()
