@@ -12,3 +12,13 @@
 4. An explanation shows only real attacks and real labels, and leaves out no challenge to a claim that isn't defeated.
 5. Every settlement that's listed obeys rule 1, and overturns nothing that the default verdict decided.
 6. The search for settlements stays within its budget, and never calls a list complete when one is missing.
+
+## Other rules
+- Claims are never compared, so two with the same content are two claims.
+- A claim can't be removed. To withdraw an objection, remove its attacks.
+- An attack counts once however often it's added, and removing one that isn't there does nothing. A claim may attack itself.
+- Lists of ids, and the challenges under a step, are in the order that the claims were added.
+- A defeated claim is explained by the accepted attacker with the shortest defense. A tie goes to the one that was added first.
+- An outline indents 20 levels, and deeper lines give their depth as a number. A line break in a claim becomes a space.
+- A larger budget lists the same settlements in the same order, and then goes on.
+- With nothing undecided, the default verdict is the one settlement for every goal, even with a budget of 0.

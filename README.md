@@ -1,2 +1,82 @@
 # standing
-A Stet package that works out which claims still stand, in a graph of claims that attack one another.
+A Stet package that works out which claims still stand. You give it claims of any type, and the attacks between them. It labels each claim accepted, defeated or undecided, explains each label as a tree of challenges and answers, and lists the self-consistent ways to settle what's undecided.
+
+It accepts the unattacked, defeats whatever they attack, and repeats until nothing changes. Claims in a circular dispute that nothing outside it resolves stay undecided, as do those that hang on one.
+
+## Using it
+Add this folder to your project with `stet add DIR local/standing`.
+
+```stet
+import local/standing { Debate }
+
+fn main() {
+  var debate = Debate<Text>.new()
+  plan = debate.add("Ship on Friday")
+  objection = debate.object_to(plan, "The tests fail")
+  reply = debate.object_to(objection, "The tests pass")
+  Console.print(debate.evaluate().explain(plan).outline(id => debate.get(id)))
+
+  // Now the objection and the reply attack each other, so all three are undecided.
+  debate.add_attack(objection, reply)
+  match debate.evaluate().settle(1_000_000, :maximal) {
+    :all(ways) => for way in ways { Console.print("The plan may be {way.label(plan).name}.") }
+    :more(_) | :out_of_steps(_) => Console.print("The search was cut short.")
+  }
+}
+```
+```text
+Ship on Friday [accepted]
+  challenged by: The tests fail [defeated]
+    answered by: The tests pass [accepted, unchallenged]
+
+The plan may be accepted.
+The plan may be defeated.
+```
+demo/main.stet is a longer example, whose claims are records.
+
+| Type | Call | What it does |
+|-|-|-|
+| `Debate<T>` | `add(claim)`, `object_to(target, claim)` | Add a claim and return its `Id`. The second also has it attack `target`. |
+| | `add_attack(from, to)`, `remove_attack`, `has_attack` | Change or read one attack. |
+| | `get(id)`, `has(id)`, `ids()` | Read the claims. What `get` returns can be edited in place. |
+| | `evaluate()` | Returns a `Verdict`, which later changes to the debate don't affect. |
+| `Verdict` | `label(id)`, `labeled(label)` | Give a claim's default label, or the claims that have one. |
+| | `explain(id)` | Returns an `Explanation`. |
+| | `settle(max_steps, goal, max_count)` | Lists `Settlement`s. The last two arguments are optional. |
+| `Explanation` | `steps` | The tree, root first. Each step has its claim, label, role, parent and children. |
+| | `outline(describe)` | Writes the tree as text. |
+| `Settlement` | `label(id)`, `settled_as(label)` | Give any claim's label, or the claims that were undecided by default and now have one. |
+
+An `Id` belongs to the debate that made it. Asking about one that the debate or the verdict doesn't have is a panic, which `has(id)` lets you avoid.
+
+**Explanations.** Under an accepted or undecided claim are all its challenges, and under a defeated one is an accepted claim that defeats it. A claim that comes up again points back to its first step, so a tree is never much larger than its debate.
+
+**Settlements.** The goal says which to list:
+
+| Goal | Lists | In the literature |
+|-|-|-|
+| `:consistent`, the default | Every self-consistent labeling. The default verdict is one of them, and comes last. | complete |
+| `:maximal` | Those that can't be taken any further. There's at least one. | preferred |
+| `:total` | Those that leave nothing undecided. There may be none. | stable |
+
+The answer is `:all(list)` if there are no others, `:more(list)` if there are more than `max_count`, or `:out_of_steps(list)` if the budget ran out, perhaps before any was found.
+
+**Cost.** `evaluate` and `explain` take linear time. A million claims with four million attacks are labeled in about 0.4 s. `settle` makes one pass over the debate, and the rest of its time and memory is in proportion to `max_steps`. A million steps take 10 to 60 ms. One tangled dispute of a thousand claims can be too hard for any practical budget.
+
+## What's proved
+- A claim is accepted exactly when all its attackers are defeated, and defeated exactly when an accepted claim attacks it.
+- The default verdict never rests on circular support: each decision follows from ones that were made before it.
+- Adding a claim, rewording it, or changing the attacks that it makes or receives never alters another's default label, if it has no attack path to that other before or after the change (proved.stet).
+- `evaluate` always finishes, and never panics.
+- Each step of an explanation has its claim's true label, and attacks its parent. A step under a decided claim was decided earlier, so no claim appears in its own defense.
+
+The proofs are checked for claims of type Text. The code that labels and explains never sees a claim's content.
+
+## What's checked on every call
+Each settlement is checked before it's listed, and one that failed would be a panic. It's proved that those that pass obey both halves of the first rule above, and overturn nothing that the default verdict decided.
+
+## What's only tested
+- That the search finds every settlement for its goal, each once, and no others. It's compared with brute force on every debate of up to four claims, and on generated ones of seven.
+- That the search keeps to its budget, and says when it stopped early.
+- That an explanation leaves out no challenge, and its roles, children, back references and outline.
+- `labeled`, `settled_as`, and speed, which is tried on debates of a million claims.
