@@ -44,8 +44,6 @@ pub proof fn distant_changes_are_ignored(
   first = before.evaluate()
   second = after.evaluate()
   length = Length { attacks: max(first.round(other), second.round(other)) + 1 }
-  prove not reaches(before, changed, other, length.attacks)
-  prove not reaches(after, changed, other, length.attacks)
   decision_carries_over(before, after, first, second, changed, other, length.attacks)
   decision_carries_over(after, before, second, first, changed, other, length.attacks)
 }

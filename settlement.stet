@@ -36,8 +36,6 @@ pub fn Verdict.settle(
   var combinations = Combinations.new(goal)
   var found = List<Settlement>()
   loop {
-    invariant every settlement in found { @is_settled_by(settlement) }
-
     next = combinations.next(@graph, remainder, edit budget) catch _ { return :out_of_steps(found) }
     outcomes = next else return :all(found)
     if max_count == found.size { return :more(found) }

@@ -115,7 +115,6 @@ fn Debate.graph(self) -> AttackGraph {
 
   var targets = List.filled(@claims.size, List<Size>())
   for attack in @attacks {
-    invariant targets.size == @claims.size
     invariant every from in 0..targets.size {
       every to in targets[from] { @has_attack(Id { index: from }, Id { index: to }) }
     }

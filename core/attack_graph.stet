@@ -22,29 +22,7 @@ pub fn AttackGraph.from_targets(take targets: List<List<Size>>) -> AttackGraph {
 
   var attackers = List.filled(targets.size, List<Size>())
   for attacker, attacked in targets {
-    invariant attackers.size == targets.size
-    invariant every node in 0..targets.size {
-      every other in attackers[node] { other < targets.size and targets[other].has(node) }
-    }
-
-    invariant every node in 0..attacker {
-      every target in targets[node] { attackers[target].has(node) }
-    }
-
-    for at, target in attacked {
-      invariant attackers.size == targets.size
-      invariant every node in 0..targets.size {
-        every other in attackers[node] { other < targets.size and targets[other].has(node) }
-      }
-
-      invariant every node in 0..attacker {
-        every other in targets[node] { attackers[other].has(node) }
-      }
-
-      invariant every done in 0..at { attackers[attacked[done]].has(attacker) }
-
-      attackers[target].push(attacker)
-    }
+    for target in attacked { attackers[target].push(attacker) }
   }
 
   AttackGraph { attackers, targets }

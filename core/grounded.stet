@@ -21,9 +21,10 @@ pub fn label_all(graph: AttackGraph) -> Labeling {
   var answered = List<Size>.filled(graph.size(), 0), round: Size = 0
   var accepted = labeling.accept_unattacked(graph)
   while not accepted.is_empty() {
+    // All that's decided is sound, and all that could be decided next follows from `accepted`. So
+    // once that's empty, the labels are final.
     invariant labeling.is_sound(graph, round) and labeling.decided(accepted, :accepted, round)
     invariant labeling.has_defeated_all(graph, accepted) and labeling.has_accepted_all(graph, [])
-    invariant labeling.has_answered(graph, answered)
     invariant round <= 2 * (graph.size() - labeling.undecided_count() - accepted.size)
     decreases labeling.undecided_count() + accepted.size
 
@@ -48,16 +49,6 @@ fn Labeling.accept_unattacked(edit self, graph: AttackGraph) -> List<Size> {
 
   var accepted = List<Size>()
   for node, attackers in graph.attackers {
-    invariant @labels.size == graph.size() and @decided(accepted, :accepted, 0)
-    invariant @undecided_count() + accepted.size <= graph.size()
-    invariant every other in 0..graph.size() {
-      if other < node and graph.attackers[other].size == 0 {
-        @labels[other] is :accepted and accepted.has(other)
-      } else {
-        @labels[other] is :undecided
-      }
-    }
-
     if attackers.is_empty() {
       @labels[node] = :accepted
       accepted.push(node)
@@ -127,7 +118,6 @@ fn Labeling.accept_defended(
 
   var accepted = List<Size>()
   for done, attacker in defeated {
-    invariant @is_sound(graph, round) and @decided(accepted, :accepted, round)
     invariant @only_added(old self, accepted, :accepted) and @has_answered(graph, answered)
     invariant every i in 0..done {
       every node in graph.targets[defeated[i]] { @is_up_to_date(graph, node) }

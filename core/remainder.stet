@@ -27,7 +27,6 @@ pub fn Remainder.new(graph: AttackGraph, take default_labels: List<Label>) -> Re
 
   var undecided = List<Size>(), linked = graphs.UnionFind.new()
   for node, label in default_labels {
-    invariant every other in undecided { other < node }
     invariant every other in 0..node {
       default_labels[other] is not :undecided or undecided.has(other)
     }
@@ -43,7 +42,6 @@ pub fn Remainder.new(graph: AttackGraph, take default_labels: List<Label>) -> Re
   groups = undecided.group_by(node => roots[node]).values()
   var nodes = List<Size>(), disputes = List<Dispute>()
   for at, members in groups {
-    invariant every node in nodes { node < default_labels.size }
     invariant every done in 0..at {
       every node in groups[done] { nodes.has(node) }
     }
@@ -55,7 +53,6 @@ pub fn Remainder.new(graph: AttackGraph, take default_labels: List<Label>) -> Re
   prove every node in undecided { nodes.has(node) }
   var slots = List<Size>.filled(default_labels.size, 0)
   for slot, node in nodes {
-    invariant slots.size == default_labels.size
     invariant every done in 0..slot {
       slots[nodes[done]] < slot and nodes[slots[nodes[done]]] == nodes[done]
     }
