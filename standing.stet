@@ -55,7 +55,12 @@ pub fn Debate.get(self, id: Id) -> edit T {
 }
 
 // Returns every claim's id, in the order that they were added.
-pub fn Debate.ids(self) -> List<Id> { List.filled_by(@claims.size, index => Id { index }) }
+pub fn Debate.ids(self) -> List<Id> {
+  claim every id: Id { result.has(id) == @has(id) }
+  claim every at, id in result { id.index == at }
+
+  List.filled_by(@claims.size, index => Id { index })
+}
 
 pub fn Debate.has_attack(self, attacker: Id, target: Id) -> Bool {
   @attacks.has((attacker, target))
@@ -86,6 +91,13 @@ pub fn Debate.remove_attack(edit self, attacker: Id, target: Id) {
 // Adds a claim that attacks `target`.
 pub fn Debate.object_to(edit self, target: Id, take content: T) -> Id {
   require @has(target)
+
+  claim not (old self).has(result)
+  claim every id: Id { @has(id) == (id == result or (old self).has(id)) }
+  claim identical(@claims, old @claims + [old content]) and result.index == old @claims.size
+  claim every a: Id, b: Id {
+    @has_attack(a, b) == ((old self).has_attack(a, b) or (a == result and b == target))
+  }
 
   objection = @add(content)
   @add_attack(objection, target)
