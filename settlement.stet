@@ -57,13 +57,29 @@ pub fn Settlement.label(self, id: Id) -> Label {
 // Returns the claims that were undecided by default and have this label here, in the order that
 // they were added.
 pub fn Settlement.settled_as(self, label: Label) -> List<Id> {
+  claim every id: Id {
+    result.has(id) == (@was_undecided(id) and @label(id) == label)
+  }
+
+  claim is_in_order(result)
+
   var ids = List<Id>()
   for slot, outcome in @outcomes {
+    invariant has_no_repeats(ids)
+    invariant every id: Id {
+      ids.has(id)
+        == (@was_undecided(id) and @remainder.slots[id.index] < slot and @label(id) == label)
+    }
+
     if outcome == label { ids.push(Id { index: @remainder.nodes[slot] }) }
   }
 
   ids.sort()
   ids
+}
+
+pub spec fn Settlement.was_undecided(self, id: Id) -> Bool {
+  @has(id) and @remainder.default_labels[id.index] is :undecided
 }
 
 pub spec fn Settlements.listed(self) -> [Settlement] {
@@ -79,6 +95,7 @@ pub spec fn Verdict.is_settled_by(self, settlement: Settlement) -> Bool {
     settlement.has(id) == @has(id)
       and if @has(id) {
         settlement.label(id) == labels[id.index]
+          and settlement.was_undecided(id) == (@label(id) is :undecided)
           and (@label(id) is :undecided or settlement.label(id) == @label(id))
       }
   }

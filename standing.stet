@@ -9,7 +9,7 @@ import ./core/budget { Budget }
 import ./core/combinations { Combinations }
 import ./core/dispute_search
 import ./core/grounded
-import ./core/remainder { Remainder }
+import ./core/remainder { Remainder, has_no_repeats }
 import ./core/rules
 
 // One of `:accepted`, `:defeated` and `:undecided`.
@@ -152,12 +152,22 @@ pub fn Verdict.label(self, id: Id) -> Label {
 
 // Returns the claims that have this label, in the order that they were added.
 pub fn Verdict.labeled(self, label: Label) -> List<Id> {
+  claim every id: Id { result.has(id) == (@has(id) and @label(id) == label) }
+  claim is_in_order(result)
+
   var ids = List<Id>()
   for index, each_label in @labeling.labels {
     if each_label == label { ids.push(Id { index }) }
   }
 
   ids
+}
+
+// The ids are in the order that their claims were added, and none is there twice.
+pub spec fn is_in_order(ids: [Id]) -> Bool {
+  every later in 0..ids.size {
+    every earlier in 0..later { ids[earlier].index < ids[later].index }
+  }
 }
 
 // The verdict is about exactly this debate's claims and attacks.

@@ -12,7 +12,9 @@ pub type Remainder {
   pub readonly slots: List<Size>,  // For an undecided node, its position in `nodes`.
 }
   claim @slots.size == @default_labels.size
-  claim every node in @nodes { node < @default_labels.size }
+  claim every slot, node in @nodes {
+    node < @default_labels.size and @default_labels[node] is :undecided and @slots[node] == slot
+  }
   claim every node, label in @default_labels {
     if label is :undecided { @slots[node] < @nodes.size and @nodes[@slots[node]] == node }
   }
@@ -25,42 +27,66 @@ pub fn Remainder.new(graph: AttackGraph, take default_labels: List<Label>) -> Re
 
   claim result.default_labels == old default_labels
 
-  var undecided = List<Size>(), linked = graphs.UnionFind.new()
-  for node, label in default_labels {
-    invariant every other in 0..node {
-      default_labels[other] is not :undecided or undecided.has(other)
-    }
-
-    if label is not :undecided { continue }
-    undecided.push(node)
-    for attacker in graph.attackers[node] {
-      if default_labels[attacker] is :undecided { _ = linked.union(attacker, node) }
-    }
-  }
-
-  roots = linked.labels(default_labels.size)
-  groups = undecided.group_by(node => roots[node]).values()
+  groups = group_undecided(graph, default_labels)
   var nodes = List<Size>(), disputes = List<Dispute>()
   for at, members in groups {
     invariant every done in 0..at {
       every node in groups[done] { nodes.has(node) }
     }
 
+    invariant has_no_repeats(nodes)
+    invariant every node in nodes {
+      any done in 0..at { groups[done].has(node) }
+    }
+
     disputes.push(Dispute { start: nodes.size, end: nodes.size + members.size })
     nodes.extend(members)
   }
 
-  prove every node in undecided { nodes.has(node) }
   var slots = List<Size>.filled(default_labels.size, 0)
   for slot, node in nodes {
-    invariant every done in 0..slot {
-      slots[nodes[done]] < slot and nodes[slots[nodes[done]]] == nodes[done]
-    }
+    invariant every done in 0..slot { slots[nodes[done]] == done }
 
     slots[node] = slot
   }
 
   Remainder { default_labels, nodes, disputes, slots }
+}
+
+// Puts each undecided node in one group, with the others that attacks link it to.
+fn group_undecided(graph: AttackGraph, labels: [Label]) -> List<List<Size>> {
+  proved require labels.size == graph.size()
+
+  claim every node, label in labels {
+    if label is :undecided {
+      any group in result { group.has(node) }
+    }
+  }
+
+  claim every group in result {
+    has_no_repeats(group) and every node in group { labels.get(node) == :undecided }
+  }
+
+  claim every later in 0..result.size {
+    every earlier in 0..later {
+      every node in result[earlier] { not result[later].has(node) }
+    }
+  }
+
+  var undecided = List<Size>(), linked = graphs.UnionFind.new()
+  for node, label in labels {
+    invariant every other in 0..node { labels[other] is not :undecided or undecided.has(other) }
+    invariant has_no_repeats(undecided) and every other in undecided { other < node }
+
+    if label is not :undecided { continue }
+    undecided.push(node)
+    for attacker in graph.attackers[node] {
+      if labels[attacker] is :undecided { _ = linked.union(attacker, node) }
+    }
+  }
+
+  roots = linked.labels(labels.size)
+  undecided.group_by(node => roots[node]).values()
 }
 
 // A node's label, if each of the remainder's nodes gets the outcome in its slot.
@@ -93,4 +119,10 @@ pub spec fn Remainder.labels(self, outcomes: [Label]) -> [Label] {
       @default_labels[node]
     }
   })
+}
+
+pub spec fn has_no_repeats<T: Exact + Equal>(items: [T]) -> Bool {
+  every later in 0..items.size {
+    every earlier in 0..later { items[earlier] != items[later] }
+  }
 }

@@ -101,6 +101,12 @@ test "a settlement lists only the claims that were left to it" {
   expect first.settled_as(:undecided).is_empty()
 }
 
+test "a settlement lists claims in the order that they were added, across disputes" {
+  debate = Sketch.parse("aa bb ac").debate()
+  :all([only]) = debate.evaluate().settle(plenty) else panic("there is one")
+  expect only.settled_as(:undecided) == debate.ids()
+}
+
 test "a dispute that can't be settled isn't retried for each way to settle the others" {
   var debate = standoffs(50)
   liar = debate.add("This claim is false")
