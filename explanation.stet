@@ -127,7 +127,8 @@ fn Step.remark(self) -> Str {
 }
 
 // A step has its claim's label, and attacks its parent. If the parent is decided, then the step has
-// the opposite label, and was decided earlier.
+// the opposite label, and was decided earlier. An answer is the attacker that was accepted first,
+// or in a tie, the one that was added first.
 pub spec fn Verdict.is_truthful(self, step: Step, steps: [Step]) -> Bool {
   if not @has(step.id) or step.label != @label(step.id) { return false }
   above = step.parent else return true
@@ -139,7 +140,11 @@ spec fn Verdict.is_reason(self, attacker: Size, target: Size) -> Bool {
   rounds = @labeling.rounds
   target < @graph.size() and @graph.attackers[target].has(attacker) and match labels[target] {
     :accepted => labels[attacker] is :defeated and rounds[attacker] < rounds[target]
-    :defeated => labels[attacker] is :accepted and rounds[attacker] < rounds[target]
+    :defeated => labels[attacker] is :accepted
+      and rounds[attacker] < rounds[target]
+      and every rival in @graph.attackers[target] {
+        labels[rival] is not :accepted or (rounds[attacker], attacker) <= (rounds[rival], rival)
+      }
     :undecided => labels[attacker] is not :accepted
   }
 }

@@ -11,8 +11,9 @@ pub type AttackGraph {
   claim every node in 0..@targets.size {
     every target in @targets[node] { target < @attackers.size and @attackers[target].has(node) }
   }
+  claim every nodes in @attackers { is_ascending(nodes) }
 
-// Takes the targets of each node. Each node's attackers come out in ascending order.
+// Takes the targets of each node.
 pub fn AttackGraph.from_targets(take targets: List<List<Size>>) -> AttackGraph {
   proved require every attacked in targets {
     every target in attacked { target < targets.size }
@@ -29,3 +30,9 @@ pub fn AttackGraph.from_targets(take targets: List<List<Size>>) -> AttackGraph {
 }
 
 pub fn AttackGraph.size(self) -> Size { @attackers.size }
+
+spec fn is_ascending(nodes: [Size]) -> Bool {
+  every later in 0..nodes.size {
+    every earlier in 0..later { nodes[earlier] <= nodes[later] }
+  }
+}

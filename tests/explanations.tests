@@ -27,8 +27,7 @@ fn check_tree(sketch: Sketch, steps: [Step]) {
 
     first = steps.find_where(other => other.id == step.id) else panic("this step is one")
     shown = step.children.map(child => Int(steps[child].id.index))
-    attackers =
-      List.filled_by(sketch.size, from => from).filter(from => sketch.attacks.has((from, node)))
+    attackers = sketch.attackers(node)
     if first != at {
       expect shown.is_empty()
       expect step.mention == if ancestors.has(first) { :circular(first) } else { :repeated(first) }
@@ -36,6 +35,7 @@ fn check_tree(sketch: Sketch, steps: [Step]) {
     } else if step.label is :defeated {
       expect step.mention is :first and shown.size == 1
       expect attackers.has(shown[0]) and labels[shown[0]] is :accepted
+      expect shown[0] == sketch.best_answer(node)
     } else {
       expect step.mention is :first and shown == attackers
     }
@@ -68,6 +68,12 @@ test "the answer with the shortest defense is chosen" {
   debate = Sketch.parse("ba cb dc ea").debate()
   steps = debate.evaluate().explain(debate.ids()[0]).steps
   expect steps.map(step => copy debate.get(step.id)) == ["a", "e"]
+}
+
+test "a tie between two answers goes to the claim that was added first" {
+  debate = Sketch.parse(each("ba ca", "ca ba")).debate()
+  steps = debate.evaluate().explain(debate.ids()[0]).steps
+  expect steps.map(step => copy debate.get(step.id)) == ["a", "b"]
 }
 
 test "a defense that's needed 2^100 times is given once" {

@@ -59,6 +59,28 @@ pub fn Sketch.default_labels(self) -> List<Label> {
   }
 }
 
+pub fn Sketch.attackers(self, node: Int) -> List<Int> {
+  List.filled_by(@size, from => from).filter(from => @attacks.has((from, node)))
+}
+
+// Every challenge to the claim has an answer, and so on, within this many exchanges.
+fn Sketch.can_defend(self, node: Int, exchanges: Int) -> Bool {
+  @attackers(node).all(challenge => {
+    exchanges > 0 and @attackers(challenge).any(answer => @can_defend(answer, exchanges - 1))
+  })
+}
+
+// The attacker with the shortest defense, or in a tie, the one that was added first.
+pub fn Sketch.best_answer(self, node: Int) -> Int? {
+  for exchanges in 0..@size {
+    for answer in @attackers(node) {
+      if @can_defend(answer, exchanges) { return answer }
+    }
+  }
+
+  none
+}
+
 // Tries every set of accepted claims. The second rule then says which of the others are defeated.
 fn Sketch.consistent_labelings(self) -> List<List<Label>> {
   var labelings = List<List<Label>>()
