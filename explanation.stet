@@ -31,6 +31,7 @@ pub fn Verdict.explain(self, id: Id) -> Explanation {
 
   claim result.steps.size > 0 and result.steps[0].id == id
   claim every step in result.steps { @is_truthful(step, result.steps) }
+  claim every at in 0..result.steps.size { @is_complete(at, result.steps) }
 
   var steps = List<Step>(), first_steps = Map<Size, Size>(), ancestors = List<Size>()
   var waiting: List<(Size, Size?)> = [(id.index, none)]
@@ -40,8 +41,30 @@ pub fn Verdict.explain(self, id: Id) -> Explanation {
     invariant every entry in waiting {
       entry.0 < @graph.size()
         and if entry.1 is some(above) {
-          above < steps.size and @is_reason(entry.0, steps[above].id.index)
+          above < steps.size
+            and steps[above].mention is :first
+            and @is_reason(entry.0, steps[above].id.index)
         }
+    }
+
+    invariant every seen, first in first_steps { is_first_step(first, seen, steps) }
+    invariant every at in 0..steps.size { is_linked(at, steps) }
+
+    invariant every step in steps {
+      if step.mention is :first and step.label is :defeated {
+        any reason: Size { @is_reason(reason, step.id.index) }
+      }
+    }
+
+    // A reason that isn't shown yet is waiting its turn.
+    invariant every at, step in steps {
+      if step.mention is :first {
+        every reason: Size {
+          if @is_reason(reason, step.id.index) {
+            step.shows(reason, steps) or waiting.has((reason, at))
+          }
+        }
+      }
     }
 
     at = steps.size
@@ -49,6 +72,7 @@ pub fn Verdict.explain(self, id: Id) -> Explanation {
     ancestors.truncate(depth)
     mention = mention_of(first_steps.get(node), steps, ancestors)
     role = role_under(parent.map(above => steps[above].label))
+    spec earlier = steps
     steps.push(Step {
       id: Id { index: node },
       label: @labeling.labels[node],
@@ -60,11 +84,22 @@ pub fn Verdict.explain(self, id: Id) -> Explanation {
     })
 
     if parent is some(above) { steps[above].children.push(at) }
+    prove if parent is some(above) { steps[above].shows(node, steps) }
+    prove every other in 0..at {
+      every reason: Size {
+        if earlier[other].shows(reason, earlier) { steps[other].shows(reason, steps) }
+      }
+    }
 
     if mention is :first {
       first_steps[node] = at
       ancestors.push(at)
+      spec was_waiting = waiting
       for reason in reverse @reasons(node) { waiting.push((reason, at)) }
+      prove every entry in was_waiting { waiting.has(entry) }
+      prove every reason: Size {
+        if @is_reason(reason, node) { waiting.has((reason, at)) }
+      }
     }
   }
 
@@ -75,7 +110,8 @@ pub fn Verdict.explain(self, id: Id) -> Explanation {
 fn Verdict.reasons(self, node: Size) -> List<Size> {
   proved require node < @graph.size()
 
-  claim every reason in result { @is_reason(reason, node) }
+  claim every reason: Size { result.has(reason) == @is_reason(reason, node) }
+  claim if @labeling.labels[node] is :defeated { result.size == 1 and @is_reason(result[0], node) }
 
   attackers = @graph.attackers[node]
   if @labeling.labels[node] is not :defeated { return attackers }
@@ -133,6 +169,34 @@ pub spec fn Verdict.is_truthful(self, step: Step, steps: [Step]) -> Bool {
   if not @has(step.id) or step.label != @label(step.id) { return false }
   above = step.parent else return true
   above < steps.size and @is_reason(step.id.index, steps[above].id.index)
+}
+
+// A claim's first step has a child for each of its challenges, or an answer if it's defeated.
+pub spec fn Verdict.is_complete(self, at: Size, steps: [Step]) -> Bool {
+  step = steps.get(at) else return false
+  if not @has(step.id) or not is_linked(at, steps) { return false }
+  if step.mention is not :first { return true }
+  if step.label is :defeated { return not step.children.is_empty() }
+  every attacker in @graph.attackers[step.id.index] { step.shows(attacker, steps) }
+}
+
+// A step's children come after it, and have it as their parent. If its claim has come up before, it
+// has none, and points back to that claim's first step.
+spec fn is_linked(at: Size, steps: [Step]) -> Bool {
+  step = steps.get(at) else return false
+  match step.mention {
+    :first => every child in step.children { at < child < steps.size and steps[child].parent == at }
+    :repeated(first) | :circular(first) =>
+      step.children.is_empty() and first < at and is_first_step(first, step.id.index, steps)
+  }
+}
+
+spec fn is_first_step(at: Size, node: Size, steps: [Step]) -> Bool {
+  at < steps.size and steps[at].id.index == node and steps[at].mention is :first
+}
+
+spec fn Step.shows(self, node: Size, steps: [Step]) -> Bool {
+  any child in @children { child < steps.size and steps[child].id.index == node }
 }
 
 spec fn Verdict.is_reason(self, attacker: Size, target: Size) -> Bool {
