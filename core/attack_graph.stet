@@ -36,3 +36,10 @@ spec fn is_ascending(nodes: [Size]) -> Bool {
     every earlier in 0..later { nodes[earlier] <= nodes[later] }
   }
 }
+
+// The number of these nodes, and of the attacks on them.
+pub spec fn AttackGraph.weight(self, nodes: [Size]) -> Int {
+  claim result >= nodes.size
+
+  nodes.sum(node => 1 + (@attackers.get(node)?.size else 0))
+}

@@ -1,6 +1,6 @@
 // Counts a search's work, in steps that each take a small, constant amount of time and memory.
 
-pub type Budget { steps_left: Size }
+pub type Budget { pub readonly steps_left: Size }
 
 pub data OutOfSteps {}
 
@@ -8,8 +8,10 @@ pub fn Budget.new(steps: Size) -> Budget { Budget { steps_left: steps } }
 
 pub fn Budget.spend(edit self, steps: Size) fails OutOfSteps {
   claim fails == (steps > old @steps_left)
-  claim if succeeds { @steps_left == old @steps_left - steps }
+  claim @spent_since(old self) == if succeeds { steps } else { 0 }
 
   if steps > @steps_left { fail OutOfSteps {} }
   @steps_left -= steps
 }
+
+pub spec fn Budget.spent_since(self, before: Budget) -> Int { before.steps_left - @steps_left }

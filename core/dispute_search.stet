@@ -1,5 +1,6 @@
 // Finds the ways to settle one dispute, by writing the rules as clauses for the solver.
 
+import cost
 import ./attack_graph { AttackGraph }
 import ./budget { Budget }
 import ./remainder { Dispute, Remainder }
@@ -23,13 +24,21 @@ pub fn DisputeSearch.new(
   goal: Goal,
   edit budget: Budget,
 ) -> DisputeSearch {
+  claim budget.spent_since(old budget) >= 0
+  claim cost.steps() <= 4 * budget.spent_since(old budget) + 4
+  claim if succeeds { result.debt() == 0 }
+
   nodes = remainder.nodes[dispute.start..dispute.end]
-  for node in nodes {
+  for member, node in nodes {
+    invariant budget.spent_since(old budget) == steps_to_encode * graph.weight(nodes[..member])
+
     budget.spend(steps_to_encode * (1 + graph.attackers[node].size))
   }
 
   var search = DisputeSearch { goal, size: nodes.size, solver: Solver.new(2 * nodes.size) }
   for member, node in nodes {
+    invariant cost.steps() <= 20 * graph.weight(nodes) + 20 * graph.weight(nodes[..member]) + 4
+
     // An undecided node's other attackers are all defeated, so they make no difference.
     attackers = graph.attackers[node]
       .filter(attacker => remainder.default_labels[attacker] is :undecided)
@@ -50,6 +59,8 @@ fn accepted(member: Size) -> Literal { Literal.of(member) }
 fn DisputeSearch.defeated(self, member: Size) -> Literal { Literal.of(@size + member) }
 
 fn DisputeSearch.add_rules(edit self, member: Size, attackers: [Size]) {
+  claim cost.steps() <= 16 * (1 + attackers.size)
+
   is_accepted = accepted(member)
   is_defeated = @defeated(member)
   @solver.add_clause([is_accepted.negated(), is_defeated.negated()])
@@ -70,6 +81,9 @@ fn DisputeSearch.add_rules(edit self, member: Size, attackers: [Size]) {
 
 // Says whether `ways` has an item at `index`, searching until it does or there are no more.
 pub fn DisputeSearch.reach(edit self, index: Size, edit budget: Budget) -> Bool {
+  claim budget.spent_since(old budget) >= 0
+  claim cost.steps() + @debt() - (old self).debt() <= 20 * budget.spent_since(old budget) + 20
+
   while @ways.size <= index {
     if not @solver.find_next(edit budget) { return false }
     budget.spend(@size)
@@ -87,3 +101,5 @@ fn DisputeSearch.label(self, member: Size) -> Label {
   if @solver.is_true(accepted(member)) { return :accepted }
   if @solver.is_true(@defeated(member)) { :defeated } else { :undecided }
 }
+
+pub spec fn DisputeSearch.debt(self) -> Int { @solver.debt() }

@@ -3,6 +3,7 @@
 // It backtracks, and after each guess it assigns whatever the clauses force. Variables are guessed
 // in order, true first, so solutions come in descending order, with no repeats.
 
+import cost
 import ./budget { Budget }
 
 // A variable, or its negation.
@@ -53,8 +54,13 @@ fn Solver.is_false(self, literal: Literal) -> Bool { @is_true(literal.negated())
 // Moves to the next solution, which `is_true` then reads. Returns false if there are no more. After
 // it runs out of steps, the solver can't be used again.
 pub fn Solver.find_next(edit self, edit budget: Budget) -> Bool {
+  claim budget.spent_since(old budget) >= if succeeds and result { 1 } else { 0 }
+  claim cost.steps() + @debt() - (old self).debt() <= 10 * budget.spent_since(old budget) + 4
+
   if @phase is :at_solution { @backtrack() }
   while @phase is :searching {
+    decreases budget.steps_left
+
     budget.spend(1)
     if not @propagate(edit budget) {
       @backtrack()
@@ -73,6 +79,9 @@ pub fn Solver.find_next(edit self, edit budget: Budget) -> Bool {
 pub fn Solver.exclude_subsets(edit self, variable_count: Size, edit budget: Budget) {
   require @phase is :at_solution
 
+  claim budget.spent_since(old budget) >= 0
+  claim cost.steps() + @debt() - (old self).debt() <= 4 * budget.spent_since(old budget) + 4
+
   // The clause watches the literals that became false last, as they're the first to be undone.
   budget.spend(@trail.size)
   var literals = List<Literal>()
@@ -90,7 +99,13 @@ pub fn Solver.exclude_subsets(edit self, variable_count: Size, edit budget: Budg
 
   if literals.size == 1 { literals.push(latest) }
   @add_clause(literals)
-  while @phase is not :exhausted and @is_false(latest) { @backtrack() }
+  while @phase is not :exhausted and @is_false(latest) {
+    invariant cost.steps() + @debt() + Int(@phase is not :exhausted)
+      <= (old self).debt() + 4 * budget.spent_since(old budget) + 4
+    decreases @guesses.size + Int(@phase is not :exhausted)
+
+    @backtrack()
+  }
 }
 
 fn Solver.guess_next_variable(edit self) {
@@ -109,6 +124,8 @@ fn Solver.assign(edit self, literal: Literal) {
 // Undoes the latest guess and all that followed it, and takes its other value. This spends nothing,
 // since it undoes no more than was paid for.
 fn Solver.backtrack(edit self) {
+  claim cost.steps() + @debt() + Int(@phase is not :exhausted) <= (old self).debt()
+
   at = @guesses.pop() else {
     @phase = :exhausted
     return
@@ -125,6 +142,9 @@ fn Solver.backtrack(edit self) {
 
 // Assigns every literal that's the last hope of some clause. Returns false if a clause has none.
 fn Solver.propagate(edit self, edit budget: Budget) -> Bool {
+  claim budget.spent_since(old budget) >= 0
+  claim cost.steps() + @debt() - (old self).debt() <= 4 * budget.spent_since(old budget) + 4
+
   while @propagated < @trail.size {
     budget.spend(1)
     if not @visit_watchers(@trail[@propagated].negated(), edit budget) { return false }
@@ -135,6 +155,9 @@ fn Solver.propagate(edit self, edit budget: Budget) -> Bool {
 }
 
 fn Solver.visit_watchers(edit self, falsified: Literal, edit budget: Budget) -> Bool {
+  claim budget.spent_since(old budget) >= 0
+  claim cost.steps() + @debt() - (old self).debt() <= 4 * budget.spent_since(old budget) + 4
+
   for at in reverse 0..@watchers[falsified.code].size {
     budget.spend(1)
     index = @watchers[falsified.code][at]
@@ -158,6 +181,8 @@ fn Solver.visit_watchers(edit self, falsified: Literal, edit budget: Budget) -> 
 
 // Moves an unwatched literal that isn't false to the front, and returns it.
 fn Clause.replace_first_watch(edit self, truths: [Bool], edit budget: Budget) -> Literal? {
+  claim cost.steps() <= budget.spent_since(old budget) + 1
+
   for _ in 2..@literals.size {
     budget.spend(1)
     at = @resume_at
@@ -170,3 +195,7 @@ fn Clause.replace_first_watch(edit self, truths: [Bool], edit budget: Budget) ->
 
   none
 }
+
+// The work of undoing every assignment and guess. It's paid for when they're made, so the claims on
+// `cost.steps()` count it then.
+pub spec fn Solver.debt(self) -> Int { @trail.size + 3 * @guesses.size }

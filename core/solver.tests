@@ -60,3 +60,31 @@ test "it stops when its budget is spent" {
   var solver = Solver.new(100), budget = Budget.new(50)
   expect solver.find_next(edit budget) fails OutOfSteps {}
 }
+
+fn steps_to_solve(variables: Size, clauses: [List<Literal>]) -> Int {
+  var solver = Solver.new(variables), budget = Budget.new(1_000_000)
+  for clause in clauses { solver.add_clause(clause) }
+  expect solver.find_next(edit budget)
+  1_000_000 - budget.steps_left
+}
+
+test "a variable costs a step to guess, and another to follow up" {
+  expect steps_to_solve(102, []) - steps_to_solve(2, []) == 200
+}
+
+test "each visit to a clause costs a step" {
+  clause = [Literal.of(0).negated(), Literal.of(1)]
+  expect steps_to_solve(2, List.filled(100, copy clause[..])) - steps_to_solve(2, []) == 100
+}
+
+test "each literal that's passed over in a clause costs a step" {
+  long = List.filled(102, Literal.of(0).negated()) + [Literal.of(1)]
+  expect steps_to_solve(2, [long]) - steps_to_solve(2, [copy long[100..]]) >= 100
+}
+
+test "excluding subsets costs a step for each variable" {
+  var solver = Solver.new(100), budget = Budget.new(1000), allowance = Budget.new(100)
+  expect solver.find_next(edit budget)
+  solver.exclude_subsets(100, edit allowance)
+  expect allowance.steps_left == 0
+}
