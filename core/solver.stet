@@ -11,13 +11,18 @@ pub type Literal { code: Size }
 
 pub fn Literal.of(variable: Size) -> Literal { Literal { code: 2 * variable } }
 
-pub fn Literal.negated(self) -> Literal { Literal { code: @code ^ 1 } }
+pub fn Literal.negated(self) -> Literal {
+  claim result.code / 2 == @code / 2 and result.code != @code
+
+  Literal { code: @code ^ 1 }
+}
 
 fn Literal.variable(self) -> Size { @code / 2 }
 
 // A clause watches its first two literals, and is only looked at when one of those becomes false.
 // The search for another resumes where it stopped, or a long clause would take quadratic time.
 type Clause { literals: List<Literal>, resume_at: Size = 2 }
+  claim @literals.size >= 2 and 2 <= @resume_at < max(@literals.size, 3)
 
 type Phase = searching | at_solution | exhausted
 
@@ -31,6 +36,29 @@ pub type Solver {
   next_variable: Size = 0,     // All the variables before this one have values.
   phase: Phase = :searching,
 }
+  // The trail has just the true literals, and no variable twice.
+  claim every literal in @trail { literal.code < @truths.size and @truths[literal.code] }
+  claim every code, is_true in @truths {
+    if is_true { @trail.has(Literal { code }) }
+  }
+  claim every later in 0..@trail.size {
+    every earlier in 0..later { @trail[earlier].variable() != @trail[later].variable() }
+  }
+  // Variables are guessed in order, and none is skipped.
+  claim every later in 0..@guesses.size {
+    every earlier in 0..later { @guesses[earlier] < @guesses[later] }
+  }
+  claim every at in @guesses {
+    at < @trail.size and assigns_all(@trail, at, @trail[at].variable())
+  }
+  claim assigns_all(@trail, @trail.size, @next_variable)
+  claim if @phase is :at_solution { 2 * @next_variable == @truths.size }
+  // A clause is only listed under a literal that it watches.
+  claim every code, watching in @watchers {
+    every index in watching {
+      index < @clauses.size and watching.count_of(index) <= @clauses[index].watches_on(code)
+    }
+  }
 
 pub fn Solver.new(variable_count: Size) -> Solver {
   Solver {
@@ -102,7 +130,7 @@ pub fn Solver.exclude_subsets(edit self, variable_count: Size, edit budget: Budg
   while @phase is not :exhausted and @is_false(latest) {
     invariant cost.steps() + @debt() + Int(@phase is not :exhausted)
       <= (old self).debt() + 4 * budget.spent_since(old budget) + 4
-    decreases @guesses.size + Int(@phase is not :exhausted)
+    decreases if @phase is :exhausted { 0 } else { @guesses.size + 1 }
 
     @backtrack()
   }
@@ -110,13 +138,17 @@ pub fn Solver.exclude_subsets(edit self, variable_count: Size, edit budget: Budg
 
 fn Solver.guess_next_variable(edit self) {
   literal = Literal.of(@next_variable)
+  if not @is_true(literal) and not @is_false(literal) {
+    @assign(literal)
+    @guesses.push(@trail.size - 1)
+  }
+
   @next_variable += 1
-  if @is_true(literal) or @is_false(literal) { return }
-  @guesses.push(@trail.size)
-  @assign(literal)
 }
 
 fn Solver.assign(edit self, literal: Literal) {
+  proved require every other in @trail { other.variable() != literal.variable() }
+
   @truths[literal.code] = true
   @trail.push(literal)
 }
@@ -124,6 +156,7 @@ fn Solver.assign(edit self, literal: Literal) {
 // Undoes the latest guess and all that followed it, and takes its other value. This spends nothing,
 // since it undoes no more than was paid for.
 fn Solver.backtrack(edit self) {
+  claim @phase is :exhausted or @guesses.size < old @guesses.size
   claim cost.steps() + @debt() + Int(@phase is not :exhausted) <= (old self).debt()
 
   at = @guesses.pop() else {
@@ -136,8 +169,8 @@ fn Solver.backtrack(edit self) {
   @trail.truncate(at)
   @propagated = at
   @next_variable = guess.variable()
-  @assign(guess.negated())
   @phase = :searching
+  @assign(guess.negated())
 }
 
 // Assigns every literal that's the last hope of some clause. Returns false if a clause has none.
@@ -182,6 +215,9 @@ fn Solver.visit_watchers(edit self, falsified: Literal, edit budget: Budget) -> 
 // Moves an unwatched literal that isn't false to the front, and returns it.
 fn Clause.replace_first_watch(edit self, truths: [Bool], edit budget: Budget) -> Literal? {
   claim cost.steps() <= budget.spent_since(old budget) + 1
+  claim @literals[1] == (old @literals)[1]
+  claim @literals[0]
+    == if succeeds and result is some(watched) { watched } else { (old @literals)[0] }
 
   for _ in 2..@literals.size {
     budget.spend(1)
@@ -199,3 +235,16 @@ fn Clause.replace_first_watch(edit self, truths: [Bool], edit budget: Budget) ->
 // The work of undoing every assignment and guess. It's paid for when they're made, so the claims on
 // `cost.steps()` count it then.
 pub spec fn Solver.debt(self) -> Int { @trail.size + 3 * @guesses.size }
+
+// Each of the first `count` variables gets its value before position `end`.
+spec fn assigns_all(trail: [Literal], end: Int, count: Int) -> Bool {
+  end <= trail.size and every variable in 0..count { is_assigned(trail, end, variable) }
+}
+
+spec fn is_assigned(trail: [Literal], end: Int, variable: Int) -> Bool {
+  any at, literal in trail { at < end and literal.variable() == variable }
+}
+
+spec fn Clause.watches_on(self, code: Int) -> Int {
+  Int(@literals[0].code == code) + Int(@literals[1].code == code)
+}
