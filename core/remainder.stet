@@ -18,6 +18,11 @@ pub type Remainder {
   claim every node, label in @default_labels {
     if label is :undecided { @slots[node] < @nodes.size and @nodes[@slots[node]] == node }
   }
+  // The disputes cover the nodes, from end to end.
+  claim every at, dispute in @disputes {
+    dispute.start == end_of(@disputes, at) and dispute.start < dispute.end <= @nodes.size
+  }
+  claim end_of(@disputes, @disputes.size) == @nodes.size
 
 // A range of the remainder's nodes.
 pub data Dispute { start: Size, end: Size }
@@ -26,12 +31,20 @@ pub fn Remainder.new(graph: AttackGraph, take default_labels: List<Label>) -> Re
   proved require default_labels.size == graph.size()
 
   claim result.default_labels == old default_labels
+  claim result.is_split_well(graph)
 
   groups = group_undecided(graph, default_labels)
   var nodes = List<Size>(), disputes = List<Dispute>()
   for at, members in groups {
     invariant every done in 0..at {
       every node in groups[done] { nodes.has(node) }
+    }
+
+    invariant disputes.size == at and end_of(disputes, at) == nodes.size
+    invariant every done, dispute in disputes {
+      dispute.start == end_of(disputes, done)
+        and dispute.start < dispute.end <= nodes.size
+        and nodes[dispute.start..dispute.end] == groups[done]
     }
 
     invariant has_no_repeats(nodes)
@@ -67,6 +80,8 @@ fn group_undecided(graph: AttackGraph, labels: [Label]) -> List<List<Size>> {
     has_no_repeats(group) and every node in group { labels.get(node) == :undecided }
   }
 
+  claim every group in result { not group.is_empty() and is_closed(graph, labels, group) }
+
   claim every later in 0..result.size {
     every earlier in 0..later {
       every node in result[earlier] { not result[later].has(node) }
@@ -77,10 +92,19 @@ fn group_undecided(graph: AttackGraph, labels: [Label]) -> List<List<Size>> {
   for node, label in labels {
     invariant every other in 0..node { labels[other] is not :undecided or undecided.has(other) }
     invariant has_no_repeats(undecided) and every other in undecided { other < node }
+    invariant every other in 0..node {
+      is_linked(graph, labels, linked, other, graph.attackers[other].size)
+    }
 
     if label is not :undecided { continue }
     undecided.push(node)
-    for attacker in graph.attackers[node] {
+    for _done, attacker in graph.attackers[node] {
+      invariant every other in 0..node {
+        is_linked(graph, labels, linked, other, graph.attackers[other].size)
+      }
+
+      invariant is_linked(graph, labels, linked, node, _done)
+
       if labels[attacker] is :undecided { _ = linked.union(attacker, node) }
     }
   }
@@ -126,3 +150,39 @@ pub spec fn has_no_repeats<T: Exact + Equal>(items: [T]) -> Bool {
     every earlier in 0..later { items[earlier] != items[later] }
   }
 }
+
+// No attack runs between two disputes.
+pub spec fn Remainder.is_split_well(self, graph: AttackGraph) -> Bool {
+  every dispute in @disputes {
+    is_closed(graph, @default_labels, @nodes[dispute.start..dispute.end])
+  }
+}
+
+// The group has all the undecided attackers of its members.
+spec fn is_closed(graph: AttackGraph, labels: [Label], group: [Size]) -> Bool {
+  labels.size == graph.size() and every node in group {
+    node < graph.size() and every attacker in graph.attackers[node] {
+      labels[attacker] is not :undecided or group.has(attacker)
+    }
+  }
+}
+
+// If the node is undecided, it's in one set with those of its first `count` attackers that are too.
+spec fn is_linked(
+  graph: AttackGraph,
+  labels: [Label],
+  sets: graphs.UnionFind,
+  node: Size,
+  count: Int,
+) -> Bool {
+  labels.size == graph.size()
+    and node < graph.size()
+    and every at, attacker in graph.attackers[node] {
+      if at < count and labels[node] is :undecided and labels[attacker] is :undecided {
+        sets.smallest_in_set(attacker) == sets.smallest_in_set(node)
+      }
+    }
+}
+
+// Where the first `count` disputes end.
+pub spec fn end_of(disputes: [Dispute], count: Int) -> Int { disputes.get(count - 1)?.end else 0 }
