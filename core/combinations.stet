@@ -21,6 +21,8 @@ pub fn Combinations.next(
   remainder: Remainder,
   edit budget: Budget,
 ) -> List<Label>? {
+  proved require remainder.is_of(graph)
+
   is_found = if @has_started {
     @advance(edit budget)
   } else {
@@ -41,6 +43,8 @@ fn Combinations.start(
   remainder: Remainder,
   edit budget: Budget,
 ) -> Bool {
+  proved require remainder.is_of(graph)
+
   @has_started = true
   for dispute in remainder.disputes {
     var search = DisputeSearch.new(graph, remainder, dispute, @goal, edit budget)

@@ -5,17 +5,19 @@ import ./attack_graph { AttackGraph }
 import ./budget { Budget }
 import ./remainder { Dispute, Remainder }
 import ./rules { Label }
-import ./solver { Literal, Solver }
+import ./solver { Assignment, Literal, Solver, fresh_solver_lists_all }
 
 pub type Goal = consistent | maximal | total
 
 // A way to settle the dispute has a label for each of its members, which are numbered from 0.
 pub type DisputeSearch {
-  goal: Goal,
-  size: Size,
+  pub readonly goal: Goal,
+  pub readonly size: Size,
   solver: Solver,
   pub readonly ways: List<List<Label>> = [],
 }
+  claim @solver.variable_count() == 2 * @size
+  claim every way in @ways { way.size == @size }
 
 pub fn DisputeSearch.new(
   graph: AttackGraph,
@@ -24,6 +26,19 @@ pub fn DisputeSearch.new(
   goal: Goal,
   edit budget: Budget,
 ) -> DisputeSearch {
+  proved require remainder.is_of(graph) and remainder.disputes.has(dispute)
+
+  // The clauses rule out nothing that the rules and the goal allow.
+  claim every labels: List<Label> {
+    if succeeds and remainder.allows(graph, labels) and goal.allows(labels) {
+      result.will_offer(remainder.way_in(labels, dispute), 0)
+    }
+  }
+
+  claim if succeeds {
+    result.goal == goal and result.size == dispute.end - dispute.start
+  }
+
   claim budget.spent_since(old budget) >= 0
   claim cost.steps() <= 4 * budget.spent_since(old budget) + 4
   claim if succeeds { result.debt() == 0 }
@@ -36,18 +51,58 @@ pub fn DisputeSearch.new(
   }
 
   var search = DisputeSearch { goal, size: nodes.size, solver: Solver.new(2 * nodes.size) }
-  for member, node in nodes {
+  for member in 0..nodes.size {
+    invariant search.goal == goal and search.size == nodes.size and search.solver.is_fresh()
+    invariant every labels: List<Label> {
+      if remainder.allows(graph, labels) and goal.allows(labels) {
+        search.solver.is_solved_by(encoded(remainder.way_in(labels, dispute)))
+      }
+    }
+
     invariant cost.steps() <= 20 * graph.weight(nodes) + 20 * graph.weight(nodes[..member]) + 4
 
-    // An undecided node's other attackers are all defeated, so they make no difference.
-    attackers = graph.attackers[node]
-      .filter(attacker => remainder.default_labels[attacker] is :undecided)
-      .map(attacker => Size(remainder.slots[attacker] - dispute.start))
-
-    search.add_rules(member, attackers)
+    search.add_rules(member, attackers_within(graph, remainder, dispute, member))
   }
 
+  proof fresh_solver_lists_all(search.solver)
   search
+}
+
+// Returns the members that attack this one. Its other attackers are all defeated, so they make no
+// difference.
+fn attackers_within(
+  graph: AttackGraph,
+  remainder: Remainder,
+  dispute: Dispute,
+  member: Size,
+) -> List<Size> {
+  proved require remainder.is_of(graph) and remainder.disputes.has(dispute)
+  proved require member < dispute.end - dispute.start
+
+  claim every labels: List<Label> {
+    if remainder.allows(graph, labels) {
+      obeys_rules(remainder.way_in(labels, dispute), member, result)
+    }
+  }
+
+  claim result.size <= graph.attackers[remainder.nodes[dispute.start + member]].size
+
+  node = remainder.nodes[dispute.start + member]
+  members = graph.attackers[node]
+    .filter(attacker => remainder.default_labels[attacker] is :undecided)
+    .map(attacker => Size(remainder.slots[attacker] - dispute.start))
+
+  prove every other in members {
+    dispute.start + other < dispute.end
+      and graph.attackers[node].has(remainder.nodes[dispute.start + other])
+  }
+
+  prove every attacker in graph.attackers[node] {
+    remainder.default_labels[attacker] is :defeated
+      or any other in members { remainder.nodes[dispute.start + other] == attacker }
+  }
+
+  members
 }
 
 // About what the clauses for one claim or one attack cost, beside a step of the solver.
@@ -59,6 +114,16 @@ fn accepted(member: Size) -> Literal { Literal.of(member) }
 fn DisputeSearch.defeated(self, member: Size) -> Literal { Literal.of(@size + member) }
 
 fn DisputeSearch.add_rules(edit self, member: Size, attackers: [Size]) {
+  claim every way: List<Label> {
+    if way.size == @size
+        and obeys_rules(way, member, attackers)
+        and @goal.allows(way)
+        and (old @solver).is_solved_by(encoded(way)) {
+      @solver.is_solved_by(encoded(way))
+    }
+  }
+
+  claim if (old @solver).is_fresh() { @solver.is_fresh() }
   claim cost.steps() <= 16 * (1 + attackers.size)
 
   is_accepted = accepted(member)
@@ -81,10 +146,32 @@ fn DisputeSearch.add_rules(edit self, member: Size, attackers: [Size]) {
 
 // Says whether `ways` has an item at `index`, searching until it does or there are no more.
 pub fn DisputeSearch.reach(edit self, index: Size, edit budget: Budget) -> Bool {
+  // No way is lost, and none that's still to come is denied.
+  claim every way: List<Label>, start: Size {
+    if succeeds
+        and way.size == @size
+        and start <= old @ways.size
+        and (old self).will_offer(way, start) {
+      @will_offer(way, start) and (result or start < index)
+    }
+  }
+
+  claim if succeeds { result == (index < @ways.size) }
+  claim (old @ways).is_prefix_of(@ways) and @goal == old @goal and @size == old @size
   claim budget.spent_since(old budget) >= 0
   claim cost.steps() + @debt() - (old self).debt() <= 20 * budget.spent_since(old budget) + 20
 
   while @ways.size <= index {
+    invariant (old @ways).is_prefix_of(@ways)
+    invariant every way: List<Label>, start: Size {
+      if way.size == @size and start <= old @ways.size and (old self).will_offer(way, start) {
+        @will_offer(way, start)
+      }
+    }
+
+    invariant cost.steps() + @debt() - (old self).debt() <= 20 * budget.spent_since(old budget)
+    decreases budget.steps_left
+
     if not @solver.find_next(edit budget) { return false }
     budget.spend(@size)
     @ways.push(List.filled_by(@size, member => @label(member)))
@@ -100,6 +187,41 @@ pub fn DisputeSearch.reach(edit self, index: Size, edit budget: Budget) -> Bool 
 fn DisputeSearch.label(self, member: Size) -> Label {
   if @solver.is_true(accepted(member)) { return :accepted }
   if @solver.is_true(@defeated(member)) { :defeated } else { :undecided }
+}
+
+// The proofs above are written in these terms.
+
+pub spec fn Goal.allows(self, labels: [Label]) -> Bool {
+  self is not :total or every label in labels { label is not :undecided }
+}
+
+// Listing `found` accounts for `wanted`. For `:maximal`, it only has to accept all that that does.
+pub spec fn Goal.covers(self, found: [Label], wanted: [Label]) -> Bool {
+  found.size == wanted.size and every at, label in wanted {
+    found[at] == label or (self is :maximal and label is not :accepted)
+  }
+}
+
+// One of `ways` from `start` on covers this one, or else the solver has yet to come to it.
+pub spec fn DisputeSearch.will_offer(self, way: [Label], start: Int) -> Bool {
+  @solver.will_list(encoded(way))
+    or any at, found in @ways { at >= start and @goal.covers(found, way) }
+}
+
+spec fn encoded(way: [Label]) -> Assignment {
+  claim every member, label in way {
+    result.value(member) == (label is :accepted)
+      and result.value(way.size + member) == (label is :defeated)
+  }
+
+  Assignment { values: way.map(label => label is :accepted) + way.map(label => label is :defeated) }
+}
+
+spec fn obeys_rules(way: [Label], member: Size, attackers: [Size]) -> Bool {
+  member < way.size
+    and (every attacker in attackers { attacker < way.size })
+    and (way[member] is :accepted) == (every attacker in attackers { way[attacker] is :defeated })
+    and (way[member] is :defeated) == (any attacker in attackers { way[attacker] is :accepted })
 }
 
 pub spec fn DisputeSearch.debt(self) -> Int { @solver.debt() }

@@ -3,7 +3,7 @@
 
 import graph as graphs
 import ./attack_graph { AttackGraph }
-import ./rules { Label, is_consistent }
+import ./rules { Label, extends, is_consistent }
 
 pub type Remainder {
   pub readonly default_labels: List<Label>,
@@ -151,6 +151,10 @@ pub spec fn has_no_repeats<T: Exact + Equal>(items: [T]) -> Bool {
   }
 }
 
+pub spec fn Remainder.is_of(self, graph: AttackGraph) -> Bool {
+  is_consistent(graph, @default_labels) and @is_split_well(graph)
+}
+
 // No attack runs between two disputes.
 pub spec fn Remainder.is_split_well(self, graph: AttackGraph) -> Bool {
   every dispute in @disputes {
@@ -186,3 +190,21 @@ spec fn is_linked(
 
 // Where the first `count` disputes end.
 pub spec fn end_of(disputes: [Dispute], count: Int) -> Int { disputes.get(count - 1)?.end else 0 }
+
+// These labels obey both rules, and overturn nothing that was decided by default.
+pub spec fn Remainder.allows(self, graph: AttackGraph, labels: [Label]) -> Bool {
+  is_consistent(graph, labels) and extends(labels, @default_labels)
+}
+
+// The labels of one dispute's members.
+pub spec fn Remainder.way_in(self, labels: [Label], dispute: Dispute) -> [Label] {
+  opaque
+
+  claim result.size == max(dispute.end - dispute.start, 0)
+  claim every member, label in result {
+    label == (labels.get(@nodes.get(dispute.start + member) else 0) else :undecided)
+  }
+
+  range_list(dispute.start, dispute.end)
+    .map(slot => labels.get(@nodes.get(slot) else 0) else :undecided)
+}

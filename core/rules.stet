@@ -29,3 +29,9 @@ pub spec fn is_well_founded(graph: AttackGraph, labels: [Label], rounds: [Size])
     }
   }
 }
+
+// `more` keeps every decision of `less`.
+pub spec fn extends(more: [Label], less: [Label]) -> Bool {
+  more.size == less.size
+    and every node, label in less { label is :undecided or more[node] == label }
+}

@@ -379,6 +379,14 @@ pub spec fn Solver.value(self, variable: Int) -> Bool { @truths.get(2 * variable
 // The search hasn't started.
 pub spec fn Solver.is_fresh(self) -> Bool { @trail.is_empty() and @phase is :searching }
 
+pub proof fn fresh_solver_lists_all(solver: Solver) {
+  require solver.is_fresh()
+
+  claim every values: Assignment {
+    if solver.is_solved_by(values) { solver.will_list(values) }
+  }
+}
+
 // This solution is still to come.
 pub spec fn Solver.will_list(self, values: Assignment) -> Bool {
   @can_reach(values) and match @phase {
