@@ -4,12 +4,16 @@
 import ./attack_graph { AttackGraph }
 import ./budget { Budget }
 import ./dispute_search { DisputeSearch, Goal }
-import ./remainder { Remainder }
+import ./remainder { Dispute, Remainder, end_of }
 import ./rules { Label }
 
 type Digit { search: DisputeSearch, choice: Size = 0 }
 
-pub type Combinations { goal: Goal, digits: List<Digit> = [], has_started: Bool = false }
+pub type Combinations {
+  pub readonly goal: Goal,
+  digits: List<Digit> = [],
+  has_started: Bool = false,
+}
 
 pub fn Combinations.new(goal: Goal) -> Combinations { Combinations { goal } }
 
@@ -21,7 +25,19 @@ pub fn Combinations.next(
   remainder: Remainder,
   edit budget: Budget,
 ) -> List<Label>? {
-  proved require remainder.is_of(graph)
+  proved require remainder.is_of(graph) and @is_for(remainder)
+
+  // No combination is passed over.
+  claim every labels: List<Label> {
+    if succeeds and (old self).will_list(graph, remainder, labels) {
+      result is some(outcomes)
+        and (@will_list(graph, remainder, labels)
+          or @goal.covers(outcomes, remainder.way_in(labels, remainder.whole())))
+    }
+  }
+
+  claim if succeeds and result is not none { @is_for(remainder) }
+  claim @goal == old @goal
 
   is_found = if @has_started {
     @advance(edit budget)
@@ -33,7 +49,17 @@ pub fn Combinations.next(
 
   budget.spend(remainder.nodes.size)
   var outcomes = List<Label>()
-  for digit in @digits { outcomes.extend(digit.search.ways[digit.choice]) }
+  for _at, digit in @digits {
+    invariant outcomes.size == end_of(remainder.disputes, _at)
+    invariant every labels: List<Label> {
+      if @shows(remainder.ways_in(labels)) {
+        @goal.covers(outcomes, remainder.way_in(labels, Dispute { start: 0, end: outcomes.size }))
+      }
+    }
+
+    outcomes.extend(digit.search.ways[digit.choice])
+  }
+
   outcomes
 }
 
@@ -43,10 +69,28 @@ fn Combinations.start(
   remainder: Remainder,
   edit budget: Budget,
 ) -> Bool {
-  proved require remainder.is_of(graph)
+  proved require remainder.is_of(graph) and @digits.is_empty()
+
+  claim every labels: List<Label> {
+    if succeeds and remainder.allows(graph, labels) and @goal.allows(labels) {
+      result and @can_reach(remainder.ways_in(labels))
+    }
+  }
+
+  claim if succeeds and result { @is_for(remainder) and @has_started }
 
   @has_started = true
-  for dispute in remainder.disputes {
+  for _at, dispute in remainder.disputes {
+    invariant @digits.size == _at and every done, digit in @digits {
+      digit.choice == 0 and digit.is_for(remainder.disputes[done], @goal)
+    }
+
+    invariant every labels: List<Label> {
+      if remainder.allows(graph, labels) and @goal.allows(labels) {
+        every done, digit in @digits { digit.search.will_offer(remainder.ways_in(labels)[done], 0) }
+      }
+    }
+
     var search = DisputeSearch.new(graph, remainder, dispute, @goal, edit budget)
     if not search.reach(0, edit budget) { return false }
     @digits.push(Digit { search })
@@ -56,11 +100,92 @@ fn Combinations.start(
 }
 
 fn Combinations.advance(edit self, edit budget: Budget) -> Bool {
-  for edit digit in reverse @digits {
+  proved require every digit in @digits { digit.choice < digit.search.ways.size }
+
+  claim every ways: List<List<Label>> {
+    if succeeds and (old self).can_reach(ways) and (old self).offers_later(ways) {
+      result and @can_reach(ways)
+    }
+  }
+
+  claim if succeeds { @is_like(old self) }
+
+  for _at, edit digit in reverse @digits {
+    invariant @is_like(old self)
+    invariant every at in 0.._at { identical(@digits[at], (old @digits)[at]) }
+    invariant every at in _at..@digits.size { @digits[at].choice == 0 }
+    invariant every ways: List<List<Label>> {
+      if (old self).can_reach(ways) {
+        every at in _at..@digits.size {
+          @digits[at].search.will_offer(ways[at], 0)
+            and not (old @digits)[at].offers_later(ways[at])
+        }
+      }
+    }
+
     digit.choice += 1
     if digit.search.reach(digit.choice, edit budget) { return true }
     digit.choice = 0
   }
 
   false
+}
+
+// The proofs above are written in these terms. In them, `ways` has one way for each dispute.
+
+// It's fit for another call of `next`.
+pub spec fn Combinations.is_for(self, remainder: Remainder) -> Bool {
+  @digits.size == (if @has_started { remainder.disputes.size } else { 0 })
+    and every at, digit in @digits { digit.is_for(remainder.disputes[at], @goal) }
+}
+
+spec fn Digit.is_for(self, dispute: Dispute, goal: Goal) -> Bool {
+  @search.goal == goal
+    and @search.size == dispute.end - dispute.start
+    and @choice < @search.ways.size
+}
+
+// Each digit is for the same dispute as before, and has a way to show.
+spec fn Combinations.is_like(self, before: Combinations) -> Bool {
+  @digits.size == before.digits.size and every at, digit in @digits {
+    digit.search.goal == before.digits[at].search.goal
+      and digit.search.size == before.digits[at].search.size
+      and digit.choice < digit.search.ways.size
+  }
+}
+
+// A combination that covers these labels is still to come.
+pub spec fn Combinations.will_list(
+  self,
+  graph: AttackGraph,
+  remainder: Remainder,
+  labels: [Label],
+) -> Bool {
+  if not @has_started {
+    return remainder.allows(graph, labels) and @goal.allows(labels)
+  }
+
+  @can_reach(remainder.ways_in(labels)) and @offers_later(remainder.ways_in(labels))
+}
+
+// A digit that has passed its way will come round again, when one before it turns.
+spec fn Combinations.can_reach(self, ways: [List<Label>]) -> Bool {
+  ways.size == @digits.size and every at, digit in @digits {
+    ways[at].size == digit.search.size
+      and digit.search.will_offer(ways[at], 0)
+      and (digit.search.will_offer(ways[at], digit.choice)
+        or any earlier in 0..at { @digits[earlier].offers_later(ways[earlier]) })
+  }
+}
+
+spec fn Combinations.offers_later(self, ways: [List<Label>]) -> Bool {
+  ways.size == @digits.size and any at, digit in @digits { digit.offers_later(ways[at]) }
+}
+
+spec fn Digit.offers_later(self, way: [Label]) -> Bool { @search.will_offer(way, @choice + 1) }
+
+spec fn Combinations.shows(self, ways: [List<Label>]) -> Bool {
+  ways.size == @digits.size and every at, digit in @digits {
+    digit.search.ways.get(digit.choice) is some(way) and @goal.covers(way, ways[at])
+  }
 }

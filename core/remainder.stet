@@ -208,3 +208,9 @@ pub spec fn Remainder.way_in(self, labels: [Label], dispute: Dispute) -> [Label]
   range_list(dispute.start, dispute.end)
     .map(slot => labels.get(@nodes.get(slot) else 0) else :undecided)
 }
+
+pub spec fn Remainder.ways_in(self, labels: [Label]) -> [List<Label>] {
+  @disputes.map(dispute => @way_in(labels, dispute))
+}
+
+pub spec fn Remainder.whole(self) -> Dispute { Dispute { start: 0, end: @nodes.size } }
