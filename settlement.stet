@@ -30,18 +30,48 @@ pub fn Verdict.settle(
 ) -> Settlements {
   claim every settlement in result.listed() { @is_settled_by(settlement) }
 
+  // A list that's called complete has every settlement that the goal asks for.
+  claim every labels: List<Label> {
+    if result is :all(listed) and @is_wanted(labels, goal) {
+      any settlement in listed { settlement.labels() == labels }
+    }
+  }
+
   remainder = Frozen.of(Remainder.new(@graph, @labeling.labels))
   steps_to_check = remainder.nodes.sum(node => 1 + @graph.attackers[node].size)
   var budget = Budget.new(max_steps)
   var combinations = Combinations.new(goal)
   var found = List<Settlement>()
+  prove every labels: List<Label> {
+    if @is_wanted(labels, goal) { remainder.allows(@graph, labels) }
+  } by {
+    rules.founded_decisions_stand(@graph, @labeling.labels, @labeling.rounds, labels)
+  }
+
   loop {
+    invariant combinations.goal == goal and combinations.is_for(remainder)
+    invariant every labels: List<Label> {
+      if @is_wanted(labels, goal) {
+        combinations.will_list(@graph, remainder, labels)
+          or any settlement in found { settlement.labels() == labels }
+      }
+    }
+
     next = combinations.next(@graph, remainder, edit budget) catch _ { return :out_of_steps(found) }
     outcomes = next else return :all(found)
     if max_count == found.size { return :more(found) }
 
     budget.spend(steps_to_check) catch _ { return :out_of_steps(found) }
     if not remainder.is_settled_by(@graph, outcomes) { panic("the search broke the rules") }
+    prove every labels: List<Label> {
+      if @is_wanted(labels, goal)
+          and goal.covers(outcomes, remainder.way_in(labels, remainder.whole())) {
+        remainder.labels(outcomes) == labels
+      }
+    } by {
+      only_itself_covers(self, remainder, goal, outcomes, labels)
+    }
+
     found.push(Settlement { remainder, outcomes })
   }
 }
@@ -88,9 +118,21 @@ pub spec fn Settlements.listed(self) -> [Settlement] {
   }
 }
 
+// Each claim's label, in the order that the claims were added.
+pub spec fn Settlement.labels(self) -> [Label] { @remainder.labels(@outcomes) }
+
+// These labels obey both rules, and are what the goal asks for.
+pub spec fn Verdict.is_wanted(self, labels: [Label], goal: Goal) -> Bool {
+  rules.is_consistent(@graph, labels) and match goal {
+    :consistent => true
+    :maximal => rules.is_maximal(@graph, labels)
+    :total => not labels.has(:undecided)
+  }
+}
+
 // The settlement obeys both rules, and overturns nothing that this verdict decided.
 pub spec fn Verdict.is_settled_by(self, settlement: Settlement) -> Bool {
-  labels = settlement.remainder.labels(settlement.outcomes)
+  labels = settlement.labels()
   rules.is_consistent(@graph, labels) and every id: Id {
     settlement.has(id) == @has(id)
       and if @has(id) {
@@ -99,4 +141,23 @@ pub spec fn Verdict.is_settled_by(self, settlement: Settlement) -> Bool {
           and (@label(id) is :undecided or settlement.label(id) == @label(id))
       }
   }
+}
+
+// The search may offer a labeling that accepts more than a wanted one, but a maximal one has none.
+proof fn only_itself_covers(
+  verdict: Verdict,
+  remainder: Remainder,
+  goal: Goal,
+  outcomes: [Label],
+  labels: [Label],
+) {
+  require verdict.is_wanted(labels, goal), remainder.allows(verdict.graph, labels)
+  require rules.is_consistent(verdict.graph, remainder.labels(outcomes))
+  require goal.covers(outcomes, remainder.way_in(labels, remainder.whole()))
+
+  claim remainder.labels(outcomes) == labels
+
+  prove goal.covers(remainder.labels(outcomes), labels)
+
+  rules.accepting_more_extends(verdict.graph, remainder.labels(outcomes), labels)
 }

@@ -35,3 +35,57 @@ pub spec fn extends(more: [Label], less: [Label]) -> Bool {
   more.size == less.size
     and every node, label in less { label is :undecided or more[node] == label }
 }
+
+// No other consistent labeling takes this one further.
+pub spec fn is_maximal(graph: AttackGraph, labels: [Label]) -> Bool {
+  every other: List<Label> {
+    if is_consistent(graph, other) and extends(other, labels) { other == labels }
+  }
+}
+
+// Every consistent labeling keeps the decisions that are well founded.
+pub proof fn founded_decisions_stand(
+  graph: AttackGraph,
+  founded: [Label],
+  rounds: [Size],
+  labels: [Label],
+) {
+  require is_well_founded(graph, founded, rounds), is_consistent(graph, labels)
+
+  claim extends(labels, founded)
+
+  prove every node in 0..graph.size() {
+    founded[node] is :undecided or labels[node] == founded[node]
+  } by {
+    founded_decision_stands(graph, founded, rounds, labels, node)
+  }
+}
+
+proof fn founded_decision_stands(
+  graph: AttackGraph,
+  founded: [Label],
+  rounds: [Size],
+  labels: [Label],
+  node: Size,
+) {
+  require is_well_founded(graph, founded, rounds), is_consistent(graph, labels), node < graph.size()
+  decreases rounds[node]
+
+  claim founded[node] is :undecided or labels[node] == founded[node]
+
+  prove every attacker in graph.attackers[node] {
+    if rounds[attacker] < rounds[node] {
+      founded[attacker] is :undecided or labels[attacker] == founded[attacker]
+    }
+  } by {
+    founded_decision_stands(graph, founded, rounds, labels, attacker)
+  }
+}
+
+// A consistent labeling that accepts all that another does also defeats all that that one does.
+pub proof fn accepting_more_extends(graph: AttackGraph, more: [Label], less: [Label]) {
+  require is_consistent(graph, more), is_consistent(graph, less)
+  require every node, label in less { label is not :accepted or more[node] is :accepted }
+
+  claim extends(more, less)
+}
