@@ -29,6 +29,12 @@ pub fn Verdict.settle(
   max_count: Size? = none,
 ) -> Settlements {
   claim every settlement in result.listed() { @is_settled_by(settlement) }
+  claim if goal is :total {
+    every settlement in result.listed() { not settlement.labels().has(:undecided) }
+  }
+
+  claim if max_count is some(limit) { result.listed().size <= limit }
+  claim if result is :more(listed) { max_count == listed.size }
 
   // A list that's called complete has every settlement that the goal asks for.
   claim every labels: List<Label> {
@@ -63,6 +69,7 @@ pub fn Verdict.settle(
 
     budget.spend(steps_to_check) catch _ { return :out_of_steps(found) }
     if not remainder.is_settled_by(@graph, outcomes) { panic("the search broke the rules") }
+    if goal is :total and outcomes.has(:undecided) { panic("the search left a claim undecided") }
     prove every labels: List<Label> {
       if @is_wanted(labels, goal)
           and goal.covers(outcomes, remainder.way_in(labels, remainder.whole())) {

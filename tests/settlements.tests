@@ -89,7 +89,7 @@ test "the budget bounds what's stored, when there are 3^50 settlements" {
 }
 
 test "with nothing undecided, the default verdict is the one settlement, and costs nothing" {
-  expect Sketch.parse("ba cb").debate().evaluate().settle(0) is :all([_])
+  expect Sketch.parse("ba cb").debate().evaluate().settle(0, each(Goal.all)) is :all([_])
   expect standoffs(1).evaluate().settle(0) is :out_of_steps([])
 }
 
