@@ -45,6 +45,24 @@ pub fn Verdict.settle(
 
   remainder = Frozen.of(Remainder.new(@graph, @labeling.labels))
   steps_to_check = remainder.nodes.sum(node => 1 + @graph.attackers[node].size)
+  @search(remainder, steps_to_check, max_steps, goal, max_count)
+}
+
+// The part of `settle` that the budget pays for.
+fn Verdict.search(
+  self,
+  remainder: Frozen<Remainder>,
+  steps_to_check: Int,
+  max_steps: Size,
+  goal: Goal,
+  max_count: Size?,
+) -> Settlements {
+  proved require remainder.is_of(@graph) and remainder.default_labels == @labeling.labels
+  proved require steps_to_check == @graph.weight(remainder.nodes)
+
+  // However large or tangled the debate is, the work is in proportion to the budget.
+  claim cost.steps() <= 130 * max_steps + 100
+
   var budget = Budget.new(max_steps)
   var combinations = Combinations.new(goal)
   var found = List<Settlement>()
@@ -62,6 +80,12 @@ pub fn Verdict.settle(
           or any settlement in found { settlement.labels() == labels }
       }
     }
+
+    invariant combinations.size() <= max_steps - budget.steps_left
+    invariant cost.steps() + combinations.debt()
+      <= 100 * (max_steps - budget.steps_left) + if combinations.has_started { 40 } else { 0 }
+
+    decreases budget.steps_left + if combinations.has_started { 0 } else { 1 }
 
     next = combinations.next(@graph, remainder, edit budget) catch _ { return :out_of_steps(found) }
     outcomes = next else return :all(found)

@@ -39,7 +39,7 @@ pub fn DisputeSearch.new(
     result.goal == goal and result.size == dispute.end - dispute.start
   }
 
-  claim budget.spent_since(old budget) >= 0
+  claim budget.spent_since(old budget) >= if succeeds { 1 } else { 0 }
   claim cost.steps() <= 4 * budget.spent_since(old budget) + 4
   claim if succeeds { result.debt() == 0 }
 

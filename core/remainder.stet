@@ -1,6 +1,7 @@
 // The nodes that the default labeling leaves undecided, grouped into disputes. No attack runs
 // between two disputes, so each can be settled without regard to the others.
 
+import cost
 import graph as graphs
 import ./attack_graph { AttackGraph }
 import ./rules { Label, extends, is_consistent }
@@ -125,6 +126,8 @@ pub fn Remainder.is_settled_by(self, graph: AttackGraph, outcomes: [Label]) -> B
   claim if result {
     outcomes.size == @nodes.size and is_consistent(graph, @labels(outcomes))
   }
+
+  claim cost.steps() <= 2 * graph.weight(@nodes)
 
   outcomes.size == @nodes.size and @nodes.all(node => {
     attackers = graph.attackers[node]
