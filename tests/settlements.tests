@@ -1,3 +1,4 @@
+import random
 import standing { Debate, Goal, Settlement, Settlements }
 import ./model { Node, Sketch, each_sketch, signs }
 
@@ -53,6 +54,43 @@ test "larger debates have the model's settlements" (
   mutual: List<(Node, Node)>,
 ) {
   check_against_model(contested(one_way, mutual))
+}
+
+test "sparse debates of twelve claims have the model's settlements" {
+  set_time_limit(120s)
+  var rng = random.new(each(0..20)), sketch = Sketch { size: 12, attacks: [] }
+  for _ in 0..14 {
+    (from, to) = (Int(rng.below(12)), Int(rng.below(12)))
+    sketch.attacks.push((from, to))
+    if rng.below(3) > 0 { sketch.attacks.push((to, from)) }
+  }
+
+  check_against_model(sketch)
+}
+
+// Its maximal settlements are the ring's maximal independent sets, which the Perrin numbers count.
+test "a ring of 24 claims that attack both neighbors has 853 maximal settlements, each once" {
+  attacks = List
+    .filled_by(24, node => node)
+    .flat_map(node => [(node, (node + 1) % 24), ((node + 1) % 24, node)])
+
+  found = all_of(Sketch { size: 24, attacks }, each(Goal.maximal, Goal.total))
+  expect found.size == 853 and Set.of(found).size == 853
+}
+
+test "one more step never takes back a settlement" {
+  debate = Sketch.parse("ab ba bc cc de ed").debate()
+  verdict = debate.evaluate()
+  goal = each(Goal.all)
+  var steps: Size = 0, before = List<Text>()
+  while verdict.settle(steps, goal) is :out_of_steps(found) {
+    listed = signs_of(debate, found)
+    expect listed.first_items(before.size) == before and steps < 1000
+    before = listed
+    steps += 1
+  }
+
+  expect not before.is_empty()
 }
 
 test "a budget only cuts the list short, and says so" (
