@@ -78,6 +78,21 @@ test "a ring of 24 claims that attack both neighbors has 853 maximal settlements
   expect found.size == 853 and Set.of(found).size == 853
 }
 
+fn least_budget(attacks: Str, goal: Goal) -> Int {
+  verdict = Sketch.parse(attacks).debate().evaluate()
+  var steps: Size = 0
+  while verdict.settle(steps, goal) is :out_of_steps(_) { steps += 1 }
+  steps
+}
+
+// These were measured. The spec doesn't fix them, but they decide how far a caller's budget goes.
+test least_budget {
+  "ab ba", :consistent       => 112
+  "ab ba", :maximal          => 102
+  "ab bc ca", :total         => 83
+  "ab ba cd dc", :consistent => 296
+}
+
 test "one more step never takes back a settlement" {
   debate = Sketch.parse("ab ba bc cc de ed").debate()
   verdict = debate.evaluate()
