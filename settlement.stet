@@ -73,7 +73,6 @@ fn Verdict.search(
   }
 
   loop {
-    invariant combinations.goal == goal and combinations.is_for(remainder)
     invariant every labels: List<Label> {
       if @is_wanted(labels, goal) {
         combinations.will_list(@graph, remainder, labels)
@@ -81,6 +80,7 @@ fn Verdict.search(
       }
     }
 
+    // Each dispute has cost a step to start, which pays for the last turn of its digit.
     invariant combinations.size() <= max_steps - budget.steps_left
     invariant cost.steps() + combinations.debt()
       <= 100 * (max_steps - budget.steps_left) + if combinations.has_started { 40 } else { 0 }
@@ -174,7 +174,7 @@ pub spec fn Verdict.is_settled_by(self, settlement: Settlement) -> Bool {
   }
 }
 
-// The search may offer a labeling that accepts more than a wanted one, but a maximal one has none.
+// In place of a maximal labeling, the search could only offer one that accepts more. There's none.
 proof fn only_itself_covers(
   verdict: Verdict,
   remainder: Remainder,
@@ -189,6 +189,4 @@ proof fn only_itself_covers(
   claim remainder.labels(outcomes) == labels
 
   prove goal.covers(remainder.labels(outcomes), labels)
-
-  rules.accepting_more_extends(verdict.graph, remainder.labels(outcomes), labels)
 }

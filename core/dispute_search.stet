@@ -5,7 +5,7 @@ import ./attack_graph { AttackGraph }
 import ./budget { Budget }
 import ./remainder { Dispute, Remainder }
 import ./rules { Label }
-import ./solver { Assignment, Literal, Solver, fresh_solver_lists_all }
+import ./solver { Assignment, Literal, Solver }
 
 pub type Goal = consistent | maximal | total
 
@@ -52,7 +52,7 @@ pub fn DisputeSearch.new(
 
   var search = DisputeSearch { goal, size: nodes.size, solver: Solver.new(2 * nodes.size) }
   for member in 0..nodes.size {
-    invariant search.goal == goal and search.size == nodes.size and search.solver.is_fresh()
+    // Each labeling that's wanted meets all the clauses so far.
     invariant every labels: List<Label> {
       if remainder.allows(graph, labels) and goal.allows(labels) {
         search.solver.is_solved_by(encoded(remainder.way_in(labels, dispute)))
@@ -64,7 +64,6 @@ pub fn DisputeSearch.new(
     search.add_rules(member, attackers_within(graph, remainder, dispute, member))
   }
 
-  proof fresh_solver_lists_all(search.solver)
   search
 }
 
@@ -162,7 +161,6 @@ pub fn DisputeSearch.reach(edit self, index: Size, edit budget: Budget) -> Bool 
   claim cost.steps() + @debt() - (old self).debt() <= 20 * budget.spent_since(old budget) + 20
 
   while @ways.size <= index {
-    invariant (old @ways).is_prefix_of(@ways)
     invariant every way: List<Label>, start: Size {
       if way.size == @size and start <= old @ways.size and (old self).will_offer(way, start) {
         @will_offer(way, start)
@@ -195,7 +193,7 @@ pub spec fn Goal.allows(self, labels: [Label]) -> Bool {
   self is not :total or every label in labels { label is not :undecided }
 }
 
-// Listing `found` accounts for `wanted`. For `:maximal`, it only has to accept all that that does.
+// `found` is `wanted`, or for `:maximal`, accepts every claim that `wanted` accepts.
 pub spec fn Goal.covers(self, found: [Label], wanted: [Label]) -> Bool {
   found.size == wanted.size and every at, label in wanted {
     found[at] == label or (self is :maximal and label is not :accepted)

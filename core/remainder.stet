@@ -37,11 +37,6 @@ pub fn Remainder.new(graph: AttackGraph, take default_labels: List<Label>) -> Re
   groups = group_undecided(graph, default_labels)
   var nodes = List<Size>(), disputes = List<Dispute>()
   for at, members in groups {
-    invariant every done in 0..at {
-      every node in groups[done] { nodes.has(node) }
-    }
-
-    invariant disputes.size == at and end_of(disputes, at) == nodes.size
     invariant every done, dispute in disputes {
       dispute.start == end_of(disputes, done)
         and dispute.start < dispute.end <= nodes.size
@@ -99,13 +94,7 @@ fn group_undecided(graph: AttackGraph, labels: [Label]) -> List<List<Size>> {
 
     if label is not :undecided { continue }
     undecided.push(node)
-    for _done, attacker in graph.attackers[node] {
-      invariant every other in 0..node {
-        is_linked(graph, labels, linked, other, graph.attackers[other].size)
-      }
-
-      invariant is_linked(graph, labels, linked, node, _done)
-
+    for attacker in graph.attackers[node] {
       if labels[attacker] is :undecided { _ = linked.union(attacker, node) }
     }
   }

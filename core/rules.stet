@@ -81,11 +81,3 @@ proof fn founded_decision_stands(
     founded_decision_stands(graph, founded, rounds, labels, attacker)
   }
 }
-
-// A consistent labeling that accepts all that another does also defeats all that that one does.
-pub proof fn accepting_more_extends(graph: AttackGraph, more: [Label], less: [Label]) {
-  require is_consistent(graph, more), is_consistent(graph, less)
-  require every node, label in less { label is not :accepted or more[node] is :accepted }
-
-  claim extends(more, less)
-}

@@ -181,12 +181,6 @@ pub fn Solver.exclude_subsets(edit self, variable_count: Size, edit budget: Budg
 
   @add_clause(literals)
   while @phase is not :exhausted and @is_false(latest) {
-    invariant every values: Assignment {
-      if (old self).will_list(values) and (old self).is_exceeded_by(values, variable_count) {
-        @will_list(values)
-      }
-    }
-
     // While `latest` is false, so is the rest of the new clause.
     invariant if @trail.has(latest.negated()) {
       latest_at < @trail.size and every at in 0..latest_at + 1 { @trail[at] == (old @trail)[at] }
@@ -197,10 +191,6 @@ pub fn Solver.exclude_subsets(edit self, variable_count: Size, edit budget: Budg
     decreases if @phase is :exhausted { 0 } else { @guesses.size + 1 }
 
     prove @trail.has(latest.negated())
-    prove every other in clause { @trail.has(other.negated()) }
-    prove every values: Assignment {
-      if values.satisfies(clause) { not @is_heading_for(values) }
-    }
 
     @backtrack()
   }
@@ -268,8 +258,6 @@ fn Solver.propagate(edit self, edit budget: Budget) -> Bool {
   claim cost.steps() + @debt() - (old self).debt() <= 4 * budget.spent_since(old budget) + 4
 
   while @propagated < @trail.size {
-    invariant @loses_nothing_from(old self)
-
     budget.spend(1)
     if not @visit_watchers(@trail[@propagated].negated(), edit budget) { return false }
     @propagated += 1
@@ -293,11 +281,9 @@ fn Solver.visit_watchers(edit self, falsified: Literal, edit budget: Budget) -> 
 
     budget.spend(1)
     index = @watchers[falsified.code][at]
-    spec before = self
     edit clause = @clauses[index]
     if clause.literals[0] != falsified { clause.literals.swap(0, 1) }
     prove clause.literals[0] == falsified
-    prove every literal in before.clauses[index].literals { clause.literals.has(literal) }
     other = clause.literals[1]
     if @truths[other.code] { continue }
 
@@ -307,7 +293,6 @@ fn Solver.visit_watchers(edit self, falsified: Literal, edit budget: Budget) -> 
       continue
     }
 
-    prove @loses_nothing_from(before)
     proof last_hope_is_forced(self, index)
     if @is_false(other) { return false }
     @assign(other)
@@ -333,7 +318,6 @@ fn Clause.replace_first_watch(edit self, truths: [Bool], edit budget: Budget) ->
     spec end = old @resume_at + _tried
     spec wrapped_end = end - (@literals.size - 2)
 
-    invariant @literals == old @literals
     invariant @resume_at == if end < @literals.size or _tried == 0 { end } else { wrapped_end }
     invariant every at in 2..@literals.size {
       if old @resume_at <= at < end or at < wrapped_end {
@@ -378,14 +362,6 @@ pub spec fn Solver.value(self, variable: Int) -> Bool { @truths.get(2 * variable
 
 // The search hasn't started.
 pub spec fn Solver.is_fresh(self) -> Bool { @trail.is_empty() and @phase is :searching }
-
-pub proof fn fresh_solver_lists_all(solver: Solver) {
-  require solver.is_fresh()
-
-  claim every values: Assignment {
-    if solver.is_solved_by(values) { solver.will_list(values) }
-  }
-}
 
 // This solution is still to come.
 pub spec fn Solver.will_list(self, values: Assignment) -> Bool {
