@@ -10,7 +10,7 @@
 2. The default verdict never rests on circular support.
 3. Changing a claim with no attack path to another never alters that other's default label.
 4. An explanation shows only real attacks and real labels, and leaves out no challenge to a claim that isn't defeated.
-5. Every settlement that's listed obeys rule 1, and overturns nothing that the default verdict decided.
+5. Every settlement that's listed obeys rule 1, and overturns nothing that the default verdict decided. A `:total` one leaves nothing undecided.
 6. The search for settlements stays within its budget, and never calls a list complete when one is missing.
 
 ## Other rules

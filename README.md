@@ -69,14 +69,24 @@ The answer is `:all(list)` if there are no others, `:more(list)` if there are mo
 - Adding a claim, rewording it, or changing the attacks that it makes or receives never alters another's default label, if it has no attack path to that other before or after the change (proved.stet).
 - `evaluate` always finishes, and never panics.
 - Each step of an explanation has its claim's true label, and attacks its parent. A step under a decided claim was decided earlier, so no claim appears in its own defense.
+- An explanation leaves out no challenge. A claim's first step has a child for each of its attackers, or an answer if it's defeated. Any other step points back to such a step for the same claim.
+- An answer is the attacker that was accepted in the earliest round, or in a tie, the one that was added first.
+- When `settle` answers `:all`, the list has every settlement that the goal asks for, whatever the size of the debate.
+- `settle` lists at most `max_count` settlements, and exactly that many when it answers `:more`.
+- The search for settlements always ends, and does at most 130 units of work for each step of its budget, plus 100. A unit is roughly one pass of a loop, in Stet's model of cost. This leaves out the pass over the debate that comes before the search, and isn't a limit on memory.
+- `add`, `object_to`, `add_attack` and `remove_attack` make just the change that they name.
+- `ids`, `labeled` and `settled_as` list exactly the claims that they should, each once, in the order that they were added.
 
-The proofs are checked for claims of type Text. The code that labels and explains never sees a claim's content.
+The proofs are checked for the types of claim that this project uses, such as Text. The code that labels, explains and settles never sees a claim's content. Apart from `evaluate`, they don't rule out a panic.
 
 ## What's checked on every call
-Each settlement is checked before it's listed, and one that failed would be a panic. It's proved that those that pass obey both halves of the first rule above, and overturn nothing that the default verdict decided.
+Each settlement is checked before it's listed, and one that failed would be a panic. It's proved that those that pass obey both halves of the first rule above, overturn nothing that the default verdict decided, and leave nothing undecided if the goal is `:total`.
 
 ## What's only tested
-- That the search finds every settlement for its goal, each once, and no others. It's compared with brute force on every debate of up to four claims, and on generated ones of seven.
-- That the search keeps to its budget, and says when it stopped early.
-- That an explanation leaves out no challenge, and its roles, children, back references and outline.
-- `labeled`, `settled_as`, and speed, which is tried on debates of a million claims.
+- That no settlement is listed twice, that each one listed for `:maximal` is maximal, that `:more` means there's another, and the order of the list. The settlements are compared with brute force on every debate of up to four claims, and on generated ones of seven and twelve.
+- That a fair budget is enough. The proofs would allow a search that always ran out of steps.
+- That `explain` finishes, that the earliest round means the shortest defense, and that a claim is only explained once.
+- An explanation's order, roles, depths and outline, and whether a step is circular or just repeated.
+- `get`, and speed, which is tried on debates of a million claims.
+
+Nothing checks how much memory a call takes.
