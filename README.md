@@ -73,7 +73,7 @@ The answer is `:all(list)` if there are no others, `:more(list)` if there are mo
 - An answer is the attacker that was accepted in the earliest round, or in a tie, the one that was added first.
 - When `settle` answers `:all`, the list has every settlement that the goal asks for, whatever the size of the debate.
 - `settle` lists at most `max_count` settlements, and exactly that many when it answers `:more`.
-- The search for settlements always ends, and does at most 130 units of work for each step of its budget, plus 100. A unit is roughly one pass of a loop, in Stet's model of cost. This leaves out the pass over the debate that comes before the search, and isn't a limit on memory.
+- `settle` always finishes, and the settlements that it lists hold at most one label of an undecided claim for every two steps of its budget.
 - `add`, `object_to`, `add_attack` and `remove_attack` make just the change that they name.
 - `ids`, `labeled` and `settled_as` list exactly the claims that they should, each once, in the order that they were added.
 
@@ -84,6 +84,7 @@ Each settlement is checked before it's listed, and one that failed would be a pa
 
 ## What's only tested
 - That no settlement is listed twice, that each one listed for `:maximal` is maximal, that `:more` means there's another, and the order of the list. The settlements are compared with brute force on every debate of up to four claims, and on generated ones of seven and twelve.
+- That the search's work is in proportion to its budget. Each part of the search is proved to spend steps on what it does, such as visiting a clause, but no proof adds up all of its work.
 - That a fair budget is enough. The proofs would allow a search that always ran out of steps.
 - That `explain` finishes, that the earliest round means the shortest defense, and that a claim is only explained once.
 - An explanation's order, roles, depths and outline, and whether a step is circular or just repeated.

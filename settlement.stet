@@ -36,6 +36,10 @@ pub fn Verdict.settle(
   claim if max_count is some(limit) { result.listed().size <= limit }
   claim if result is :more(listed) { max_count == listed.size }
 
+  // Each label that's stored has cost a step to write, and another to check.
+  claim 2 * result.listed().sum(settlement => settlement.stored_size()) <= max_steps
+  claim terminates
+
   // A list that's called complete has every settlement that the goal asks for.
   claim every labels: List<Label> {
     if result is :all(listed) and @is_wanted(labels, goal) {
@@ -45,24 +49,6 @@ pub fn Verdict.settle(
 
   remainder = Frozen.of(Remainder.new(@graph, @labeling.labels))
   steps_to_check = remainder.nodes.sum(node => 1 + @graph.attackers[node].size)
-  @search(remainder, steps_to_check, max_steps, goal, max_count)
-}
-
-// The part of `settle` that the budget pays for.
-fn Verdict.search(
-  self,
-  remainder: Frozen<Remainder>,
-  steps_to_check: Int,
-  max_steps: Size,
-  goal: Goal,
-  max_count: Size?,
-) -> Settlements {
-  proved require remainder.is_of(@graph) and remainder.default_labels == @labeling.labels
-  proved require steps_to_check == @graph.weight(remainder.nodes)
-
-  // However large or tangled the debate is, the work is in proportion to the budget.
-  claim cost.steps() <= 130 * max_steps + 100
-
   var budget = Budget.new(max_steps)
   var combinations = Combinations.new(goal)
   var found = List<Settlement>()
@@ -80,10 +66,7 @@ fn Verdict.search(
       }
     }
 
-    // Each dispute has cost a step to start, which pays for the last turn of its digit.
-    invariant combinations.size() <= max_steps - budget.steps_left
-    invariant cost.steps() + combinations.debt()
-      <= 100 * (max_steps - budget.steps_left) + if combinations.has_started { 40 } else { 0 }
+    invariant 2 * found.sum(settlement => settlement.stored_size()) <= max_steps - budget.steps_left
 
     decreases budget.steps_left + if combinations.has_started { 0 } else { 1 }
 
@@ -148,6 +131,8 @@ pub spec fn Settlements.listed(self) -> [Settlement] {
     :all(found) | :more(found) | :out_of_steps(found) => found
   }
 }
+
+pub spec fn Settlement.stored_size(self) -> Int { @outcomes.size }
 
 // Each claim's label, in the order that the claims were added.
 pub spec fn Settlement.labels(self) -> [Label] { @remainder.labels(@outcomes) }

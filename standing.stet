@@ -4,7 +4,6 @@ pub module
 
 part explanation, settlement
 
-import cost
 import ./core/attack_graph { AttackGraph }
 import ./core/budget { Budget }
 import ./core/combinations { Combinations }

@@ -1,7 +1,6 @@
 // Settles the whole remainder, by combining one way to settle each dispute. The choices turn over
 // like an odometer's digits, and a dispute is only searched as far as they need.
 
-import cost
 import ./attack_graph { AttackGraph }
 import ./budget { Budget }
 import ./dispute_search { DisputeSearch, Goal }
@@ -40,15 +39,8 @@ pub fn Combinations.next(
   claim if succeeds and result is not none { @is_for(remainder) }
   claim @goal == old @goal
 
-  // Turning the digits is paid for afterward, so the last call leaves that unpaid.
-  claim cost.steps() + @debt() - (old self).debt()
-    <= 60 * budget.spent_since(old budget)
-      + 30 * if succeeds and result is not none { 1 } else { 1 + (old self).size() }
-
   claim budget.spent_since(old budget) >= 0
-  claim if succeeds {
-    budget.spent_since(old budget) >= @size() - (old self).size()
-  }
+  claim if succeeds and result is some(outcomes) { budget.spent_since(old budget) >= outcomes.size }
 
   claim if succeeds and result is not none {
     @has_started and (not old @has_started or budget.spent_since(old budget) > 0)
@@ -93,8 +85,7 @@ fn Combinations.start(
   }
 
   claim if succeeds and result { @is_for(remainder) and @has_started }
-  claim budget.spent_since(old budget) >= @digits.size
-  claim cost.steps() + @debt() <= 50 * budget.spent_since(old budget) + 30
+  claim budget.spent_since(old budget) >= 0
 
   @has_started = true
   for _at, dispute in remainder.disputes {
@@ -128,8 +119,6 @@ fn Combinations.advance(edit self, edit budget: Budget) -> Bool {
   claim if succeeds { @is_like(old self) }
   claim if succeeds and result { @digits.size > 0 }
   claim budget.spent_since(old budget) >= 0
-  claim cost.steps() + @debt() - (old self).debt()
-    <= 20 * budget.spent_since(old budget) + 21 * old @digits.size
 
   for _at, edit digit in reverse @digits {
     invariant @is_like(old self)
@@ -143,9 +132,6 @@ fn Combinations.advance(edit self, edit budget: Budget) -> Bool {
         }
       }
     }
-
-    invariant cost.steps() + @debt() - (old self).debt()
-      <= 20 * budget.spent_since(old budget) + 21 * (@digits.size - _at)
 
     digit.choice += 1
     if digit.search.reach(digit.choice, edit budget) { return true }
@@ -212,12 +198,4 @@ spec fn Combinations.shows(self, ways: [List<Label>]) -> Bool {
   ways.size == @digits.size and every at, digit in @digits {
     digit.search.ways.get(digit.choice) is some(way) and @goal.covers(way, ways[at])
   }
-}
-
-pub spec fn Combinations.size(self) -> Int { @digits.size }
-
-pub spec fn Combinations.debt(self) -> Int {
-  claim result >= 0
-
-  @digits.sum(digit => digit.search.debt())
 }

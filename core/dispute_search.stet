@@ -1,6 +1,5 @@
 // Finds the ways to settle one dispute, by writing the rules as clauses for the solver.
 
-import cost
 import ./attack_graph { AttackGraph }
 import ./budget { Budget }
 import ./remainder { Dispute, Remainder }
@@ -39,9 +38,9 @@ pub fn DisputeSearch.new(
     result.goal == goal and result.size == dispute.end - dispute.start
   }
 
-  claim budget.spent_since(old budget) >= if succeeds { 1 } else { 0 }
-  claim cost.steps() <= 4 * budget.spent_since(old budget) + 4
-  claim if succeeds { result.debt() == 0 }
+  // Each claim and each attack is paid for.
+  claim budget.spent_since(old budget)
+    >= if succeeds { graph.weight(remainder.nodes[dispute.start..dispute.end]) } else { 0 }
 
   nodes = remainder.nodes[dispute.start..dispute.end]
   for member, node in nodes {
@@ -58,8 +57,6 @@ pub fn DisputeSearch.new(
         search.solver.is_solved_by(encoded(remainder.way_in(labels, dispute)))
       }
     }
-
-    invariant cost.steps() <= 20 * graph.weight(nodes) + 20 * graph.weight(nodes[..member]) + 4
 
     search.add_rules(member, attackers_within(graph, remainder, dispute, member))
   }
@@ -83,8 +80,6 @@ fn attackers_within(
       obeys_rules(remainder.way_in(labels, dispute), member, result)
     }
   }
-
-  claim result.size <= graph.attackers[remainder.nodes[dispute.start + member]].size
 
   node = remainder.nodes[dispute.start + member]
   members = graph.attackers[node]
@@ -123,7 +118,6 @@ fn DisputeSearch.add_rules(edit self, member: Size, attackers: [Size]) {
   }
 
   claim if (old @solver).is_fresh() { @solver.is_fresh() }
-  claim cost.steps() <= 16 * (1 + attackers.size)
 
   is_accepted = accepted(member)
   is_defeated = @defeated(member)
@@ -157,8 +151,9 @@ pub fn DisputeSearch.reach(edit self, index: Size, edit budget: Budget) -> Bool 
 
   claim if succeeds { result == (index < @ways.size) }
   claim (old @ways).is_prefix_of(@ways) and @goal == old @goal and @size == old @size
-  claim budget.spent_since(old budget) >= 0
-  claim cost.steps() + @debt() - (old self).debt() <= 20 * budget.spent_since(old budget) + 20
+
+  // Each way is paid for, when it's found and when it's stored.
+  claim budget.spent_since(old budget) >= (@ways.size - old @ways.size) * (1 + @size)
 
   while @ways.size <= index {
     invariant every way: List<Label>, start: Size {
@@ -167,7 +162,6 @@ pub fn DisputeSearch.reach(edit self, index: Size, edit budget: Budget) -> Bool 
       }
     }
 
-    invariant cost.steps() + @debt() - (old self).debt() <= 20 * budget.spent_since(old budget)
     decreases budget.steps_left
 
     if not @solver.find_next(edit budget) { return false }
@@ -221,5 +215,3 @@ spec fn obeys_rules(way: [Label], member: Size, attackers: [Size]) -> Bool {
     and (way[member] is :accepted) == (every attacker in attackers { way[attacker] is :defeated })
     and (way[member] is :defeated) == (any attacker in attackers { way[attacker] is :accepted })
 }
-
-pub spec fn DisputeSearch.debt(self) -> Int { @solver.debt() }

@@ -1,7 +1,6 @@
 // The nodes that the default labeling leaves undecided, grouped into disputes. No attack runs
 // between two disputes, so each can be settled without regard to the others.
 
-import cost
 import graph as graphs
 import ./attack_graph { AttackGraph }
 import ./rules { Label, extends, is_consistent }
@@ -115,8 +114,6 @@ pub fn Remainder.is_settled_by(self, graph: AttackGraph, outcomes: [Label]) -> B
   claim if result {
     outcomes.size == @nodes.size and is_consistent(graph, @labels(outcomes))
   }
-
-  claim cost.steps() <= 2 * graph.weight(@nodes)
 
   outcomes.size == @nodes.size and @nodes.all(node => {
     attackers = graph.attackers[node]

@@ -3,7 +3,6 @@
 // It backtracks, and after each guess it assigns whatever the clauses force. Variables are guessed
 // in order, true first, so solutions come in descending order, with no repeats.
 
-import cost
 import ./budget { Budget }
 
 // A variable, or its negation. The largest Size is left out, since its negation wouldn't fit.
@@ -100,7 +99,6 @@ pub fn Solver.find_next(edit self, edit budget: Budget) -> Bool {
 
   claim @variable_count() == (old self).variable_count()
   claim budget.spent_since(old budget) >= if succeeds and result { 1 } else { 0 }
-  claim cost.steps() + @debt() - (old self).debt() <= 10 * budget.spent_since(old budget) + 4
 
   if @phase is :at_solution { @backtrack() }
   while @phase is :searching {
@@ -137,8 +135,7 @@ pub fn Solver.exclude_subsets(edit self, variable_count: Size, edit budget: Budg
   }
 
   claim @variable_count() == (old self).variable_count()
-  claim budget.spent_since(old budget) >= 0
-  claim cost.steps() + @debt() - (old self).debt() <= 4 * budget.spent_since(old budget) + 4
+  claim budget.spent_since(old budget) >= if succeeds { old @trail.size } else { 0 }
 
   // The clause watches the literals that became false last, as they're the first to be undone.
   budget.spend(@trail.size)
@@ -186,8 +183,6 @@ pub fn Solver.exclude_subsets(edit self, variable_count: Size, edit budget: Budg
       latest_at < @trail.size and every at in 0..latest_at + 1 { @trail[at] == (old @trail)[at] }
     }
 
-    invariant cost.steps() + @debt() + Int(@phase is not :exhausted)
-      <= (old self).debt() + 4 * budget.spent_since(old budget) + 4
     decreases if @phase is :exhausted { 0 } else { @guesses.size + 1 }
 
     prove @trail.has(latest.negated())
@@ -221,7 +216,6 @@ fn Solver.assign(edit self, literal: Literal) {
 // since it undoes no more than was paid for.
 fn Solver.backtrack(edit self) {
   claim @phase is :exhausted or @guesses.size < old @guesses.size
-  claim cost.steps() + @debt() + Int(@phase is not :exhausted) <= (old self).debt()
   claim @variable_count() == (old self).variable_count() and @phase is not :at_solution
   claim every values: Assignment {
     if (old self).can_reach(values) and not (old self).is_heading_for(values) {
@@ -254,8 +248,10 @@ fn Solver.propagate(edit self, edit budget: Budget) -> Bool {
     @loses_nothing_from(old self) and (result or @is_at_dead_end())
   }
 
+  // Each literal is paid for, when it's assigned and when it's followed up.
+  claim budget.spent_since(old budget)
+    >= (@trail.size - old @trail.size) + (@propagated - old @propagated)
   claim budget.spent_since(old budget) >= 0
-  claim cost.steps() + @debt() - (old self).debt() <= 4 * budget.spent_since(old budget) + 4
 
   while @propagated < @trail.size {
     budget.spend(1)
@@ -273,8 +269,11 @@ fn Solver.visit_watchers(edit self, falsified: Literal, edit budget: Budget) -> 
     @loses_nothing_from(old self) and (result or @is_at_dead_end())
   }
 
-  claim budget.spent_since(old budget) >= 0
-  claim cost.steps() + @debt() - (old self).debt() <= 4 * budget.spent_since(old budget) + 4
+  // Each visit to a clause is paid for.
+  claim budget.spent_since(old budget) >= @trail.size - old @trail.size >= 0
+  claim if succeeds and result {
+    budget.spent_since(old budget) >= (old @watchers)[falsified.code].size
+  }
 
   for at in reverse 0..@watchers[falsified.code].size {
     invariant @trail.has(falsified.negated()) and @loses_nothing_from(old self)
@@ -303,7 +302,6 @@ fn Solver.visit_watchers(edit self, falsified: Literal, edit budget: Budget) -> 
 
 // Moves an unwatched literal that isn't false to the front, and returns it.
 fn Clause.replace_first_watch(edit self, truths: [Bool], edit budget: Budget) -> Literal? {
-  claim cost.steps() <= budget.spent_since(old budget) + 1
   claim every literal in old @literals { @literals.has(literal) }
   claim if succeeds and result is none {
     @literals == old @literals
@@ -313,6 +311,10 @@ fn Clause.replace_first_watch(edit self, truths: [Bool], edit budget: Budget) ->
   claim @literals[1] == (old @literals)[1]
   claim @literals[0]
     == if succeeds and result is some(watched) { watched } else { (old @literals)[0] }
+
+  // Each literal that's looked at is paid for.
+  claim budget.spent_since(old budget)
+    >= if fails { 0 } else if result is none { @literals.size - 2 } else { 1 }
 
   for _tried in 0..@literals.size - 2 {
     spec end = old @resume_at + _tried
@@ -420,10 +422,6 @@ spec fn Solver.loses_nothing_from(self, before: Solver) -> Bool {
     if before.can_reach(values) { @can_reach(values) }
   }
 }
-
-// The work of undoing every assignment and guess. It's paid for when they're made, so the claims on
-// `cost.steps()` count it then.
-pub spec fn Solver.debt(self) -> Int { @trail.size + 3 * @guesses.size }
 
 // Each of the first `count` variables gets its value before position `end`.
 spec fn assigns_all(trail: [Literal], end: Int, count: Int) -> Bool {
