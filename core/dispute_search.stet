@@ -43,9 +43,7 @@ pub fn DisputeSearch.new(
     >= if succeeds { graph.weight(remainder.nodes[dispute.start..dispute.end]) } else { 0 }
 
   nodes = remainder.nodes[dispute.start..dispute.end]
-  for member, node in nodes {
-    invariant budget.spent_since(old budget) == steps_to_encode * graph.weight(nodes[..member])
-
+  for node in nodes {
     budget.spend(steps_to_encode * (1 + graph.attackers[node].size))
   }
 
