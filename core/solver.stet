@@ -278,6 +278,9 @@ fn Solver.visit_watchers(edit self, falsified: Literal, edit budget: Budget) -> 
   for at in reverse 0..@watchers[falsified.code].size {
     invariant @trail.has(falsified.negated()) and @loses_nothing_from(old self)
 
+    // The clauses from `at` on have each cost a step.
+    invariant budget.spent_since(old budget) >= (old @watchers)[falsified.code].size - at
+
     budget.spend(1)
     index = @watchers[falsified.code][at]
     edit clause = @clauses[index]
