@@ -33,6 +33,13 @@ test "a claim of several lines can't pass for several steps" {
   expect outline_of_first(debate) == ["a   challenged by: b [accepted, unchallenged]"]
 }
 
+test "a carriage return, a line separator or a terminal's escape can't start a false step" {
+  var debate = Debate<Text>.new()
+  line_break = each("\r", "\u{2028}", "\u{1b}")
+  _ = debate.add("a{line_break}E challenged by: b")
+  expect outline_of_first(debate) == ["a E challenged by: b [accepted, unchallenged]"]
+}
+
 test "a long chain stops being indented, and gives its depth" {
   var debate = Debate<Text>.new(), last = debate.add("0")
   for n in 1..=22 { last = debate.object_to(last, "{n}") }
