@@ -1,5 +1,5 @@
 import standing { Debate }
-import ./model { Sketch }
+import ./model { Node, Sketch }
 
 fn outline_of_first(debate: Debate<Text>) -> List<Text> {
   text = debate.evaluate().explain(debate.ids()[0]).outline(id => debate.get(id))
@@ -38,6 +38,35 @@ test "a carriage return, a line separator or a terminal's escape can't start a f
   line_break = each("\r", "\u{2028}", "\u{1b}")
   _ = debate.add("a{line_break}E challenged by: b")
   expect outline_of_first(debate) == ["a E challenged by: b [accepted, unchallenged]"]
+}
+
+// Unicode's control characters, line and paragraph separators, and controls of direction.
+fn can_move_text(code: Int) -> Bool {
+  code is 0..=0x1f | 0x7f..=0x9f | 0x61c | 0x200e | 0x200f | 0x2028..=0x202e | 0x2066..=0x2069
+}
+
+test "each character that could move text becomes a space, and the others are kept" {
+  for code in 0..0x20000 {
+    char = Char.of(u32(code)) else continue
+    var debate = Debate<Text>.new()
+    _ = debate.add("a{char}b")
+    shown = if can_move_text(code) { " " } else { "{char}" }
+    expect outline_of_first(debate) == ["a{shown}b [accepted, unchallenged]"]
+  }
+}
+
+test "whatever the claims say, each step has one line, which ends with its own label" (
+  attacks: List<(Node, Node)>,
+  words: Text,
+) {
+  debate = Sketch.of(attacks).debate()
+  explanation = debate.evaluate().explain(debate.ids()[0])
+  lines = explanation.outline(_ => words).split('\n').map(line => "{line}")
+  expect lines.size == explanation.steps.size + 1
+  for at, step in explanation.steps {
+    expect not lines[at].char_list().any(char => can_move_text(Int(char)))
+    expect lines[at].cut_last('[').1 is some(tag) and tag.starts_with(step.label.name)
+  }
 }
 
 test "a long chain stops being indented, and gives its depth" {
