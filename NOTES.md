@@ -19,6 +19,6 @@
 - An attack counts once however often it's added, and removing one that isn't there does nothing. A claim may attack itself.
 - Lists of ids, and the challenges under a step, are in the order that the claims were added.
 - A defeated claim is explained by the accepted attacker with the shortest defense. A tie goes to the one that was added first.
-- An outline indents 20 levels, and deeper lines give their depth as a number. A line break in a claim becomes a space.
+- An outline indents 20 levels, and deeper lines give their depth as a number. So that a claim can't forge a step, each line break, other control character (such as a tab or a terminal's escape) and mark of text direction in its words becomes a space. A line ending at their very end is dropped.
 - A larger budget lists the same settlements in the same order, and then goes on.
 - With nothing undecided, the default verdict is the one settlement for every goal, even with a budget of 0.

@@ -139,11 +139,22 @@ pub fn Explanation.outline(self, describe: fn(Id) -> Text) -> Text {
   for step in @steps {
     text.add("  ".repeat(min(step.depth, max_indent)))
     if step.depth > max_indent { text.add("(depth {step.depth}) ") }
-    words = describe(step.id).lines().join(" ")
+    words = on_one_line(describe(step.id))
     text.add("{step.lead_in()}{words} [{step.label.name}{step.remark()}]\n")
   }
 
   text
+}
+
+// A claim's author could otherwise forge a step, with a line break or a terminal's escape. Lines
+// are joined first, so that CR LF becomes a single space.
+fn on_one_line(words: Str) -> Text {
+  var line = ""
+  for char in words.lines().join(" ").chars {
+    line.push_char(if char.is_unsafe_to_print() { ' ' } else { char })
+  }
+
+  line
 }
 
 fn Step.lead_in(self) -> Str {
