@@ -70,6 +70,7 @@ The answer is `:all(list)` if there are no others, `:more(list)` if there are mo
 - `evaluate` always finishes, and never panics.
 - Each step of an explanation has its claim's true label, and attacks its parent. A step under a decided claim was decided earlier, so no claim appears in its own defense.
 - An explanation leaves out no challenge. A claim's first step has a child for each of its attackers, or an answer if it's defeated. Any other step points back to such a step for the same claim.
+- An explanation is one tree, in which each step but the root is a child of an earlier one. No claim is explained twice, and `explain` always finishes.
 - An answer is the attacker that was accepted in the earliest round, or in a tie, the one that was added first.
 - When `settle` answers `:all`, the list has every settlement that the goal asks for, whatever the size of the debate.
 - `settle` lists at most `max_count` settlements, and exactly that many when it answers `:more`.
@@ -86,7 +87,7 @@ Each settlement is checked before it's listed, and one that failed would be a pa
 - That no settlement is listed twice, that each one listed for `:maximal` is maximal, that `:more` means there's another, and the order of the list. The settlements are compared with brute force on every debate of up to four claims, and on generated ones of seven and twelve.
 - That the search's work is in proportion to its budget. Each part of the search is proved to spend steps on what it does, such as visiting a clause, but no proof adds up all of its work.
 - That a fair budget is enough. The proofs would allow a search that always ran out of steps.
-- That `explain` finishes, that the earliest round means the shortest defense, and that a claim is only explained once.
+- That the earliest round means the shortest defense, and that no step has the same child twice.
 - An explanation's order, roles, depths and outline, and whether a step is circular or just repeated.
 - `get`, and speed, which is tried on debates of a million claims.
 

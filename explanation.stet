@@ -32,6 +32,9 @@ pub fn Verdict.explain(self, id: Id) -> Explanation {
   claim result.steps.size > 0 and result.steps[0].id == id
   claim every step in result.steps { @is_truthful(step, result.steps) }
   claim every at in 0..result.steps.size { @is_complete(at, result.steps) }
+  claim every at in 1..result.steps.size { hangs_from_parent(at, result.steps) }
+  claim result.steps[0].parent is none and explains_each_once(result.steps)
+  claim terminates
 
   var steps = List<Step>(), first_steps = Map<Size, Size>(), ancestors = List<Size>()
   var waiting: List<(Size, Size?)> = [(id.index, none)]
@@ -56,6 +59,13 @@ pub fn Verdict.explain(self, id: Id) -> Explanation {
       }
     }
 
+    invariant every at in 1..steps.size { hangs_from_parent(at, steps) }
+    invariant steps.is_empty()
+      or (steps[0].parent is none and every entry in waiting { entry.1 is not none })
+    invariant every at, step in steps {
+      if step.mention is :first { first_steps.get(step.id.index) == at }
+    }
+
     // A reason that isn't shown yet is waiting its turn.
     invariant every at, step in steps {
       if step.mention is :first {
@@ -66,6 +76,8 @@ pub fn Verdict.explain(self, id: Id) -> Explanation {
         }
       }
     }
+
+    decreases (max(@graph.size() - first_steps.size, 0), waiting.size)
 
     at = steps.size
     depth = if parent is some(above) { steps[above].depth + 1 } else { 0 }
@@ -93,17 +105,24 @@ pub fn Verdict.explain(self, id: Id) -> Explanation {
 
     if mention is :first {
       first_steps[node] = at
+      proof pigeonhole_in_range(first_steps.keys(), seen => seen, 0, @graph.size())
       ancestors.push(at)
-      spec was_waiting = waiting
-      for reason in reverse @reasons(node) { waiting.push((reason, at)) }
-      prove every entry in was_waiting { waiting.has(entry) }
-      prove every reason: Size {
-        if @is_reason(reason, node) { waiting.has((reason, at)) }
-      }
+      push_reversed(edit waiting, @reasons(node), at)
     }
   }
 
   Explanation { steps }
+}
+
+// The last entry is taken first, so the nodes will come up in their own order.
+fn push_reversed(edit waiting: List<(Size, Size?)>, nodes: [Size], parent: Size) {
+  claim every entry in old waiting { waiting.has(entry) }
+  claim every node in nodes { waiting.has((node, parent)) }
+  claim every entry in waiting {
+    (old waiting).has(entry) or (nodes.has(entry.0) and entry.1 == parent)
+  }
+
+  for node in reverse nodes { waiting.push((node, parent)) }
 }
 
 // Returns the attackers that a node's label rests on.
@@ -189,6 +208,18 @@ pub spec fn Verdict.is_complete(self, at: Size, steps: [Step]) -> Bool {
   if step.mention is not :first { return true }
   if step.label is :defeated { return not step.children.is_empty() }
   every attacker in @graph.attackers[step.id.index] { step.shows(attacker, steps) }
+}
+
+// The step is a child of an earlier one, so a walk down from the root comes to it.
+pub spec fn hangs_from_parent(at: Size, steps: [Step]) -> Bool {
+  steps.get(at)?.parent is some(above) and above < at and steps[above].children.has(at)
+}
+
+// No claim has two first steps.
+pub spec fn explains_each_once(steps: [Step]) -> Bool {
+  every later, step in steps {
+    every earlier in 0..later { step.mention is not :first or steps[earlier].id != step.id }
+  }
 }
 
 // A step's children come after it, and have it as their parent. If its claim has come up before, it
