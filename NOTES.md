@@ -20,5 +20,6 @@
 - Lists of ids, and the challenges under a step, are in the order that the claims were added.
 - A defeated claim is explained by the accepted attacker with the shortest defense. A tie goes to the one that was added first.
 - An outline indents 20 levels, and deeper lines give their depth as a number. So that a claim can't forge a step, each line break, other control character (such as a tab or a terminal's escape) and mark of text direction in its words becomes a space. A line ending at their very end is dropped.
+- The first settlement listed favors the earliest claims. It accepts the first claim if any settlement does, then the second if it still can, and so on.
 - A larger budget lists the same settlements in the same order, and then goes on.
 - With nothing undecided, the default verdict is the one settlement for every goal, even with a budget of 0.

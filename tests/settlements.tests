@@ -1,5 +1,5 @@
 import random
-import standing { Debate, Goal, Settlement, Settlements }
+import standing { Debate, Goal, Id, Settlement, Settlements }
 import ./model { Node, Sketch, each_sketch, signs }
 
 const plenty = 10_000_000
@@ -31,11 +31,14 @@ test ways {
   "ac ca bd db", :consistent    => "++-- +--+ +?-? -++- --++ -?+? ?+?- ?-?+ ????"
 }
 
+fn accepted_in(way: Str) -> List<Bool> { way.bytes.map(sign => sign == '+') }
+
 fn check_against_model(sketch: Sketch) {
   for goal in Goal.all {
     found = all_of(sketch, goal)
     expect found.sorted() == sketch.settlements(goal).map(labels => signs(labels)).sorted()
     expect goal is not :consistent or found.last() == signs(sketch.default_labels())
+    expect found.all(way => accepted_in(way) <= accepted_in(found[0]))
   }
 }
 
@@ -76,6 +79,25 @@ test "a ring of 24 claims that attack both neighbors has 853 maximal settlements
 
   found = all_of(Sketch { size: 24, attacks }, each(Goal.maximal, Goal.total))
   expect found.size == 853 and Set.of(found).size == 853
+}
+
+// Each comment objects to an earlier one, which often objects back. Some also object to a second.
+fn review(size: Int, seed: u64) -> Debate<Int> {
+  var rng = random.new(seed), debate = Debate<Int>.new(), ids: List<Id> = [debate.add(0)]
+  for n in 1..size {
+    target = ids[rng.below(n)]
+    comment = debate.object_to(target, n)
+    if rng.below(10) < 7 { debate.add_attack(target, comment) }
+    if rng.below(10) < 3 { debate.add_attack(comment, ids[rng.below(n)]) }
+    ids.push(comment)
+  }
+
+  debate
+}
+
+test "a million steps are enough to list twenty settlements of a review with a thousand comments" {
+  verdict = review(1000, u64(each(0..10))).evaluate()
+  expect verdict.settle(1_000_000, each(Goal.all), max_count: 20) is :more(_)
 }
 
 fn least_budget(attacks: Str, goal: Goal) -> Int {
