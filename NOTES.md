@@ -4,6 +4,9 @@
 - **What counts as a way to "settle the remainder"?** It could be any labeling that obeys rule 1, only those that can't be taken further, or only those that leave nothing undecided. The caller chooses. The default is the first, since it includes the other two.
 - **What does the budget count?** The spec doesn't say. It counts steps of work, so that a call gives the same answer on every machine. A caller may also limit how many settlements are listed.
 - **When is the attack path looked for, in rule 3?** A change can create a path or cut one, so the rule is taken to cover a claim that has no path to the other before the change and none after it.
+- **Should the search favor the earliest claims, or finish sooner?** It tries claims in the order that they were added, and undoes only its latest guess. So between an early guess and a late contradiction, it tries every way to settle the standoffs in between. A debate of 49 claims, with no circle of more than three, can use up 100 million steps and list nothing. Trying attackers first would cure that for the first `:consistent` or `:maximal` settlement, but would change which one is first. Curing it for `:total`, and for showing that a `:maximal` list is complete, needs a solver that learns from its dead ends.
+- **Should an `Id` from another debate be refused?** It's only a position, so it's taken for whichever claim has that position here. Refusing it would need each debate to have an identity, from the caller or from a source of random numbers.
+- **Should an outline shorten a claim that comes up again?** It repeats the words, so that each line can be read alone. A claim of 100 KB that answers 5,000 challenges then makes an outline of 500 MB. The alternative is to give just the first step's line number.
 
 ## Rules that must always hold
 1. A claim is accepted exactly when all its attackers are defeated, and defeated exactly when an accepted claim attacks it.

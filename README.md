@@ -47,9 +47,9 @@ demo/main.stet is a longer example, whose claims are records.
 | | `outline(describe)` | Writes the tree as text. |
 | `Settlement` | `label(id)`, `settled_as(label)` | Give any claim's label, or the claims that were undecided by default and now have one. |
 
-An `Id` belongs to the debate that made it. Asking about one that the debate or the verdict doesn't have is a panic, which `has(id)` lets you avoid.
+Use an `Id` only with the debate that made it. It's just a position, so another debate takes it for its own claim at that position, and `has(id)` can't tell. If there's no claim there, `has` and `has_attack` return false, `remove_attack` does nothing, and any other call panics.
 
-**Explanations.** Under an accepted or undecided claim are all its challenges, and under a defeated one is an accepted claim that defeats it. A claim that comes up again points back to its first step, so a tree is never much larger than its debate.
+**Explanations.** Under an accepted or undecided claim are all its challenges, and under a defeated one is an accepted claim that defeats it. A claim that comes up again points back to its first step, so a tree is never much larger than its debate. An outline repeats the claim's words each time, so have `describe` shorten long ones.
 
 **Settlements.** The goal says which to list:
 
@@ -61,7 +61,7 @@ An `Id` belongs to the debate that made it. Asking about one that the debate or 
 
 The answer is `:all(list)` if there are no others, `:more(list)` if there are more than `max_count`, or `:out_of_steps(list)` if the budget ran out, perhaps before any was found.
 
-**Cost.** `evaluate` and `explain` take linear time. A million claims with four million attacks are labeled in about 0.4 s. `settle` makes one pass over the debate, and the rest of its time and memory is in proportion to `max_steps`. A million steps take 10 to 60 ms. One tangled dispute of a thousand claims can be too hard for any practical budget.
+**Cost.** `evaluate` and `explain` take linear time. A million claims with four million attacks are labeled in about 0.4 s. `settle` makes one pass over the debate, and the rest of its time and memory is in proportion to `max_steps`. A million steps take 2 to 90 ms, and up to about 20 MB. They're usually enough for the first twenty settlements of a review with a thousand comments. But the search can take exponential time even on a simple debate. If a plan has thirty objections that are each in a standoff, and then one that attacks itself, 100 million steps don't show that it has no `:total` settlement.
 
 ## What's proved
 - A claim is accepted exactly when all its attackers are defeated, and defeated exactly when an accepted claim attacks it.
@@ -84,11 +84,11 @@ The proofs are checked for the types of claim that this project uses, such as Te
 Each settlement is checked before it's listed, and one that failed would be a panic. It's proved that those that pass obey both halves of the first rule above, overturn nothing that the default verdict decided, and leave nothing undecided if the goal is `:total`.
 
 ## What's only tested
-- That no settlement is listed twice, that each one listed for `:maximal` is maximal, that `:more` means there's another, and the order of the list. The settlements are compared with brute force on every debate of up to four claims, and on generated ones of seven and twelve.
+- That no settlement is listed twice, that each one listed for `:maximal` is maximal, that `:more` means there's another, and which ones come first and last. The settlements are compared with brute force on every debate of up to four claims, and on generated ones of seven and twelve.
 - That the search's work is in proportion to its budget. Each part of the search is proved to spend steps on what it does, such as visiting a clause, but no proof adds up all of its work.
-- That a fair budget is enough. The proofs would allow a search that always ran out of steps.
+- That a fair budget is enough for an ordinary debate. It isn't for every small one, as Cost says. The proofs would allow a search that always ran out of steps, or a check that refused every settlement.
 - That the earliest round means the shortest defense, and that no step has the same child twice.
-- An explanation's order, roles, depths and outline, and whether a step is circular or just repeated.
+- An explanation's order, roles, depths and outline, that a claim's words can't start a line of their own, and whether a step is circular or just repeated.
 - `get`, and speed, which is tried on debates of a million claims.
 
-Nothing checks how much memory a call takes.
+No test or proof checks how much memory a call takes. The figure under Cost was measured by hand.
