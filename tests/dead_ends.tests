@@ -1,0 +1,121 @@
+// Debates with many standoffs, which mustn't multiply the work of getting past a dead end.
+
+import random
+import standing { Debate, Goal, Id, Settlement }
+import ./model { Sketch, signs }
+
+// A sketch in which the claims from `start` up to `end` come `count` times, with all their attacks.
+data Pattern { sketch: Sketch, start: Int, end: Int, count: Int }
+
+// Where a claim of the sketch is in the whole debate, as seen from one of the repeats.
+fn Pattern.place(self, node: Int, repeat: Int) -> Int {
+  if node < @start { return node }
+  node + (@end - @start) * if node < @end { repeat } else { @count - 1 }
+}
+
+// `:by_role` has every repeat's first claim, then every repeat's second, and so on.
+type Order = as_named | reversed | by_role | by_role_reversed | shuffled(u64)
+
+fn orders(shuffles: Int) -> List<Order> {
+  fixed: List<Order> = [:as_named, :reversed, :by_role, :by_role_reversed]
+  fixed + List.filled_by(shuffles, seed => Order.shuffled(u64(seed)))
+}
+
+// Takes items that are listed by role, and returns each once.
+fn Order.arrange<T: Key + Ordered + Plain>(self, by_role: [T]) -> List<T> {
+  var items = Set.of(by_role).keys()
+  if self is :as_named | :reversed { items.sort() }
+  if self is :reversed | :by_role_reversed { items.reverse() }
+  if self is :shuffled(seed) {
+    var rng = random.new(seed)
+    rng.shuffle(edit items)
+  }
+
+  items
+}
+
+// Each settlement is written as signs, in the pattern's order whichever the claims were added in.
+type Answer = all(List<Text>) | more(List<Text>) | out_of_steps
+
+fn Pattern.settle(self, order: Order, goal: Goal, max_count: Size? = none) -> Answer {
+  repeats = List.filled_by(@count, repeat => repeat)
+  roles = List.filled_by(@sketch.size, node => node)
+  nodes = order.arrange(roles.flat_map(node => repeats.map(repeat => @place(node, repeat))))
+  attacks = order.arrange(@sketch.attacks.flat_map(((from, to)) => {
+    repeats.map(repeat => (@place(from, repeat), @place(to, repeat)))
+  }))
+
+  var debate = Debate<Int>.new()
+  for node in nodes { _ = debate.add(node) }
+  ids = debate.ids().sorted_by(id => debate.get(id))
+  for (from, to) in attacks { debate.add_attack(ids[from], ids[to]) }
+
+  max_steps = if @count <= 30 { 1_000_000 } else { 100_000_000 }
+  match debate.evaluate().settle(max_steps, goal, max_count) {
+    :all(found) => :all(signs_of(ids, found))
+    :more(found) => :more(signs_of(ids, found))
+    :out_of_steps(_) => :out_of_steps
+  }
+}
+
+fn signs_of(ids: [Id], found: [Settlement]) -> List<Text> {
+  found.map(settlement => signs(ids.map(id => settlement.label(id))))
+}
+
+// The claim at `objection` and the next attack each other, and are repeated.
+fn with_standoffs(attacks: Str, count: Int, objection: Int = 1) -> Pattern {
+  var sketch = Sketch.parse(attacks)
+  sketch.size = max(sketch.size, objection + 2)
+  sketch.attacks.extend([(objection, objection + 1), (objection + 1, objection)])
+  Pattern { sketch, start: objection, end: objection + 2, count }
+}
+
+// In these, a is the plan, b an objection and c its reply.
+const doubt_from_ring = "da db ef fg ge ed fd gd"
+
+test "a doubt that a ring keeps open leaves one maximal settlement, and no total one" {
+  count = each(30, 300)
+  debate = with_standoffs(doubt_from_ring, count)
+  order = each(orders(20))
+  expect debate.settle(order, :maximal) == :all(["?" + "-+".repeat(count) + "????"])
+  expect debate.settle(order, :total) == :all([])
+}
+
+test "a doubt that a ring keeps open lets no objection be accepted" {
+  debate = with_standoffs(doubt_from_ring, each(30, 300))
+  :more(ways) = debate.settle(each(orders(20)), :consistent, 3) else panic("there are many")
+  expect Set.of(ways).size == 3
+  for way in ways {
+    expect way.starts_with("?") and way.ends_with("????")
+    for repeat in 0..debate.count { expect way[debate.place(1, repeat)] != '+' }
+  }
+}
+
+test "under that doubt, each reply is accepted or left open, and the default verdict comes last" {
+  :all(ways) = with_standoffs(doubt_from_ring, 2).settle(each(orders(200)), :consistent)
+    else panic("there are four")
+  expect ways.sorted() == ["?-+-+????", "?-+??????", "???-+????", "?????????"]
+  expect ways.last() == "?????????"
+}
+
+test "a ring, or a claim that attacks itself, leaves no total settlement" {
+  debate = with_standoffs(each("ba de ef fd da", "ba dd da"), each(30, 300))
+  expect debate.settle(each(orders(20)), :total) == :all([])
+}
+
+// Here b and c come before the standoffs, and c attacks the ring's last claim.
+test "every total settlement accepts the claim that breaks a ring" {
+  debate = with_standoffs("bc cb ch da fg gh hf fa", each(30, 300), objection: 3)
+  :more(ways) = debate.settle(each(orders(20)), :total, 3) else panic("there are many")
+  expect Set.of(ways).size == 3
+  for way in ways {
+    expect way.starts_with("--+") and way.ends_with("+--")
+    for at in 3..way.size - 3 by 2 { expect way[at..at + 2] is "+-" | "-+" }
+  }
+}
+
+test "a side that attacks itself loses every standoff, in the one maximal settlement" {
+  count = each(30, 300)
+  (attacks, only) = each(("ba bb", "+" + "-+".repeat(count)), ("ba cc", "-" + "+-".repeat(count)))
+  expect with_standoffs(attacks, count).settle(each(orders(20)), :maximal) == :all([only])
+}
