@@ -2,7 +2,7 @@
 
 import random
 import standing { Debate, Goal, Id, Settlement }
-import ./model { Sketch, signs }
+import ./model { Node, Sketch, signs }
 
 // A sketch in which the claims from `start` up to `end` come `count` times, with all their attacks.
 data Pattern { sketch: Sketch, start: Int, end: Int, count: Int }
@@ -118,4 +118,37 @@ test "a side that attacks itself loses every standoff, in the one maximal settle
   count = each(30, 300)
   (attacks, only) = each(("ba bb", "+" + "-+".repeat(count)), ("ba cc", "-" + "+-".repeat(count)))
   expect with_standoffs(attacks, count).settle(each(orders(20)), :maximal) == :all([only])
+}
+
+// Claims 0 to 6 are any small debate, 7 and 8 are a standoff, and 9 is a plan that attacks nothing.
+type Side = Int where 7 <= it <= 8
+type Target = Int where 0 <= it <= 9
+
+// No standoff attacks the small debate or another standoff. So each can be settled in just the ways
+// that one alone can, which the model lists.
+test "any small debate is answered rightly with thirty standoffs hung on it, in any order" (
+  attackers: [Node; 7],  // Each claim has one, so that none is decided by default.
+  more_attacks: List<(Node, Target)>,
+  side_attacks: List<(Side, Side)>,
+  order: Order,
+) {
+  var sketch = Sketch { size: 10, attacks: [(7, 8), (8, 7), (7, 9), (0, 9)] }
+  for target, attacker in attackers { sketch.attacks.push((attacker, target)) }
+  for (from, to) in more_attacks { sketch.attacks.push((from, to)) }
+  for (from, to) in side_attacks { sketch.attacks.push((from, to)) }
+
+  goal = each(Goal.all)
+  with_one = sketch.settlements(goal).map(labels => signs(labels))
+  has_choice = Set.of(with_one.map(way => copy way[..7])).size < with_one.size
+  debate = Pattern { sketch, start: 7, end: 9, count: 30 }
+  answer = debate.settle(order, goal, 3)
+  (:all(ways) | :more(ways)) = answer else panic("the budget ran out")
+  expect (answer is :more(_)) == (has_choice or with_one.size > 3)
+  expect Set.of(ways).size == ways.size
+  expect ways.size == if answer is :more(_) { 3 } else { with_one.size }
+  for way in ways {
+    for at in 7..way.size - 1 by 2 {
+      expect with_one.any(small => small[..7] == way[..7] and small[7..9] == way[at..at + 2])
+    }
+  }
 }
