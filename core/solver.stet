@@ -1,9 +1,12 @@
 // Lists every way to give some variables truth values so that each clause has a true literal.
 //
-// It backtracks, and after each guess it assigns whatever the clauses force. Variables are guessed
-// in order, true first, so solutions come in descending order, with no repeats.
+// After each guess it assigns whatever the clauses force, and it learns from each dead end.
+// Variables are guessed in order, true first, so solutions come in descending order, with no
+// repeats.
 
 import ./budget { Budget }
+
+part dead_ends
 
 // A variable, or its negation. The largest Size is left out, since its negation wouldn't fit.
 pub type Literal { code: Size } where code < 1 << 56
@@ -23,18 +26,29 @@ fn Literal.variable(self) -> Size { @code / 2 }
 type Clause { literals: List<Literal>, resume_at: Size = 2 }
   claim @literals.size >= 2 and 2 <= @resume_at < max(@literals.size, 3)
 
+// `at` is its position in the trail. The first guess is of level 1, the second of level 2, and so
+// on.
+type Guess { literal: Literal, at: Size }
+
+// Why a variable has its value. It keeps that value for as long as the first `level` guesses stand.
+// `clause` forced it, unless it's a guess or the other value of one.
+type Cause { level: Size, clause: Size? = none }
+
 type Phase = searching | at_solution | exhausted
 
 pub type Solver {
   clauses: List<Clause> = [],
   watchers: List<List<Size>>,  // For each literal, the clauses that watch it.
   truths: List<Bool>,          // For each literal, whether it's been made true.
+  causes: List<Cause>,         // For each variable. It's stale if that has no value.
   trail: List<Literal> = [],   // The true literals, oldest first.
   propagated: Size = 0,        // How much of the trail has been followed up.
-  guesses: List<Size> = [],    // The trail's positions whose other value is still to be tried.
+  guesses: List<Guess> = [],   // The guesses whose other value is still to be tried.
+  fruitful: Size = 0,          // How many of the guesses, from the first, have led to a solution.
   next_variable: Size = 0,     // All the variables before this one have values.
   phase: Phase = :searching,
 }
+  claim @truths.size == 2 * @causes.size
   // The trail has just the true literals, and no variable twice.
   claim every literal in @trail { literal.code < @truths.size and @truths[literal.code] }
   claim every code, is_true in @truths {
@@ -43,14 +57,19 @@ pub type Solver {
   claim every later in 0..@trail.size {
     every earlier in 0..later { @trail[earlier].variable() != @trail[later].variable() }
   }
-  // Variables are guessed in order, and none is skipped.
+  // Each guess starts a level, and nothing depends on a guess that came after it.
   claim every later in 0..@guesses.size {
-    every earlier in 0..later { @guesses[earlier] < @guesses[later] }
+    every earlier in 0..later { @guesses[earlier].at < @guesses[later].at }
   }
-  claim every at in @guesses {
-    at < @trail.size and assigns_all(@trail, at, @trail[at].variable())
+  claim every count, guess in @guesses {
+    @trail.get(guess.at) == guess.literal
+      and level_in(@causes, guess.literal) == count + 1
+      and every at in 0..guess.at { level_in(@causes, @trail[at]) <= count }
   }
-  claim assigns_all(@trail, @trail.size, @next_variable)
+  claim every literal in @trail { level_in(@causes, literal) <= @guesses.size }
+  // No variable is skipped.
+  claim @next_variable <= @causes.size
+    and every variable in 0..@next_variable { has_value(@truths, variable) }
   claim if @phase is :at_solution { 2 * @next_variable == @truths.size }
   // A clause is only listed under a literal that it watches.
   claim every code, watching in @watchers {
@@ -66,6 +85,7 @@ pub fn Solver.new(variable_count: Size) -> Solver {
   Solver {
     watchers: List.filled(2 * variable_count, List<Size>()),
     truths: List.filled(2 * variable_count, false),
+    causes: List.filled(variable_count, Cause { level: 0 }),
   }
 }
 
@@ -79,6 +99,8 @@ pub fn Solver.add_clause(edit self, take literals: List<Literal>) {
     if (old self).is_solved_by(values) and values.satisfies(old literals) { @is_solved_by(values) }
   }
 
+  claim @stored_size() == (old self).stored_size() + old literals.size
+
   for literal in literals[..2] { @watchers[literal.code].push(@clauses.size) }
   @clauses.push(Clause { literals })
 }
@@ -86,6 +108,32 @@ pub fn Solver.add_clause(edit self, take literals: List<Literal>) {
 pub fn Solver.is_true(self, literal: Literal) -> Bool { @truths[literal.code] }
 
 fn Solver.is_false(self, literal: Literal) -> Bool { @is_true(literal.negated()) }
+
+// How many of the guesses, from the first, it takes to make this literal false.
+fn Solver.level(self, literal: Literal) -> Size {
+  require @is_false(literal)
+
+  claim @refutes(literal, result) and result == level_in(@causes, literal)
+  claim result <= @guesses.size
+
+  @causes[literal.variable()].level
+}
+
+fn Solver.highest_level(self, literals: [Literal]) -> Size {
+  claim every literal in literals { @refutes(literal, result) }
+  claim result == 0 or any literal in literals { level_in(@causes, literal) == result }
+  claim result <= @guesses.size
+
+  var level: Size = 0
+  for _at, literal in literals {
+    invariant every done in 0.._at { @refutes(literals[done], level) }
+    invariant level == 0 or any other in literals { level_in(@causes, other) == level }
+
+    level = max(level, @level(literal))
+  }
+
+  level
+}
 
 // Moves to the next solution, which `is_true` then reads. Returns false if there are no more. After
 // it runs out of steps, the solver can't be used again.
@@ -100,17 +148,22 @@ pub fn Solver.find_next(edit self, edit budget: Budget) -> Bool {
   claim @variable_count() == (old self).variable_count()
   claim budget.spent_since(old budget) >= if succeeds and result { 1 } else { 0 }
 
-  if @phase is :at_solution { @backtrack() }
+  // All that it remembers is paid for.
+  claim budget.spent_since(old budget) >= @stored_size() - (old self).stored_size()
+
+  if @phase is :at_solution { @backtrack(@guesses.size, edit budget) }
   while @phase is :searching {
     invariant every values: Assignment {
       if (old self).will_list(values) { @phase is not :exhausted and @can_reach(values) }
     }
 
+    invariant budget.spent_since(old budget) >= @stored_size() - (old self).stored_size()
+
     decreases budget.steps_left
 
     budget.spend(1)
-    if not @propagate(edit budget) {
-      @backtrack()
+    if @propagate(edit budget) is some(broken) {
+      @leave_dead_end(broken, edit budget)
     } else if 2 * @next_variable == @truths.size {
       @phase = :at_solution
     } else {
@@ -136,11 +189,11 @@ pub fn Solver.exclude_subsets(edit self, variable_count: Size, edit budget: Budg
 
   claim @variable_count() == (old self).variable_count()
   claim budget.spent_since(old budget) >= if succeeds { old @trail.size } else { 0 }
+  claim 2 * budget.spent_since(old budget) >= @stored_size() - (old self).stored_size()
 
   // The clause watches the literals that became false last, as they're the first to be undone.
   budget.spend(@trail.size)
   var literals = List<Literal>()
-  spec var latest_at = 0
   for _at, literal in reverse @trail {
     invariant every done in _at..@trail.size {
       if @trail[done].variable() < variable_count and @trail[done].code % 2 == 1 {
@@ -148,15 +201,10 @@ pub fn Solver.exclude_subsets(edit self, variable_count: Size, edit budget: Budg
       }
     }
 
-    invariant literals.is_empty()
-      or (_at <= latest_at < @trail.size and @trail[latest_at] == literals[0].negated())
-    invariant every other in literals {
-      any done in 0..latest_at + 1 { @trail[done] == other.negated() }
-    }
+    invariant literals.size <= @trail.size - _at
 
     variable = literal.variable()
     if variable < variable_count and literal != Literal.of(variable) {
-      spec latest_at = if literals.is_empty() { _at } else { latest_at }
       literals.push(literal.negated())
     }
   }
@@ -165,88 +213,135 @@ pub fn Solver.exclude_subsets(edit self, variable_count: Size, edit budget: Budg
     if @is_exceeded_by(values, variable_count) { values.satisfies(literals) }
   }
 
-  latest = literals.first() else {
-    @phase = :exhausted
-    return
+  level = @highest_level(literals)
+  proof meeting_it_parts_from_a_guess(self, literals, level)
+  if not literals.is_empty() { @remember(literals) }
+  @backtrack(level, edit budget)
+}
+
+// Adds a clause during the search. A lone literal is doubled, so that there are two to watch.
+fn Solver.remember(edit self, take literals: List<Literal>) {
+  claim every values: Assignment {
+    if (old self).can_reach(values) and values.satisfies(old literals) { @can_reach(values) }
   }
 
-  if literals.size == 1 { literals.push(latest) }
-  spec clause = literals
+  claim @stored_size() == (old self).stored_size() + max(old literals.size, 2)
+
+  if literals.size == 1 { literals.push(literals[0]) }
   prove every values: Assignment {
-    if @is_exceeded_by(values, variable_count) { values.satisfies(clause) }
+    if values.satisfies(old literals) { values.satisfies(literals) }
   }
 
   @add_clause(literals)
-  while @phase is not :exhausted and @is_false(latest) {
-    // While `latest` is false, so is the rest of the new clause.
-    invariant if @trail.has(latest.negated()) {
-      latest_at < @trail.size and every at in 0..latest_at + 1 { @trail[at] == (old @trail)[at] }
-    }
-
-    decreases if @phase is :exhausted { 0 } else { @guesses.size + 1 }
-
-    prove @trail.has(latest.negated())
-
-    @backtrack()
-  }
 }
 
 fn Solver.guess_next_variable(edit self) {
-  claim @loses_nothing_from(old self)
+  claim @loses_nothing_from(old self) and @stored_size() <= (old self).stored_size()
 
-  literal = Literal.of(@next_variable)
+  variable = @next_variable
+  literal = Literal.of(variable)
   if not @is_true(literal) and not @is_false(literal) {
-    @assign(literal)
-    @guesses.push(@trail.size - 1)
+    @guesses.push(Guess { literal, at: @trail.size })
+    @truths[literal.code] = true
+    @causes[variable] = Cause { level: @guesses.size }
+    @trail.push(literal)
   }
 
   @next_variable += 1
 }
 
-fn Solver.assign(edit self, literal: Literal) {
+fn Solver.assign(edit self, literal: Literal, cause: Cause) {
   proved require every other in @trail { other.variable() != literal.variable() }
+  proved require cause.level <= @guesses.size
 
-  claim if (old self).forces(literal) { @loses_nothing_from(old self) }
+  claim every values: Assignment {
+    if (old self).can_reach(values)
+        and (values.makes_true(literal) or values.parts_from(@guesses, cause.level)) {
+      @can_reach(values)
+    }
+  }
+
+  claim @trail.size == old @trail.size + 1
 
   @truths[literal.code] = true
+  @causes[literal.variable()] = cause
   @trail.push(literal)
 }
 
-// Undoes the latest guess and all that followed it, and takes its other value. This spends nothing,
-// since it undoes no more than was paid for.
-fn Solver.backtrack(edit self) {
-  claim @phase is :exhausted or @guesses.size < old @guesses.size
-  claim @variable_count() == (old self).variable_count() and @phase is not :at_solution
+// Takes the other value of this level's guess, once all the solutions under it have been listed.
+fn Solver.backtrack(edit self, level: Size, edit budget: Budget) {
   claim every values: Assignment {
-    if (old self).can_reach(values) and not (old self).is_heading_for(values) {
+    if succeeds and (old self).can_reach(values) and values.parts_from(old @guesses, level) {
       @phase is :searching and @can_reach(values)
     }
   }
 
-  claim @trail.size <= old @trail.size
-  claim every at, literal in @trail {
-    literal == (old @trail)[at] or (at == @trail.size - 1 and literal == (old @trail)[at].negated())
-  }
+  claim if succeeds { @phase is not :at_solution }
+  claim @variable_count() == (old self).variable_count() and budget.spent_since(old budget) >= 0
 
-  at = @guesses.pop() else {
+  if level == 0 {
     @phase = :exhausted
     return
   }
 
-  guess = @trail[at]
-  for literal in @trail[at..] { @truths[literal.code] = false }
-  @trail.truncate(at)
-  @propagated = at
-  @next_variable = guess.variable()
-  @phase = :searching
-  @assign(guess.negated())
+  guess = @guesses[level - 1]
+  @undo(level, edit budget)
+  @fruitful = level - 1
+  @assign(guess.literal.negated(), Cause { level: level - 1 })
 }
 
-// Assigns every literal that's the last hope of some clause. Returns false if a clause has none.
-fn Solver.propagate(edit self, edit budget: Budget) -> Bool {
-  claim if succeeds {
-    @loses_nothing_from(old self) and (result or @is_at_dead_end())
+// Undoes every value of this level or higher. What was learned since about lower levels stays.
+fn Solver.undo(edit self, level: Size, edit budget: Budget) {
+  require 1 <= level <= @guesses.size
+
+  claim every values: Assignment {
+    if (old self).can_reach(values) { @can_reach(values) }
   }
+
+  claim if succeeds {
+    @guesses == (old @guesses)[..level - 1] and @phase is :searching
+  }
+
+  claim budget.spent_since(old budget) >= if succeeds { @trail.size - @propagated } else { 0 }
+  claim budget.spent_since(old budget) >= 0
+
+  // What's undone was paid for when it was assigned, but what stays may be moved many times.
+  start = @guesses[level - 1].at
+  kept = @trail[start..].filter(literal => @causes[literal.variable()].level < level)
+  budget.spend(kept.size)
+  for at in start..@trail.size {
+    invariant every code, is_true in @truths {
+      if is_true { (old @truths)[code] }
+    }
+
+    invariant every done, other in @trail {
+      @truths[other.code] == (done >= at or level_in(@causes, other) < level)
+    }
+
+    invariant @next_variable <= old @next_variable
+    invariant every variable in 0..@next_variable { has_value(@truths, variable) }
+
+    literal = @trail[at]
+    if @causes[literal.variable()].level < level { continue }
+    @truths[literal.code] = false
+    @next_variable = min(@next_variable, literal.variable())
+  }
+
+  @trail.truncate(start)
+  @trail.extend(kept)
+  @guesses.truncate(level - 1)
+  @propagated = start
+  @phase = :searching
+}
+
+// Assigns every literal that's the last hope of some clause. Stops at a clause that has none, and
+// returns its index.
+fn Solver.propagate(edit self, edit budget: Budget) -> Size? {
+  claim if succeeds {
+    @loses_nothing_from(old self) and if result is some(broken) { @is_broken(broken) }
+  }
+
+  claim @stored_size() == (old self).stored_size()
 
   // Each literal is paid for, when it's assigned and when it's followed up.
   claim budget.spent_since(old budget)
@@ -255,28 +350,33 @@ fn Solver.propagate(edit self, edit budget: Budget) -> Bool {
 
   while @propagated < @trail.size {
     budget.spend(1)
-    if not @visit_watchers(@trail[@propagated].negated(), edit budget) { return false }
+    falsified = @trail[@propagated].negated()
+    if @visit_watchers(falsified, edit budget) is some(broken) { return broken }
     @propagated += 1
   }
 
-  true
+  none
 }
 
-fn Solver.visit_watchers(edit self, falsified: Literal, edit budget: Budget) -> Bool {
+fn Solver.visit_watchers(edit self, falsified: Literal, edit budget: Budget) -> Size? {
   proved require @trail.has(falsified.negated())
 
   claim if succeeds {
-    @loses_nothing_from(old self) and (result or @is_at_dead_end())
+    @loses_nothing_from(old self) and if result is some(broken) { @is_broken(broken) }
   }
+
+  claim @stored_size() == (old self).stored_size()
 
   // Each visit to a clause is paid for.
   claim budget.spent_since(old budget) >= @trail.size - old @trail.size >= 0
-  claim if succeeds and result {
+  claim if succeeds and result is none {
     budget.spent_since(old budget) >= (old @watchers)[falsified.code].size
   }
 
   for at in reverse 0..@watchers[falsified.code].size {
     invariant @trail.has(falsified.negated()) and @loses_nothing_from(old self)
+    invariant @stored_size() == (old self).stored_size()
+    invariant budget.spent_since(old budget) >= @trail.size - old @trail.size >= 0
 
     // The clauses from `at` on have each cost a step.
     invariant budget.spent_since(old budget) >= (old @watchers)[falsified.code].size - at
@@ -295,12 +395,29 @@ fn Solver.visit_watchers(edit self, falsified: Literal, edit budget: Budget) -> 
       continue
     }
 
-    proof last_hope_is_forced(self, index)
-    if @is_false(other) { return false }
-    @assign(other)
+    if @is_false(other) { return index }
+    @assign_last_hope(index)
   }
 
-  true
+  none
+}
+
+// Makes a clause's second literal true, when the rest are false.
+fn Solver.assign_last_hope(edit self, index: Size) {
+  proved require index < @clauses.size
+  proved require every other in @trail {
+    other.variable() != @clauses[index].literals[1].variable()
+  }
+
+  claim @loses_nothing_from(old self)
+  claim @trail == old @trail + [@clauses[index].literals[1]]
+
+  literals = @clauses[index].literals
+  last_hope = literals[1]
+  level = max(@level(literals[0]), @highest_level(literals[2..]))
+  prove every literal in literals { literal == last_hope or @refutes(literal, level) }
+  proof last_hope_is_forced(self, literals, last_hope, level)
+  @assign(last_hope, Cause { level, clause: index })
 }
 
 // Moves an unwatched literal that isn't false to the front, and returns it.
@@ -365,6 +482,9 @@ pub spec fn Solver.variable_count(self) -> Int { @truths.size / 2 }
 
 pub spec fn Solver.value(self, variable: Int) -> Bool { @truths.get(2 * variable) else false }
 
+// What can grow as the search goes on. All else has a few items for each variable or clause.
+pub spec fn Solver.stored_size(self) -> Int { @clauses.sum(clause => clause.literals.size) }
+
 // The search hasn't started.
 pub spec fn Solver.is_fresh(self) -> Bool { @trail.is_empty() and @phase is :searching }
 
@@ -393,31 +513,46 @@ spec fn Solver.is_heading_for(self, values: Assignment) -> Bool {
   every literal in @trail { values.makes_true(literal) }
 }
 
-// It's a solution, and if it parts from the trail, it does so at a guess that will be taken back.
+// It's a solution, and where it parts from the trail, it parts from a guess that led there.
 spec fn Solver.can_reach(self, values: Assignment) -> Bool {
-  @is_solved_by(values) and every at, literal in @trail {
-    values.makes_true(literal)
-      or any guess in @guesses { guess <= at and not values.makes_true(@trail[guess]) }
+  @is_solved_by(values) and every literal in @trail {
+    values.makes_true(literal) or values.parts_from(@guesses, level_in(@causes, literal))
   }
 }
 
-spec fn Solver.forces(self, literal: Literal) -> Bool {
-  every values: Assignment {
-    if @is_solved_by(values) and @is_heading_for(values) { values.makes_true(literal) }
+// It makes one of the first `level` guesses false.
+spec fn Assignment.parts_from(self, guesses: [Guess], level: Int) -> Bool {
+  any at, guess in guesses { at < level and not @makes_true(guess.literal) }
+}
+
+// The first `level` guesses make this literal false.
+spec fn Solver.refutes(self, literal: Literal, level: Int) -> Bool {
+  @trail.has(literal.negated()) and level_in(@causes, literal) <= level
+}
+
+spec fn Solver.is_broken(self, index: Size) -> Bool {
+  index < @clauses.size
+    and every literal in @clauses[index].literals { @truths.get(literal.negated().code) == true }
+}
+
+proof fn last_hope_is_forced(solver: Solver, clause: [Literal], last_hope: Literal, level: Size) {
+  require every literal in clause { literal == last_hope or solver.refutes(literal, level) }
+
+  claim every values: Assignment {
+    if solver.can_reach(values) and values.satisfies(clause) {
+      values.makes_true(last_hope) or values.parts_from(solver.guesses, level)
+    }
   }
 }
 
-proof fn last_hope_is_forced(solver: Solver, index: Size) {
-  require index < solver.clauses.size
-  require every at, literal in solver.clauses[index].literals {
-    at == 1 or solver.truths.get(literal.negated().code) == true
+proof fn meeting_it_parts_from_a_guess(solver: Solver, clause: [Literal], level: Size) {
+  require every literal in clause { solver.refutes(literal, level) }
+
+  claim every values: Assignment {
+    if solver.can_reach(values) and values.satisfies(clause) {
+      values.parts_from(solver.guesses, level)
+    }
   }
-
-  claim solver.forces(solver.clauses[index].literals[1])
-}
-
-spec fn Solver.is_at_dead_end(self) -> Bool {
-  every values: Assignment { not (@is_solved_by(values) and @is_heading_for(values)) }
 }
 
 spec fn Solver.loses_nothing_from(self, before: Solver) -> Bool {
@@ -426,13 +561,12 @@ spec fn Solver.loses_nothing_from(self, before: Solver) -> Bool {
   }
 }
 
-// Each of the first `count` variables gets its value before position `end`.
-spec fn assigns_all(trail: [Literal], end: Int, count: Int) -> Bool {
-  end <= trail.size and every variable in 0..count { is_assigned(trail, end, variable) }
+spec fn level_in(causes: [Cause], literal: Literal) -> Int {
+  causes.get(literal.variable())?.level else 0
 }
 
-spec fn is_assigned(trail: [Literal], end: Int, variable: Int) -> Bool {
-  any at, literal in trail { at < end and literal.variable() == variable }
+spec fn has_value(truths: [Bool], variable: Int) -> Bool {
+  truths.get(2 * variable) == true or truths.get(2 * variable + 1) == true
 }
 
 spec fn Clause.watches_on(self, code: Int) -> Int {

@@ -82,6 +82,22 @@ test "each literal that's passed over in a clause costs a step" {
   expect steps_to_solve(2, [long]) - steps_to_solve(2, [copy long[100..]]) >= 100
 }
 
+// No values of two variables will do, and `others` variables come before them.
+fn steps_to_refute(others: Size) -> Int {
+  var solver = Solver.new(others + 2), budget = Budget.new(1_000_000)
+  (first, second) = (Literal.of(others), Literal.of(others + 1))
+  for a in [first, first.negated()] {
+    for b in [second, second.negated()] { solver.add_clause([a, b]) }
+  }
+
+  expect not solver.find_next(edit budget)
+  1_000_000 - budget.steps_left
+}
+
+test "a variable that has no part in a dead end is only guessed once" {
+  expect steps_to_refute(100) - steps_to_refute(0) == 200
+}
+
 test "excluding subsets costs a step for each variable" {
   var solver = Solver.new(100), budget = Budget.new(1000), allowance = Budget.new(100)
   expect solver.find_next(edit budget)

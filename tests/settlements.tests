@@ -71,6 +71,38 @@ test "sparse debates of twelve claims have the model's settlements" {
   check_against_model(sketch)
 }
 
+fn takes_further(way: Str, other: Str) -> Bool {
+  way != other
+    and List
+      .filled_by(way.size, at => other[at] == '?' or way[at] == other[at])
+      .all(is_kept => is_kept)
+}
+
+// These are too large for the model, and large enough to meet dead ends between their settlements.
+test "the goals agree on debates of thirty claims, whichever end they're added from" {
+  var rng = random.new(each(0..200)), sketch = Sketch { size: 30, attacks: [] }
+  for n in 0..50 {
+    (from, to) = (Int(rng.below(30)), n % 30)
+    sketch.attacks.push((from, to))
+    if rng.below(3) == 0 { sketch.attacks.push((to, from)) }
+  }
+
+  all = all_of(sketch, :consistent)
+  expect Set.of(all).size == all.size and all.last() == signs(sketch.default_labels())
+
+  mirrored = Sketch { size: 30, attacks: sketch.attacks.map(((from, to)) => (29 - from, 29 - to)) }
+  for goal in Goal.all {
+    wanted = all.filter(way => match goal {
+      :consistent => true
+      :maximal => not all.any(other => takes_further(other, way))
+      :total => not way.has('?')
+    })
+
+    found = all_of(mirrored, goal).map(way => way.bytes.reversed().utf8_lossy())
+    expect found.sorted() == wanted.sorted()
+  }
+}
+
 // Its maximal settlements are the ring's maximal independent sets, which the Perrin numbers count.
 test "a ring of 24 claims that attack both neighbors has 853 maximal settlements, each once" {
   attacks = List
@@ -111,7 +143,7 @@ fn least_budget(attacks: Str, goal: Goal) -> Int {
 test least_budget {
   "ab ba", :consistent       => 112
   "ab ba", :maximal          => 102
-  "ab bc ca", :total         => 83
+  "ab bc ca", :total         => 103
   "ab ba cd dc", :consistent => 296
 }
 
