@@ -152,3 +152,38 @@ test "any small debate is answered rightly with thirty standoffs hung on it, in 
     }
   }
 }
+
+// Each of these threads has two standoffs, and a dead end of its own.
+test "thirty threads that only meet at the plan have one maximal settlement" {
+  sketch = Sketch.parse("bc cb de ed ac bd be cd da")
+  answer = Pattern { sketch, start: 1, end: 5, count: 30 }.settle(each(orders(20)), :maximal)
+  expect answer == :all(["+" + "+---".repeat(30)])
+}
+
+// A thread is a standoff and a few more claims, with any attacks among them and a few shared ones.
+fn threads(seed: u64) -> Pattern {
+  var rng = random.new(seed)
+  start = 1 + rng.below(3)
+  size = start + 4 + rng.below(5)
+  var sketch = Sketch { size, attacks: [(start, start + 1), (start + 1, start)] }
+  for target in 0..size {
+    if not (start <= target < start + 2) { sketch.attacks.push((rng.below(size), target)) }
+  }
+
+  for _ in 0..size { sketch.attacks.push((rng.below(size), rng.below(size))) }
+  Pattern { sketch, start, end: size, count: 30 }
+}
+
+test "thirty threads of any one shape get the same answer in every order" {
+  set_time_limit(120s)
+  debate = threads(u64(each(0..300)))
+  goal = each(Goal.all)
+  as_named = debate.settle(:as_named, goal, 3)
+  for order in orders(1) {
+    match debate.settle(order, goal, 3) {
+      :all(ways) => expect as_named is :all(same) and ways.sorted() == same.sorted()
+      :more(ways) => expect as_named is :more(_) and Set.of(ways).size == 3
+      :out_of_steps => panic("the budget ran out")
+    }
+  }
+}
