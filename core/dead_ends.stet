@@ -15,9 +15,14 @@ fn Solver.leave_dead_end(edit self, broken: Size, edit budget: Budget) {
   claim @variable_count() == (old self).variable_count()
   claim budget.spent_since(old budget) >= @stored_size() - (old self).stored_size() >= 0
 
-  budget.spend(@clauses[broken].literals.size)
-  level = @highest_level(@clauses[broken].literals)
-  proof meeting_it_parts_from_a_guess(self, @clauses[broken].literals, level)
+  literals = @clauses[broken].literals
+  budget.spend(literals.size)
+  level = @highest_level(literals)
+  proof meeting_it_parts_from_a_guess(self, literals, level)
+
+  // Guessing these next keeps the search at the trouble. If it went on in order, its lessons would
+  // name the guesses on the way there, and be of no use once any of those changed.
+  for literal in literals { @suspects.push(literal.variable()) }
 
   // If a fruitful guess were only undone, it could be made again, and its solutions listed twice.
   if level <= @fruitful {

@@ -166,8 +166,8 @@ pub fn DisputeSearch.reach(edit self, index: Size, edit budget: Budget) -> Bool 
     budget.spend(@size)
     @ways.push(List.filled_by(@size, member => @label(member)))
 
-    // A way that accepts more comes before any that accepts a subset of it, so the ways that aren't
-    // subsets of earlier ones are exactly the maximal ones.
+    // A way that accepts more defeats at least as much, so it comes before any that accepts a
+    // subset of it. The ways that aren't subsets of earlier ones are then exactly the maximal ones.
     if @goal is :maximal { @solver.exclude_subsets(@size, edit budget) }
   }
 

@@ -1,8 +1,8 @@
 // Lists every way to give some variables truth values so that each clause has a true literal.
 //
-// After each guess it assigns whatever the clauses force, and it learns from each dead end.
-// Variables are guessed in order, true first, so solutions come in descending order, with no
-// repeats.
+// After each guess it assigns whatever the clauses force, and it learns from each dead end. It
+// guesses the variables of its latest dead ends first, and the rest in order. A guess tries true
+// first, so no solution comes twice, or after one whose true variables are a subset of its own.
 
 import ./budget { Budget }
 
@@ -45,6 +45,7 @@ pub type Solver {
   propagated: Size = 0,        // How much of the trail has been followed up.
   guesses: List<Guess> = [],   // The guesses whose other value is still to be tried.
   fruitful: Size = 0,          // How many of the guesses, from the first, have led to a solution.
+  suspects: List<Size> = [],   // Variables from dead ends. The last is the next to be guessed.
   next_variable: Size = 0,     // All the variables before this one have values.
   phase: Phase = :searching,
 }
@@ -238,7 +239,7 @@ fn Solver.remember(edit self, take literals: List<Literal>) {
 fn Solver.guess_next_variable(edit self) {
   claim @loses_nothing_from(old self) and @stored_size() <= (old self).stored_size()
 
-  variable = @next_variable
+  variable = @suspects.pop() else @next_variable
   literal = Literal.of(variable)
   if not @is_true(literal) and not @is_false(literal) {
     @guesses.push(Guess { literal, at: @trail.size })
@@ -247,7 +248,7 @@ fn Solver.guess_next_variable(edit self) {
     @trail.push(literal)
   }
 
-  @next_variable += 1
+  if variable == @next_variable { @next_variable += 1 }
 }
 
 fn Solver.assign(edit self, literal: Literal, cause: Cause) {
@@ -483,7 +484,9 @@ pub spec fn Solver.variable_count(self) -> Int { @truths.size / 2 }
 pub spec fn Solver.value(self, variable: Int) -> Bool { @truths.get(2 * variable) else false }
 
 // What can grow as the search goes on. All else has a few items for each variable or clause.
-pub spec fn Solver.stored_size(self) -> Int { @clauses.sum(clause => clause.literals.size) }
+pub spec fn Solver.stored_size(self) -> Int {
+  @clauses.sum(clause => clause.literals.size) + @suspects.size
+}
 
 // The search hasn't started.
 pub spec fn Solver.is_fresh(self) -> Bool { @trail.is_empty() and @phase is :searching }

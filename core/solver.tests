@@ -21,10 +21,10 @@ fn Solver.values(self) -> List<Bool> {
   List.filled_by(variable_count, variable => @is_true(Literal.of(variable)))
 }
 
-// Tries every assignment, in descending order.
+// Tries every assignment, in ascending order.
 fn solutions_of(formula: Formula) -> List<List<Bool>> {
   var solutions = List<List<Bool>>()
-  for bits in reverse 0..(1 << variable_count) {
+  for bits in 0..(1 << variable_count) {
     values = List.filled_by(variable_count, at => ((bits >> (variable_count - 1 - at)) & 1) == 1)
     holds = formula.all(((first, second, rest)) => {
       ([first, second] + rest).any(((variable, value)) => values[variable] == value)
@@ -36,14 +36,18 @@ fn solutions_of(formula: Formula) -> List<List<Bool>> {
   solutions
 }
 
-test "it lists each solution once, in descending order" (formula: Formula) {
+fn is_subset(a: [Bool], b: [Bool]) -> Bool { List.filled_by(a.size, at => a[at] and b[at]) == a }
+
+test "it lists each solution once, and before its subsets" (formula: Formula) {
   var solver = solver_for(formula), budget = Budget.new(1_000_000), found = List<List<Bool>>()
   while solver.find_next(edit budget) { found.push(solver.values()) }
-  expect found == solutions_of(formula)
+  expect found.sorted() == solutions_of(formula)
+  for at, later in found {
+    expect not found[..at].any(earlier => is_subset(earlier, later))
+  }
+
   expect not solver.find_next(edit budget)
 }
-
-fn is_subset(a: [Bool], b: [Bool]) -> Bool { List.filled_by(a.size, at => a[at] and b[at]) == a }
 
 test "excluding subsets leaves just the largest solutions" (formula: Formula) {
   var solver = solver_for(formula), budget = Budget.new(1_000_000), found = List<List<Bool>>()
@@ -53,7 +57,7 @@ test "excluding subsets leaves just the largest solutions" (formula: Formula) {
   }
 
   all = solutions_of(formula)
-  expect found == all.filter(a => all.all(b => a == b or not is_subset(a, b)))
+  expect found.sorted() == all.filter(a => all.all(b => a == b or not is_subset(a, b)))
 }
 
 test "it stops when its budget is spent" {

@@ -31,14 +31,21 @@ test ways {
   "ac ca bd db", :consistent    => "++-- +--+ +?-? -++- --++ -?+? ?+?- ?-?+ ????"
 }
 
-fn accepted_in(way: Str) -> List<Bool> { way.bytes.map(sign => sign == '+') }
+fn takes_further(way: Str, other: Str) -> Bool {
+  way != other
+    and List
+      .filled_by(way.size, at => other[at] == '?' or way[at] == other[at])
+      .all(is_kept => is_kept)
+}
 
 fn check_against_model(sketch: Sketch) {
   for goal in Goal.all {
     found = all_of(sketch, goal)
     expect found.sorted() == sketch.settlements(goal).map(labels => signs(labels)).sorted()
     expect goal is not :consistent or found.last() == signs(sketch.default_labels())
-    expect found.all(way => accepted_in(way) <= accepted_in(found[0]))
+    for at, later in found {
+      expect not found[..at].any(earlier => takes_further(later, earlier))
+    }
   }
 }
 
@@ -59,6 +66,20 @@ test "larger debates have the model's settlements" (
   check_against_model(contested(one_way, mutual))
 }
 
+fn accepted_in(way: Str) -> List<Bool> { way.bytes.map(sign => sign == '+') }
+
+test "with nothing but standoffs, the first settlement favors the earliest claims" (
+  mutual: List<(Node, Node)>,
+) {
+  found = all_of(contested([], mutual.filter(((a, b)) => a != b)), each(Goal.all))
+  expect found.all(way => accepted_in(way) <= accepted_in(found[0]))
+}
+
+// Accepting a is a dead end, in which c has a part and b has none.
+test "after a dead end, the claims that were in it are tried before earlier ones" {
+  expect ways("aa ac ca bc cb", :maximal) == "--+ ?+-"
+}
+
 test "sparse debates of twelve claims have the model's settlements" {
   set_time_limit(120s)
   var rng = random.new(each(0..20)), sketch = Sketch { size: 12, attacks: [] }
@@ -69,13 +90,6 @@ test "sparse debates of twelve claims have the model's settlements" {
   }
 
   check_against_model(sketch)
-}
-
-fn takes_further(way: Str, other: Str) -> Bool {
-  way != other
-    and List
-      .filled_by(way.size, at => other[at] == '?' or way[at] == other[at])
-      .all(is_kept => is_kept)
 }
 
 // These are too large for the model, and large enough to meet dead ends between their settlements.
