@@ -13,7 +13,9 @@
 3. Changing a claim with no attack path to another never alters that other's default label.
 4. An explanation shows only real attacks and real labels, and leaves out no challenge to a claim that isn't defeated.
 5. Every settlement that's listed obeys rule 1, and overturns nothing that the default verdict decided. A `:total` one leaves nothing undecided.
-6. The search for settlements stays within its budget, and never calls a list complete when one is missing.
+6. The search for settlements never calls a list complete when one is missing.
+7. Its time and memory stay in proportion to its budget, counting anything that it remembers along the way.
+8. Standoffs that have no part in a dead end don't multiply the work of getting past it. In whatever order they're added, a small dead end with 30 of them is answered within a million steps, and with 300 within 100 million.
 
 ## Other rules
 - Claims are never compared, so two with the same content are two claims.

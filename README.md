@@ -61,7 +61,11 @@ Use an `Id` only with the debate that made it. It's just a position, so another 
 
 The answer is `:all(list)` if there are no others, `:more(list)` if there are more than `max_count`, or `:out_of_steps(list)` if the budget ran out, perhaps before any was found.
 
-**Cost.** `evaluate` and `explain` take linear time. A million claims with four million attacks are labeled in about 0.4 s. `settle` makes one pass over the debate, and the rest of its time and memory is in proportion to `max_steps`. A million steps take 2 to 90 ms, and up to about 20 MB. They're usually enough for the first twenty settlements of a review with a thousand comments. But the search can take exponential time even on a simple debate. If a plan has thirty objections that are each in a standoff, and then one that attacks itself, 100 million steps don't show that it has no `:total` settlement.
+**Cost.** `evaluate` and `explain` take linear time. A million claims with four million attacks are labeled in about 0.4 s. `settle` makes one pass over the debate, and the rest of its time and memory is in proportion to `max_steps`. A million steps take 2 to 110 ms, and up to about 30 MB, counting all that the search remembers. They're usually enough for the first twenty settlements of a review with a thousand comments.
+
+The search learns from each dead end, so standoffs (two claims that attack each other) that have no part in it don't multiply the work. A plan with thirty objections in standoffs, and a circular one, is answered within a million steps in whatever order it was added, and one with 300 within 100 million. Where many dead ends bear on the same claim, the work can grow as the square of their number, or rarely faster.
+
+A truly tangled debate can still take exponential time. Say that eleven talks need ten slots. Each booking of a talk in a slot is a claim, which attacks every other booking of that talk or that slot. For each talk, the claim that it's left out attacks itself, and is attacked by its bookings. That's 121 claims, and 100 million steps don't show that they have no `:total` settlement.
 
 ## What's proved
 - A claim is accepted exactly when all its attackers are defeated, and defeated exactly when an accepted claim attacks it.
@@ -84,9 +88,9 @@ The proofs are checked for the types of claim that this project uses, such as Te
 Each settlement is checked before it's listed, and one that failed would be a panic. It's proved that those that pass obey both halves of the first rule above, overturn nothing that the default verdict decided, and leave nothing undecided if the goal is `:total`.
 
 ## What's only tested
-- That no settlement is listed twice, that each one listed for `:maximal` is maximal, that `:more` means there's another, and which ones come first and last. The settlements are compared with brute force on every debate of up to four claims, and on generated ones of seven and twelve.
-- That the search's work is in proportion to its budget. Each part of the search is proved to spend steps on what it does, such as visiting a clause, but no proof adds up all of its work.
-- That a fair budget is enough for an ordinary debate. It isn't for every small one, as Cost says. The proofs would allow a search that always ran out of steps, or a check that refused every settlement.
+- That no settlement is listed twice, that each one listed for `:maximal` is maximal, that `:more` means there's another, and the order that they come in. The settlements are compared with brute force on every debate of up to four claims, and on generated ones of seven and twelve. On debates of thirty, the goals are compared with each other.
+- That the search's work is in proportion to its budget. Each part of the search is proved to spend steps on what it does, such as visiting a clause or remembering a dead end, but no proof adds up all of its work.
+- That a fair budget is enough for an ordinary debate, and for one with many standoffs, which is tried in many orders and in generated shapes. It isn't for every small one, as Cost says. The proofs would allow a search that always ran out of steps, or a check that refused every settlement.
 - That the earliest round means the shortest defense, and that no step has the same child twice.
 - An explanation's order, roles, depths and outline, that a claim's words can't start a line of their own, and whether a step is circular or just repeated.
 - `get`, and speed, which is tried on debates of a million claims.

@@ -69,10 +69,52 @@ fn many_standoffs() {
   check(found is :more([_, _, _]), "three settlements are listed")
 }
 
+// Each objection to a plan is in a standoff, and attacks itself, so each is a dead end to learn
+// from.
+fn many_dead_ends() {
+  var debate = Debate<Int>.new()
+  plan = debate.add(0)
+  for n in 1..size / 2 {
+    objection = debate.object_to(plan, n)
+    debate.add_attack(objection, objection)
+    debate.add_attack(objection, debate.object_to(objection, -n))
+  }
+
+  check(count_settlements(debate, :maximal) == 1, "every reply wins")
+}
+
+// README.md's tangled debate. There's one talk too many, so it has no total settlement.
+fn timetable(slots: Int) -> Debate<Int> {
+  var debate = Debate<Int>.new(), bookings = List<(Int, Int, Id)>()
+  for talk in 0..=slots {
+    left_out = debate.add(talk)
+    debate.add_attack(left_out, left_out)
+    for slot in 0..slots {
+      bookings.push((talk, slot, debate.object_to(left_out, slot)))
+    }
+  }
+
+  for (talk, slot, id) in bookings {
+    for (other_talk, other_slot, other) in bookings {
+      if id != other and (talk == other_talk or slot == other_slot) { debate.add_attack(id, other) }
+    }
+  }
+
+  debate
+}
+
+fn tangle() {
+  check(count_settlements(timetable(5), :total) == 0, "six talks don't fit in five slots")
+  found = timetable(10).evaluate().settle(100_000_000, :total)
+  check(found is :out_of_steps([]), "README.md's example runs out of steps")
+}
+
 fn main() {
   long_chain()
   slow_siege()
   even_ring()
   star()
   many_standoffs()
+  many_dead_ends()
+  tangle()
 }
