@@ -1,16 +1,12 @@
 # Notes
 
 ## Open questions about the spec
-- **What counts as a way to "settle the remainder"?** It could be any labeling that obeys rule 1, only those that can't be taken further, or only those that leave nothing undecided. The caller chooses. The default is the first, since it includes the other two.
-- **What does the budget count?** The spec doesn't say. It counts steps of work, so that a call gives the same answer on every machine. A caller may also limit how many settlements are listed.
-- **When is the attack path looked for, in rule 3?** A change can create a path or cut one, so the rule is taken to cover a claim that has no path to the other before the change and none after it.
-- **Should an `Id` from another debate be refused?** It's only a position, so it's taken for whichever claim has that position here. Refusing it would need each debate to have an identity, from the caller or from a source of random numbers.
-- **Should an outline shorten a claim that comes up again?** It repeats the words, so that each line can be read alone. A claim of 100 KB that answers 5,000 challenges then makes an outline of 500 MB. The alternative is to give just the first step's line number.
+None.
 
 ## Rules that must always hold
 1. A claim is accepted exactly when all its attackers are defeated, and defeated exactly when an accepted claim attacks it.
 2. The default verdict never rests on circular support.
-3. Changing a claim with no attack path to another never alters that other's default label.
+3. Changing a claim with no attack path to another never alters that other's default label. "No attack path" means none before the change and none after it.
 4. An explanation shows only real attacks and real labels, and leaves out no challenge to a claim that isn't defeated.
 5. Every settlement that's listed obeys rule 1, and overturns nothing that the default verdict decided. A `:total` one leaves nothing undecided.
 6. The search for settlements never calls a list complete when one is missing.
@@ -22,10 +18,11 @@
 - A claim can't be removed. To withdraw an objection, remove its attacks.
 - An attack counts once however often it's added, and removing one that isn't there does nothing. A claim may attack itself.
 - Lists of ids, and the challenges under a step, are in the order that the claims were added.
-- A defeated claim is explained by the accepted attacker with the shortest defense. A tie goes to the one that was added first.
+- A defeated claim is explained by the accepted attacker with the shortest defense, which means the fewest levels and not the fewest lines. A tie goes to the one that was added first.
 - An outline indents 20 levels, and deeper lines give their depth as a number. So that a claim can't forge a step, each line break, other control character (such as a tab or a terminal's escape) and mark of text direction in its words becomes a space. A line ending at their very end is dropped.
 - No settlement is listed before one that takes it further, so the first is always maximal.
 - Finishing sooner matters more than favoring the earliest claims. The search tries to accept claims in the order that they were added, but after a dead end it first tries the claims that were in it. If every attack is part of a standoff between two claims, the first settlement accepts the first claim, then the second if it still can, and so on.
 - The same debate, built the same way, gives the same list on every machine.
+- The budget counts steps of work, and not time.
 - A larger budget lists the same settlements in the same order, and then goes on.
 - With nothing undecided, the default verdict is the one settlement for every goal, even with a budget of 0.

@@ -49,7 +49,7 @@ demo/main.stet is a longer example, whose claims are records.
 
 Use an `Id` only with the debate that made it. It's just a position, so another debate takes it for its own claim at that position, and `has(id)` can't tell. If there's no claim there, `has` and `has_attack` return false, `remove_attack` does nothing, and any other call panics.
 
-**Explanations.** Under an accepted or undecided claim are all its challenges, and under a defeated one is an accepted claim that defeats it. A claim that comes up again points back to its first step, so a tree is never much larger than its debate. An outline repeats the claim's words each time, so have `describe` shorten long ones.
+**Explanations.** Under an accepted or undecided claim are all its challenges, and under a defeated one is an accepted claim that defeats it. That's the one with the shortest defense, which means the fewest levels, though it may take more lines than another. A claim that comes up again points back to its first step, so a tree is never much larger than its debate. An outline repeats the claim's words each time, so that each line can be read alone. Have `describe` shorten long ones.
 
 **Settlements.** The goal says which to list:
 
@@ -91,7 +91,7 @@ Each settlement is checked before it's listed, and one that failed would be a pa
 - That no settlement is listed twice, that each one listed for `:maximal` is maximal, that `:more` means there's another, and the order that they come in. The settlements are compared with brute force on every debate of up to four claims, and on generated ones of seven and twelve. On debates of thirty, the goals are compared with each other.
 - That the search's work is in proportion to its budget. Each part of the search is proved to spend steps on what it does, such as visiting a clause or remembering a dead end, but no proof adds up all of its work.
 - That a fair budget is enough for an ordinary debate, and for one with many standoffs, which is tried in many orders and in generated shapes. It isn't for every small one, as Cost says. The proofs would allow a search that always ran out of steps, or a check that refused every settlement.
-- That the earliest round means the shortest defense, and that no step has the same child twice.
+- That the earliest round means the defense with the fewest levels, and that no step has the same child twice.
 - An explanation's order, roles, depths and outline, that a claim's words can't start a line of their own, and whether a step is circular or just repeated.
 - `get`, and speed, which is tried on debates of a million claims.
 

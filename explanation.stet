@@ -25,7 +25,7 @@ pub data Step {
 pub type Explanation { pub readonly steps: List<Step> }
 
 // Under a claim that's accepted or undecided are all its challenges. Under one that's defeated is
-// the attacker that was accepted first, which is the one with the shortest defense.
+// the attacker that was accepted first, which is the one whose defense has the fewest levels.
 pub fn Verdict.explain(self, id: Id) -> Explanation {
   require @has(id)
 
