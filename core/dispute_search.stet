@@ -107,12 +107,7 @@ fn DisputeSearch.defeated(self, member: Size) -> Literal { Literal.of(@size + me
 
 fn DisputeSearch.add_rules(edit self, member: Size, attackers: [Size]) {
   claim every way: List<Label> {
-    if way.size == @size
-        and obeys_rules(way, member, attackers)
-        and @goal.allows(way)
-        and (old @solver).is_solved_by(encoded(way)) {
-      @solver.is_solved_by(encoded(way))
-    }
+    if (old self).should_keep(way, member, attackers) { @solver.is_solved_by(encoded(way)) }
   }
 
   claim if (old @solver).is_fresh() { @solver.is_fresh() }
@@ -125,12 +120,20 @@ fn DisputeSearch.add_rules(edit self, member: Size, attackers: [Size]) {
   // It's accepted exactly when all its attackers are defeated.
   @solver.add_clause([is_accepted] + attackers.map(attacker => @defeated(attacker).negated()))
   for attacker in attackers {
+    invariant every way: List<Label> {
+      if (old self).should_keep(way, member, attackers) { @solver.is_solved_by(encoded(way)) }
+    }
+
     @solver.add_clause([is_accepted.negated(), @defeated(attacker)])
   }
 
   // It's defeated exactly when one of its attackers is accepted.
   @solver.add_clause([is_defeated.negated()] + attackers.map(accepted))
   for attacker in attackers {
+    invariant every way: List<Label> {
+      if (old self).should_keep(way, member, attackers) { @solver.is_solved_by(encoded(way)) }
+    }
+
     @solver.add_clause([is_defeated, accepted(attacker).negated()])
   }
 }
@@ -196,6 +199,14 @@ pub spec fn Goal.covers(self, found: [Label], wanted: [Label]) -> Bool {
 pub spec fn DisputeSearch.will_offer(self, way: [Label], start: Int) -> Bool {
   @solver.will_list(encoded(way))
     or any at, found in @ways { at >= start and @goal.covers(found, way) }
+}
+
+// This way meets the clauses so far, the goal, and the rules for one more member.
+spec fn DisputeSearch.should_keep(self, way: [Label], member: Size, attackers: [Size]) -> Bool {
+  way.size == @size
+    and obeys_rules(way, member, attackers)
+    and @goal.allows(way)
+    and @solver.is_solved_by(encoded(way))
 }
 
 spec fn encoded(way: [Label]) -> Assignment {
