@@ -51,13 +51,11 @@ fn Solver.learn(edit self, broken: Size, level: Size, edit budget: Budget) {
   // The lesson watches the two literals that are the first to be undone.
   var lesson = [last_hope] + others
   if others.find_max_by(literal => @level(literal)) is some(at) { lesson.swap(1, 1 + at) }
-  prove lesson.has(last_hope) and every literal in others { lesson.has(literal) }
-  prove every values: Assignment {
-    if @can_reach(values) { values.satisfies(lesson) }
-  }
 
   proof meeting_it_parts_from_a_guess(self, others, cause.level)
   @undo(level, edit budget)
+
+  // The guesses that are left are enough to make the lesson's other literals false.
   prove every values: Assignment {
     if (old self).can_reach(values) {
       values.makes_true(last_hope) or values.parts_from(@guesses, cause.level)
@@ -138,10 +136,6 @@ fn Solver.blame_all(
   budget.spend(literals.size)
   for _at, literal in literals {
     invariant if (old blame).is_split_by(@causes) { blame.is_split_by(@causes) }
-    invariant every other: Literal {
-      if (old blame).has(other) { blame.has(other) }
-    }
-
     invariant every done in 0.._at {
       literals[done] == except or blame.has(literals[done]) or @refutes(literals[done], 0)
     }

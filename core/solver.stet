@@ -126,13 +126,7 @@ fn Solver.highest_level(self, literals: [Literal]) -> Size {
   claim result <= @guesses.size
 
   var level: Size = 0
-  for _at, literal in literals {
-    invariant every done in 0.._at { @refutes(literals[done], level) }
-    invariant level == 0 or any other in literals { level_in(@causes, other) == level }
-
-    level = max(level, @level(literal))
-  }
-
+  for literal in literals { level = max(level, @level(literal)) }
   level
 }
 
@@ -157,8 +151,6 @@ pub fn Solver.find_next(edit self, edit budget: Budget) -> Bool {
     invariant every values: Assignment {
       if (old self).will_list(values) { @phase is not :exhausted and @can_reach(values) }
     }
-
-    invariant budget.spent_since(old budget) >= @stored_size() - (old self).stored_size()
 
     decreases budget.steps_left
 
@@ -202,8 +194,6 @@ pub fn Solver.exclude_subsets(edit self, variable_count: Size, edit budget: Budg
       }
     }
 
-    invariant literals.size <= @trail.size - _at
-
     variable = literal.variable()
     if variable < variable_count and literal != Literal.of(variable) {
       literals.push(literal.negated())
@@ -229,9 +219,6 @@ fn Solver.remember(edit self, take literals: List<Literal>) {
   claim @stored_size() == (old self).stored_size() + max(old literals.size, 2)
 
   if literals.size == 1 { literals.push(literals[0]) }
-  prove every values: Assignment {
-    if values.satisfies(old literals) { values.satisfies(literals) }
-  }
 
   @add_clause(literals)
 }
@@ -376,8 +363,6 @@ fn Solver.visit_watchers(edit self, falsified: Literal, edit budget: Budget) -> 
 
   for at in reverse 0..@watchers[falsified.code].size {
     invariant @trail.has(falsified.negated()) and @loses_nothing_from(old self)
-    invariant @stored_size() == (old self).stored_size()
-    invariant budget.spent_since(old budget) >= @trail.size - old @trail.size >= 0
 
     // The clauses from `at` on have each cost a step.
     invariant budget.spent_since(old budget) >= (old @watchers)[falsified.code].size - at
@@ -416,7 +401,6 @@ fn Solver.assign_last_hope(edit self, index: Size) {
   literals = @clauses[index].literals
   last_hope = literals[1]
   level = max(@level(literals[0]), @highest_level(literals[2..]))
-  prove every literal in literals { literal == last_hope or @refutes(literal, level) }
   proof last_hope_is_forced(self, literals, last_hope, level)
   @assign(last_hope, Cause { level, clause: index })
 }
