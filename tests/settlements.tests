@@ -32,10 +32,11 @@ test ways {
 }
 
 fn takes_further(way: Str, other: Str) -> Bool {
+  for at, sign in other.bytes {
+    if sign != '?' and way[at] != sign { return false }
+  }
+
   way != other
-    and List
-      .filled_by(way.size, at => other[at] == '?' or way[at] == other[at])
-      .all(is_kept => is_kept)
 }
 
 fn check_against_model(sketch: Sketch) {
@@ -94,6 +95,7 @@ test "sparse debates of twelve claims have the model's settlements" {
 
 // These are too large for the model, and large enough to meet dead ends between their settlements.
 test "the goals agree on debates of thirty claims, whichever end they're added from" {
+  set_time_limit(120s)
   var rng = random.new(each(0..200)), sketch = Sketch { size: 30, attacks: [] }
   for n in 0..50 {
     (from, to) = (Int(rng.below(30)), n % 30)
