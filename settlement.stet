@@ -6,7 +6,7 @@ part of standing
 // - `:consistent` is all of them, down to the default verdict itself, which comes last.
 // - `:maximal` is those that no other settlement takes further. There's always at least one.
 // - `:total` is those that leave nothing undecided. There may be none.
-pub type Goal = dispute_search.Goal
+pub type Goal = questions.Goal
 
 // A label for every claim, which obeys both rules and keeps all that the default verdict decided.
 // The settlements of one search share the default labels, so each only stores the remainder's.
@@ -20,15 +20,20 @@ pub type Settlements =
   | out_of_steps(List<Settlement>)
 
 // There can be exponentially many settlements, and even one can be hard to find. So beyond one pass
-// over the debate, this takes time and memory in proportion to `max_steps` at most. A larger budget
-// lists the same settlements in the same order, and then goes on.
+// over the debate and the suppositions, this takes time and memory in proportion to `max_steps` at
+// most. It lists just the settlements that fit `supposing`. A larger budget lists the same ones in
+// the same order, and then goes on.
 pub fn Verdict.settle(
   self,
   max_steps: Size,
   goal: Goal = :consistent,
   max_count: Size? = none,
+  supposing: [Supposition] = [],
 ) -> Settlements {
+  require supposing.all(supposition => @has(supposition.id()))
+
   claim every settlement in result.listed() { @is_settled_by(settlement) }
+  claim every settlement in result.listed() { are_true_of(supposing, settlement.labels()) }
   claim if goal is :total {
     every settlement in result.listed() { not settlement.labels().has(:undecided) }
   }
@@ -40,9 +45,9 @@ pub fn Verdict.settle(
   claim 2 * result.listed().sum(settlement => settlement.stored_size()) <= max_steps
   claim terminates
 
-  // A list that's called complete has every settlement that the goal asks for.
+  // A list that's called complete has every settlement that fits.
   claim every labels: List<Label> {
-    if result is :all(listed) and @is_wanted(labels, goal) {
+    if result is :all(listed) and @fits(labels, goal, supposing) {
       any settlement in listed { settlement.labels() == labels }
     }
   }
@@ -50,7 +55,6 @@ pub fn Verdict.settle(
   remainder = Frozen.of(Remainder.new(@graph, @labeling.labels))
   steps_to_check = remainder.nodes.sum(node => 1 + @graph.attackers[node].size)
   var budget = Budget.new(max_steps)
-  var combinations = Combinations.new(goal)
   var found = List<Settlement>()
   prove every labels: List<Label> {
     if @is_wanted(labels, goal) { remainder.allows(@graph, labels) }
@@ -58,9 +62,11 @@ pub fn Verdict.settle(
     rules.founded_decisions_stand(@graph, @labeling.labels, @labeling.rounds, labels)
   }
 
+  question = @question(goal, supposing) else return :all(found)
+  var combinations = Combinations.new(question)
   loop {
     invariant every labels: List<Label> {
-      if @is_wanted(labels, goal) {
+      if @fits(labels, goal, supposing) {
         combinations.will_list(@graph, remainder, labels)
           or any settlement in found { settlement.labels() == labels }
       }
@@ -75,8 +81,7 @@ pub fn Verdict.settle(
     if max_count == found.size { return :more(found) }
 
     budget.spend(steps_to_check) catch _ { return :out_of_steps(found) }
-    if not remainder.is_settled_by(@graph, outcomes) { panic("the search broke the rules") }
-    if goal is :total and outcomes.has(:undecided) { panic("the search left a claim undecided") }
+    @check(remainder, question, outcomes)
     prove every labels: List<Label> {
       if @is_wanted(labels, goal)
           and goal.covers(outcomes, remainder.way_in(labels, remainder.whole())) {
@@ -87,6 +92,24 @@ pub fn Verdict.settle(
     }
 
     found.push(Settlement { remainder, outcomes })
+  }
+}
+
+// Panics unless these outcomes answer the question. It trusts nothing about the search.
+fn Verdict.check(self, remainder: Remainder, question: Question, outcomes: [Label]) {
+  proved require remainder.default_labels == @labeling.labels
+
+  claim outcomes.size == remainder.nodes.size
+  claim remainder.allows(@graph, remainder.labels(outcomes))
+  claim question.is_met_by(remainder.labels(outcomes))
+
+  if not remainder.is_settled_by(@graph, outcomes) { panic("the search broke the rules") }
+  if question.goal is :total and outcomes.has(:undecided) {
+    panic("the search left a claim undecided")
+  }
+
+  if not question.pins.all((node, label) => remainder.label(node, outcomes) == label) {
+    panic("the search ignored a supposition")
   }
 }
 

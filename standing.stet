@@ -2,13 +2,13 @@
 
 pub module
 
-part explanation, settlement
+part explanation, settlement, supposition
 
 import ./core/attack_graph { AttackGraph }
 import ./core/budget { Budget }
 import ./core/combinations { Combinations }
-import ./core/dispute_search
 import ./core/grounded
+import ./core/question as questions { Question }
 import ./core/remainder { Remainder, has_no_repeats }
 import ./core/rules
 

@@ -3,19 +3,20 @@
 
 import ./attack_graph { AttackGraph }
 import ./budget { Budget }
-import ./dispute_search { DisputeSearch, Goal }
+import ./dispute_search { DisputeSearch }
+import ./question { Goal, Question }
 import ./remainder { Dispute, Remainder, end_of }
 import ./rules { Label }
 
 type Digit { search: DisputeSearch, choice: Size = 0 }
 
 pub type Combinations {
-  pub readonly goal: Goal,
+  pub readonly question: Question,
   digits: List<Digit> = [],
   pub readonly has_started: Bool = false,
 }
 
-pub fn Combinations.new(goal: Goal) -> Combinations { Combinations { goal } }
+pub fn Combinations.new(take question: Question) -> Combinations { Combinations { question } }
 
 // Returns a label for each of the remainder's nodes. Don't call it again once it has returned none,
 // or run out of steps.
@@ -32,12 +33,12 @@ pub fn Combinations.next(
     if succeeds and (old self).will_list(graph, remainder, labels) {
       result is some(outcomes)
         and (@will_list(graph, remainder, labels)
-          or @goal.covers(outcomes, remainder.way_in(labels, remainder.whole())))
+          or @question.goal.covers(outcomes, remainder.way_in(labels, remainder.whole())))
     }
   }
 
   claim if succeeds and result is not none { @is_for(remainder) }
-  claim @goal == old @goal
+  claim identical(@question, old @question)
 
   claim budget.spent_since(old budget) >= 0
   claim if succeeds and result is some(outcomes) { budget.spent_since(old budget) >= outcomes.size }
@@ -60,7 +61,10 @@ pub fn Combinations.next(
     invariant outcomes.size == end_of(remainder.disputes, _at)
     invariant every labels: List<Label> {
       if @shows(remainder.ways_in(labels)) {
-        @goal.covers(outcomes, remainder.way_in(labels, Dispute { start: 0, end: outcomes.size }))
+        @question.goal.covers(outcomes, remainder.way_in(labels, Dispute {
+          start: 0,
+          end: outcomes.size,
+        }))
       }
     }
 
@@ -79,7 +83,7 @@ fn Combinations.start(
   proved require remainder.is_of(graph) and @digits.is_empty()
 
   claim every labels: List<Label> {
-    if succeeds and remainder.allows(graph, labels) and @goal.allows(labels) {
+    if succeeds and remainder.allows(graph, labels) and @question.is_met_by(labels) {
       result and @can_reach(remainder.ways_in(labels))
     }
   }
@@ -90,16 +94,16 @@ fn Combinations.start(
   @has_started = true
   for _at, dispute in remainder.disputes {
     invariant @digits.size == _at and every done, digit in @digits {
-      digit.choice == 0 and digit.is_for(remainder.disputes[done], @goal)
+      digit.choice == 0 and digit.is_for(remainder.disputes[done], @question.goal)
     }
 
     invariant every labels: List<Label> {
-      if remainder.allows(graph, labels) and @goal.allows(labels) {
+      if remainder.allows(graph, labels) and @question.is_met_by(labels) {
         every done, digit in @digits { digit.search.will_offer(remainder.ways_in(labels)[done], 0) }
       }
     }
 
-    var search = DisputeSearch.new(graph, remainder, dispute, @goal, edit budget)
+    var search = DisputeSearch.new(graph, remainder, dispute, @question, edit budget)
     if not search.reach(0, edit budget) { return false }
     @digits.push(Digit { search })
   }
@@ -146,7 +150,7 @@ fn Combinations.advance(edit self, edit budget: Budget) -> Bool {
 // It's fit for another call of `next`.
 pub spec fn Combinations.is_for(self, remainder: Remainder) -> Bool {
   @digits.size == (if @has_started { remainder.disputes.size } else { 0 })
-    and every at, digit in @digits { digit.is_for(remainder.disputes[at], @goal) }
+    and every at, digit in @digits { digit.is_for(remainder.disputes[at], @question.goal) }
 }
 
 spec fn Digit.is_for(self, dispute: Dispute, goal: Goal) -> Bool {
@@ -172,7 +176,7 @@ pub spec fn Combinations.will_list(
   labels: [Label],
 ) -> Bool {
   if not @has_started {
-    return remainder.allows(graph, labels) and @goal.allows(labels)
+    return remainder.allows(graph, labels) and @question.is_met_by(labels)
   }
 
   @can_reach(remainder.ways_in(labels)) and @offers_later(remainder.ways_in(labels))
@@ -196,6 +200,6 @@ spec fn Digit.offers_later(self, way: [Label]) -> Bool { @search.will_offer(way,
 
 spec fn Combinations.shows(self, ways: [List<Label>]) -> Bool {
   ways.size == @digits.size and every at, digit in @digits {
-    digit.search.ways.get(digit.choice) is some(way) and @goal.covers(way, ways[at])
+    digit.search.ways.get(digit.choice) is some(way) and @question.goal.covers(way, ways[at])
   }
 }

@@ -2,11 +2,10 @@
 
 import ./attack_graph { AttackGraph }
 import ./budget { Budget }
+import ./question { Goal, Question }
 import ./remainder { Dispute, Remainder }
 import ./rules { Label }
 import ./solver { Assignment, Literal, Solver }
-
-pub type Goal = consistent | maximal | total
 
 // A way to settle the dispute has a label for each of its members, which are numbered from 0.
 pub type DisputeSearch {
@@ -22,20 +21,20 @@ pub fn DisputeSearch.new(
   graph: AttackGraph,
   remainder: Remainder,
   dispute: Dispute,
-  goal: Goal,
+  question: Question,
   edit budget: Budget,
 ) -> DisputeSearch {
   proved require remainder.is_of(graph) and remainder.disputes.has(dispute)
 
-  // The clauses rule out nothing that the rules and the goal allow.
+  // The clauses rule out nothing that the rules and the question allow.
   claim every labels: List<Label> {
-    if succeeds and remainder.allows(graph, labels) and goal.allows(labels) {
+    if succeeds and remainder.allows(graph, labels) and question.is_met_by(labels) {
       result.will_offer(remainder.way_in(labels, dispute), 0)
     }
   }
 
   claim if succeeds {
-    result.goal == goal and result.size == dispute.end - dispute.start
+    result.goal == question.goal and result.size == dispute.end - dispute.start
   }
 
   // Each claim and each attack is paid for.
@@ -47,6 +46,7 @@ pub fn DisputeSearch.new(
     budget.spend(steps_to_encode * (1 + graph.attackers[node].size))
   }
 
+  goal = question.goal
   var search = DisputeSearch { goal, size: nodes.size, solver: Solver.new(2 * nodes.size) }
   for member in 0..nodes.size {
     // Each labeling that's wanted meets all the clauses so far.
@@ -57,6 +57,18 @@ pub fn DisputeSearch.new(
     }
 
     search.add_rules(member, attackers_within(graph, remainder, dispute, member))
+  }
+
+  // A settlement that takes another further keeps its accepted and defeated claims. So with those
+  // pinned, the ways that are maximal among the ones that are left are maximal among all.
+  for member, node in nodes {
+    invariant every labels: List<Label> {
+      if remainder.allows(graph, labels) and question.is_met_by(labels) {
+        search.solver.will_list(encoded(remainder.way_in(labels, dispute)))
+      }
+    }
+
+    if question.pins.get(node) is some(label) { search.pin(member, label) }
   }
 
   search
@@ -138,6 +150,23 @@ fn DisputeSearch.add_rules(edit self, member: Size, attackers: [Size]) {
   }
 }
 
+fn DisputeSearch.pin(edit self, member: Size, label: Label) {
+  claim every way: List<Label> {
+    if way.size == @size and way.get(member) == label and (old @solver).will_list(encoded(way)) {
+      @solver.will_list(encoded(way))
+    }
+  }
+
+  match label {
+    :accepted => @solver.assume(accepted(member))
+    :defeated => @solver.assume(@defeated(member))
+    :undecided => {
+      @solver.assume(accepted(member).negated())
+      @solver.assume(@defeated(member).negated())
+    }
+  }
+}
+
 // Says whether `ways` has an item at `index`, searching until it does or there are no more.
 pub fn DisputeSearch.reach(edit self, index: Size, edit budget: Budget) -> Bool {
   // No way is lost, and none that's still to come is denied.
@@ -183,17 +212,6 @@ fn DisputeSearch.label(self, member: Size) -> Label {
 }
 
 // The proofs above are written in these terms.
-
-pub spec fn Goal.allows(self, labels: [Label]) -> Bool {
-  self is not :total or every label in labels { label is not :undecided }
-}
-
-// `found` is `wanted`, or for `:maximal`, accepts every claim that `wanted` accepts.
-pub spec fn Goal.covers(self, found: [Label], wanted: [Label]) -> Bool {
-  found.size == wanted.size and every at, label in wanted {
-    found[at] == label or (self is :maximal and label is not :accepted)
-  }
-}
 
 // One of `ways` from `start` on covers this one, or else the solver has yet to come to it.
 pub spec fn DisputeSearch.will_offer(self, way: [Label], start: Int) -> Bool {

@@ -5,7 +5,8 @@ fn encode_within(steps: Size) {
   graph = AttackGraph.from_targets([[1], [0, 1]])
   remainder = Remainder.new(graph, [:undecided, :undecided])
   var budget = Budget.new(steps)
-  _ = DisputeSearch.new(graph, remainder, remainder.disputes[0], :consistent, edit budget)
+  question = Question { goal: :consistent }
+  _ = DisputeSearch.new(graph, remainder, remainder.disputes[0], question, edit budget)
 }
 
 test "writing the clauses costs ten steps for each claim and each attack" {

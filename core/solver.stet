@@ -106,6 +106,24 @@ pub fn Solver.add_clause(edit self, take literals: List<Literal>) {
   @clauses.push(Clause { literals })
 }
 
+// Rules out each solution in which this literal is false. It goes after the clauses are added, and
+// before the search starts.
+pub fn Solver.assume(edit self, literal: Literal) {
+  require @phase is not :at_solution and @guesses.is_empty()
+
+  claim every values: Assignment {
+    if (old self).will_list(values) and values.makes_true(literal) { @will_list(values) }
+  }
+
+  claim @variable_count() == (old self).variable_count()
+
+  if @is_false(literal) {
+    @phase = :exhausted
+  } else if not @is_true(literal) {
+    @assign(literal, Cause { level: 0 })
+  }
+}
+
 pub fn Solver.is_true(self, literal: Literal) -> Bool { @truths[literal.code] }
 
 fn Solver.is_false(self, literal: Literal) -> Bool { @is_true(literal.negated()) }

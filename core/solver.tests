@@ -6,12 +6,14 @@ type Variable = Int where 0 <= it < variable_count
 type Term = (Variable, Bool)
 type Formula = List<(Term, Term, List<Term>)>
 
+fn literal_of(term: Term) -> Literal {
+  if term.1 { Literal.of(term.0) } else { Literal.of(term.0).negated() }
+}
+
 fn solver_for(formula: Formula) -> Solver {
   var solver = Solver.new(variable_count)
   for (first, second, rest) in formula {
-    solver.add_clause(([first, second] + rest).map(((variable, value)) => {
-      if value { Literal.of(variable) } else { Literal.of(variable).negated() }
-    }))
+    solver.add_clause(([first, second] + rest).map(literal_of))
   }
 
   solver
@@ -107,4 +109,15 @@ test "excluding subsets costs a step for each variable" {
   expect solver.find_next(edit budget)
   solver.exclude_subsets(100, edit allowance)
   expect allowance.steps_left == 0
+}
+
+test "assuming literals leaves just the solutions that have them" (
+  formula: Formula,
+  assumed: List<Term>,
+) {
+  var solver = solver_for(formula), budget = Budget.new(1_000_000), found = List<List<Bool>>()
+  for term in assumed { solver.assume(literal_of(term)) }
+  while solver.find_next(edit budget) { found.push(solver.values()) }
+  expect found.sorted()
+    == solutions_of(formula).filter(values => assumed.all(((at, value)) => values[at] == value))
 }

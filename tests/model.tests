@@ -1,6 +1,6 @@
 // Small debates for the tests, and a slow model that's written from the spec's words.
 
-import standing { Debate, Goal, Id, Label }
+import standing { Debate, Goal, Id, Label, Supposition }
 
 pub type Node = Int where 0 <= it < 7
 
@@ -9,6 +9,11 @@ pub data Sketch { size: Int, attacks: List<(Int, Int)> }
 
 pub fn Sketch.of(attacks: [(Node, Node)]) -> Sketch {
   Sketch { size: 7, attacks: attacks.map(attack => (Int(attack.0), Int(attack.1))) }
+}
+
+// Mutual attacks keep most of the claims undecided, which one-way attacks seldom do.
+pub fn contested(one_way: [(Node, Node)], mutual: [(Node, Node)]) -> Sketch {
+  Sketch.of(mutual.flat_map(((a, b)) => [(a, b), (b, a)]) + one_way)
 }
 
 // Reads a list such as "ab bc d", in which a attacks b, b attacks c, and d stands apart.
@@ -118,6 +123,23 @@ pub fn Sketch.settlements(self, goal: Goal) -> List<List<Label>> {
   })
 }
 
+// A supposition as plain values: a claim's number, and whether it's accepted or else defeated.
+pub type Ruling = (Node, Bool)
+
+pub fn suppose(ids: [Id], rulings: [Ruling]) -> List<Supposition> {
+  rulings.map(((node, is_accepted)) => {
+    if is_accepted { Supposition.accepted(ids[node]) } else { :defeated(ids[node]) }
+  })
+}
+
+// Keeps the settlements that give each supposed claim that label.
+pub fn fitting(settlements: [List<Label>], supposing: [Supposition]) -> List<List<Label>> {
+  settlements.filter(labels => supposing.all(supposition => match supposition {
+    :accepted(id) => labels[id.index] is :accepted
+    :defeated(id) => labels[id.index] is :defeated
+  }))
+}
+
 // Writes + for accepted, - for defeated and ? for undecided.
 pub fn signs(labels: [Label]) -> Text {
   labels
@@ -127,4 +149,12 @@ pub fn signs(labels: [Label]) -> Text {
       :undecided => "?"
     })
     .join("")
+}
+
+pub fn takes_further(way: Str, other: Str) -> Bool {
+  for at, sign in other.bytes {
+    if sign != '?' and way[at] != sign { return false }
+  }
+
+  way != other
 }

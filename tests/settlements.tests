@@ -1,6 +1,6 @@
 import random
 import standing { Debate, Goal, Id, Settlement, Settlements }
-import ./model { Node, Sketch, each_sketch, signs }
+import ./model { Node, Sketch, contested, each_sketch, signs, takes_further }
 
 const plenty = 10_000_000
 
@@ -31,14 +31,6 @@ test ways {
   "ac ca bd db", :consistent    => "++-- +--+ +?-? -++- --++ -?+? ?+?- ?-?+ ????"
 }
 
-fn takes_further(way: Str, other: Str) -> Bool {
-  for at, sign in other.bytes {
-    if sign != '?' and way[at] != sign { return false }
-  }
-
-  way != other
-}
-
 fn check_against_model(sketch: Sketch) {
   for goal in Goal.all {
     found = all_of(sketch, goal)
@@ -53,11 +45,6 @@ fn check_against_model(sketch: Sketch) {
 test "every debate of up to four claims has the model's settlements" {
   set_time_limit(120s)
   for size in 0..=4 { each_sketch(size, check_against_model) }
-}
-
-// Mutual attacks keep most of the claims undecided, which one-way attacks seldom do.
-fn contested(one_way: [(Node, Node)], mutual: [(Node, Node)]) -> Sketch {
-  Sketch.of(mutual.flat_map(((a, b)) => [(a, b), (b, a)]) + one_way)
 }
 
 test "larger debates have the model's settlements" (

@@ -1,0 +1,41 @@
+// Says which settlements a search is for.
+
+import ./rules { Label }
+
+pub type Goal = consistent | maximal | total
+
+// `pins` has the label that a settlement must give to each of some nodes. They're all undecided by
+// default, so checking them costs no more than checking the remainder.
+pub data Question { goal: Goal, pins: Map<Size, Label> = Map() }
+
+// Narrows the question to the settlements that give a node this label. Returns false if it's plain,
+// with no search, that there are none.
+pub fn Question.pin(edit self, default_labels: [Label], node: Size, label: Label) -> Bool {
+  claim @goal == old @goal
+  claim every labels: List<Label> {
+    if rules.extends(labels, default_labels) {
+      (result and @is_met_by(labels)) == ((old self).is_met_by(labels) and labels[node] == label)
+    }
+  }
+
+  if default_labels[node] is not :undecided { return default_labels[node] == label }
+  @pins.get_or_insert(node, label) == label
+}
+
+// The proofs are written in these terms.
+
+// These labels keep to the pins, and leave nothing undecided if the goal is `:total`.
+pub spec fn Question.is_met_by(self, labels: [Label]) -> Bool {
+  @goal.allows(labels) and every node, label in @pins { labels.get(node) == label }
+}
+
+pub spec fn Goal.allows(self, labels: [Label]) -> Bool {
+  self is not :total or every label in labels { label is not :undecided }
+}
+
+// `found` is `wanted`, or for `:maximal`, accepts every claim that `wanted` accepts.
+pub spec fn Goal.covers(self, found: [Label], wanted: [Label]) -> Bool {
+  found.size == wanted.size and every at, label in wanted {
+    found[at] == label or (self is :maximal and label is not :accepted)
+  }
+}
