@@ -4,6 +4,9 @@ pub type Budget { pub readonly steps_left: Size }
 
 pub data OutOfSteps {}
 
+// About what the clauses for one claim or one attack cost, beside a step of the solver.
+pub const steps_to_encode = 10
+
 pub fn Budget.new(steps: Size) -> Budget { Budget { steps_left: steps } }
 
 pub fn Budget.spend(edit self, steps: Size) fails OutOfSteps {

@@ -1,7 +1,7 @@
 // Finds the ways to settle one dispute, by writing the rules as clauses for the solver.
 
 import ./attack_graph { AttackGraph }
-import ./budget { Budget }
+import ./budget { Budget, steps_to_encode }
 import ./question { Goal, Question }
 import ./remainder { Dispute, Remainder }
 import ./rules { Label }
@@ -108,9 +108,6 @@ fn attackers_within(
 
   members
 }
-
-// About what the clauses for one claim or one attack cost, beside a step of the solver.
-const steps_to_encode = 10
 
 // Each member has two variables. Those for being accepted come first, and decide the others.
 fn accepted(member: Size) -> Literal { Literal.of(member) }
