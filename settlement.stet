@@ -53,7 +53,7 @@ pub fn Verdict.settle(
   }
 
   remainder = Frozen.of(Remainder.new(@graph, @labeling.labels))
-  steps_to_check = remainder.nodes.sum(node => 1 + @graph.attackers[node].size)
+  steps_to_check = @steps_to_check(remainder)
   var budget = Budget.new(max_steps)
   var found = List<Settlement>()
   prove every labels: List<Label> {
@@ -93,6 +93,23 @@ pub fn Verdict.settle(
 
     found.push(Settlement { remainder, outcomes })
   }
+}
+
+// Returns a settlement that answers the question, or none if there isn't one.
+fn Verdict.find_witness(
+  self,
+  remainder: Frozen<Remainder>,
+  question: Question,
+  edit budget: Budget,
+) -> Settlement? {
+  outcomes = try find_outcomes(@graph, remainder, question, edit budget)
+  budget.spend(@steps_to_check(remainder))
+  @check(remainder, question, outcomes)
+  Settlement { remainder, outcomes }
+}
+
+fn Verdict.steps_to_check(self, remainder: Remainder) -> Size {
+  remainder.nodes.sum(node => 1 + @graph.attackers[node].size)
 }
 
 // Panics unless these outcomes answer the question. It trusts nothing about the search.

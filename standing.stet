@@ -2,11 +2,12 @@
 
 pub module
 
-part explanation, settlement, supposition
+part explanation, outlook, settlement, supposition
 
 import ./core/attack_graph { AttackGraph }
 import ./core/budget { Budget }
 import ./core/combinations { Combinations }
+import ./core/dispute_search { find_outcomes }
 import ./core/grounded
 import ./core/question as questions { Question }
 import ./core/remainder { Remainder, has_no_repeats }

@@ -1,11 +1,14 @@
 // Finds the ways to settle one dispute, by writing the rules as clauses for the solver.
 
+import ./alliance { find_alliance }
 import ./attack_graph { AttackGraph }
 import ./budget { Budget, steps_to_encode }
 import ./question { Goal, Question }
 import ./remainder { Dispute, Remainder }
-import ./rules { Label }
+import ./rules { Label, is_maximal }
 import ./solver { Assignment, Literal, Solver }
+
+part witness
 
 // A way to settle the dispute has a label for each of its members, which are numbered from 0.
 pub type DisputeSearch {

@@ -228,6 +228,20 @@ pub fn Solver.exclude_subsets(edit self, variable_count: Size, edit budget: Budg
   @backtrack(level, edit budget)
 }
 
+// Adds a clause and takes back every guess, but keeps what was learned. It's for when the first
+// solution won't do, since any that were passed would stay passed.
+pub fn Solver.start_over(edit self, take literals: List<Literal>, edit budget: Budget) {
+  require @phase is :at_solution
+
+  budget.spend(@trail.size + literals.size)
+  if not @guesses.is_empty() { @undo(1, edit budget) }
+  @remember(literals)
+
+  // The clause may watch literals that are false with no guess at all.
+  @propagated = 0
+  @phase = :searching
+}
+
 // Adds a clause during the search. A lone literal is doubled, so that there are two to watch.
 fn Solver.remember(edit self, take literals: List<Literal>) {
   claim every values: Assignment {

@@ -1,0 +1,78 @@
+// Says whether one claim can stand and whether it must, without going through the settlements.
+
+part of standing
+
+// Whether a settlement that fits gives a claim some label. `:possible` has one that does, as a
+// witness, and `:unknown` means that the steps ran out.
+pub type Prospect = possible(Settlement) | ruled_out | unknown
+
+// The prospect of each label, for one claim.
+pub type Outlook {
+  pub readonly accepted: Prospect,
+  pub readonly defeated: Prospect,
+  pub readonly undecided: Prospect,
+}
+
+// How often the settlements that fit accept a claim.
+pub type Summary = always_stands | sometimes_stands | never_stands | nothing_fits | unknown
+
+// Beyond one pass over the debate and the suppositions, this takes time and memory in proportion to
+// `max_steps` at most. A larger budget keeps all that a smaller one found, witnesses too.
+pub fn Verdict.outlook(
+  self,
+  id: Id,
+  max_steps: Size,
+  goal: Goal = :consistent,
+  supposing: [Supposition] = [],
+) -> Outlook {
+  require @has(id), supposing.all(supposition => @has(supposition.id()))
+
+  question = @question(goal, supposing)
+    else return Outlook { accepted: :ruled_out, defeated: :ruled_out, undecided: :ruled_out }
+
+  remainder = Frozen.of(Remainder.new(@graph, @labeling.labels))
+  var budget = Budget.new(max_steps)
+  accepted = @prospect(remainder, question, id, :accepted, edit budget)
+  defeated = @prospect(remainder, question, id, :defeated, edit budget)
+  undecided = @prospect(remainder, question, id, :undecided, edit budget)
+  Outlook { accepted, defeated, undecided }
+}
+
+fn Verdict.prospect(
+  self,
+  remainder: Frozen<Remainder>,
+  take question: Question,
+  id: Id,
+  label: Label,
+  edit budget: Budget,
+) -> Prospect {
+  if question.goal is :total and label is :undecided { return :ruled_out }
+  if not question.pin(@labeling.labels, id.index, label) { return :ruled_out }
+  found = @find_witness(remainder, question, edit budget) catch _ {
+    // If the next label got the steps that are left over, a larger budget could leave it fewer.
+    budget = Budget.new(0)
+    return :unknown
+  }
+
+  if found is some(witness) { :possible(witness) } else { :ruled_out }
+}
+
+pub fn Outlook.of(self, label: Label) -> read Prospect {
+  match label {
+    :accepted => @accepted
+    :defeated => @defeated
+    :undecided => @undecided
+  }
+}
+
+pub fn Outlook.summary(self) -> Summary { sum_up(@accepted, @defeated, @undecided) }
+
+table sum_up(accepted: Prospect, defeated: Prospect, undecided: Prospect) -> Summary {
+  :possible(_) | :ruled_out   | :ruled_out   => :always_stands
+  :possible(_) | :possible(_) | _            => :sometimes_stands
+  :possible(_) | _            | :possible(_) => :sometimes_stands
+  :ruled_out   | :possible(_) | _            => :never_stands
+  :ruled_out   | _            | :possible(_) => :never_stands
+  :ruled_out   | :ruled_out   | :ruled_out   => :nothing_fits
+  _            | _            | _            => :unknown
+}
