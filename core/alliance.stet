@@ -2,56 +2,75 @@
 // none of them is defeated, and each of their attackers is defeated or is attacked by one of them.
 // They could then all be accepted, so a maximal settlement leaves none of them undecided.
 
+import graph as graphs
 import ./attack_graph { AttackGraph }
 import ./budget { Budget, steps_to_encode }
-import ./remainder { Dispute, Remainder }
-import ./rules { Label }
 import ./solver { Literal, Solver }
 
-// Returns the nodes of an alliance that holds its own in this way to settle the dispute, and that
-// the way leaves undecided. No smaller part of it would do. There's none if the way is maximal.
-pub fn find_alliance(
-  graph: AttackGraph,
-  remainder: Remainder,
-  dispute: Dispute,
-  way: [Label],
-  edit budget: Budget,
-) -> List<Size>? {
+// Takes the nodes that a way to settle a dispute leaves undecided, and returns alliances that could
+// take it further. At least one already holds its own. There are none just if the way is maximal.
+pub fn find_alliances(graph: AttackGraph, open: [Size], edit budget: Budget) -> List<List<Size>> {
   claim budget.spent_since(old budget) >= 0
 
-  budget.spend(way.size)
-  open = List
-    .filled_by(way.size, member => member)
-    .filter(member => way[member] is :undecided)
-    .map(member => remainder.nodes[dispute.start + member])
-
-  // A claim that's alone in being undecided attacks itself.
-  if open.size < 2 { return none }
-  var numbers = Map<Size, Size>()
-  for number, node in open {
+  // From here on, a claim is a position in `open`. Its attackers that aren't there are all
+  // defeated.
+  var positions = Map<Size, Size>()
+  for at, node in open {
     budget.spend(steps_to_encode * (1 + graph.attackers[node].size))
-    numbers[node] = number
+    positions[node] = at
   }
 
-  // The solver makes as many variables true as it can, so they're worded to keep the alliance
-  // small.
-  var solver = Solver.new(2 * open.size)
-  solver.add_clause(List.filled_by(open.size, number => outside(number).negated()))
-  for number, node in open {
-    attackers = graph.attackers[node].filter_map(attacker => numbers.get(attacker))
-    solver.add_clause([outside(number), unanswered(number)])
-    solver.add_clause([unanswered(number)] + attackers.map(other => outside(other).negated()))
-    for attacker in attackers {
-      solver.add_clause([outside(number), unanswered(attacker).negated()])
-    }
+  attackers = open.map(node => graph.attackers[node].filter_map(other => positions.get(other)))
+  degrees = open.map(node => graph.attackers[node].size + graph.targets[node].size)
+  var solver = solver_for(attackers)
+  var groups = split(find_allies(edit solver, open.size, edit budget), attackers, degrees)
+
+  // An alliance with a hub in it, such as a plan, may take in a part of each dispute around the
+  // hub, and be one of exponentially many. Those that do without it may rule out far more.
+  partners = groups.filter(group => group.size > 1).join([])
+  if partners.max_by(at => degrees[at]) is some(hub) {
+    solver.start_over(edit budget)
+    solver.assume(ally(hub).negated())
+    groups += split(find_allies(edit solver, open.size, edit budget), attackers, degrees)
   }
 
-  if not solver.find_next(edit budget) { return none }
-  numbers.filter_map((node, number) => if solver.is_true(outside(number)) { none } else { node })
+  groups.map(group => group.map(at => open[at]))
 }
 
-// The claim isn't in the alliance.
-fn outside(number: Size) -> Literal { Literal.of(2 * number) }
+// Its solutions are the alliances that answer all their attackers, including the empty one.
+fn solver_for(attackers: [List<Size>]) -> Solver {
+  var solver = Solver.new(2 * attackers.size)
+  for at, others in attackers {
+    solver.add_clause([ally(at).negated(), answered(at).negated()])
+    solver.add_clause([answered(at).negated()] + others.map(ally))
+    for other in others { solver.add_clause([ally(at).negated(), answered(other)]) }
+  }
 
-// The alliance doesn't have to attack the claim.
-fn unanswered(number: Size) -> Literal { Literal.of(2 * number + 1) }
+  solver
+}
+
+fn ally(at: Size) -> Literal { Literal.of(2 * at) }
+
+fn answered(at: Size) -> Literal { Literal.of(2 * at + 1) }
+
+// No solution has all of the first one's allies and more, so that's only empty if they all are.
+fn find_allies(edit solver: Solver, count: Size, edit budget: Budget) -> List<Size> {
+  if not solver.find_next(edit budget) { panic("the empty alliance was missed") }
+  List.filled_by(count, at => Size(at)).filter(at => solver.is_true(ally(at)))
+}
+
+// Each ally relies on one other to answer each of its attackers, and on a hub only if it must.
+// Returns the groups that rely on each other.
+fn split(allies: [Size], attackers: [List<Size>], degrees: [Int]) -> List<List<Int>> {
+  var is_ally = List.filled(attackers.size, false)
+  for at in allies { is_ally[at] = true }
+  answers = attackers.map(others => others.filter(at => is_ally[at]).min_by(at => degrees[at]))
+
+  var relies_on = List.filled(attackers.size, List<Int>())
+  for at in allies {
+    relies_on[at] = attackers[at].map(other => Int(answers[other] else panic("it has no answer")))
+  }
+
+  groups = graphs.Graph.of_lists(relies_on).strongly_connected_components().to_lists()
+  groups.filter(group => is_ally[group[0]]).map(group => group.sorted())
+}

@@ -1,6 +1,6 @@
 // Finds the ways to settle one dispute, by writing the rules as clauses for the solver.
 
-import ./alliance { find_alliance }
+import ./alliance { find_alliances }
 import ./attack_graph { AttackGraph }
 import ./budget { Budget, steps_to_encode }
 import ./question { Goal, Question }

@@ -90,7 +90,7 @@ pub fn Solver.new(variable_count: Size) -> Solver {
   }
 }
 
-// Other modules add their clauses before the search starts.
+// Other modules add their clauses before the search starts, or after it starts over.
 pub fn Solver.add_clause(edit self, take literals: List<Literal>) {
   require literals.size >= 2
 
@@ -228,16 +228,15 @@ pub fn Solver.exclude_subsets(edit self, variable_count: Size, edit budget: Budg
   @backtrack(level, edit budget)
 }
 
-// Adds a clause and takes back every guess, but keeps what was learned. It's for when the first
-// solution won't do, since any that were passed would stay passed.
-pub fn Solver.start_over(edit self, take literals: List<Literal>, edit budget: Budget) {
+// Takes back every guess, and keeps what was learned, so that more clauses can be added. It's for
+// when the first solution won't do, since any that were passed would stay passed.
+pub fn Solver.start_over(edit self, edit budget: Budget) {
   require @phase is :at_solution
 
-  budget.spend(@trail.size + literals.size)
+  budget.spend(@trail.size)
   if not @guesses.is_empty() { @undo(1, edit budget) }
-  @remember(literals)
 
-  // The clause may watch literals that are false with no guess at all.
+  // A new clause may watch literals that are false with no guess at all.
   @propagated = 0
   @phase = :searching
 }

@@ -1,9 +1,9 @@
 // Finds one settlement that answers a question, or shows that there's none.
 //
 // With a claim pinned as undecided, the solver's way is only maximal among those that leave it so.
-// If some alliance would take it further, the search starts over with a clause that has that
-// alliance accepted wherever it holds its own. The clause names only the alliance and its
-// attackers, so it rules out the same fault whichever way the rest is settled.
+// If some alliances would take it further, the search starts over with a clause for each, which has
+// it accepted wherever it holds its own. The clause names only the alliance and its attackers, so
+// it rules out the same fault whichever way the rest is settled.
 
 part of dispute_search
 
@@ -42,11 +42,10 @@ fn find_way(
   }
 
   var search = DisputeSearch.new(graph, remainder, dispute, question, edit budget)
-  may_fall_short = question.goal is :maximal
-    and remainder.nodes[dispute.start..dispute.end].any(
-      node => question.pins.get(node) == :undecided
-    )
-
+  nodes = remainder.nodes[dispute.start..dispute.end]
+  may_fall_short =
+    question.goal is :maximal and nodes.any(node => question.pins.get(node) == :undecided)
+  var known = Set<List<Size>>()
   loop {
     decreases budget.steps_left
 
@@ -54,15 +53,22 @@ fn find_way(
     budget.spend(search.size)
     way = List.filled_by(search.size, member => search.label(member))
     if not may_fall_short { return way }
-    alliance = find_alliance(graph, remainder, dispute, way, edit budget) else return way
-    clause = search.alliance_clause(graph, remainder, dispute, alliance, edit budget)
-    search.solver.start_over(clause, edit budget)
+    open = nodes.filter(node => way[remainder.slots[node] - dispute.start] is :undecided)
+    alliances = find_alliances(graph, open, edit budget)
+    if alliances.is_empty() { return way }
+
+    search.solver.start_over(edit budget)
+    for alliance in alliances {
+      if not known.add(alliance) { continue }
+      clause = search.clause_for(graph, remainder, dispute, alliance, edit budget)
+      search.solver.add_clause(clause)
+    }
   }
 }
 
 // The alliance's first claim is accepted, unless one of its claims is defeated, or an attacker that
 // it doesn't answer is left standing. This trusts nothing about how the alliance was found.
-fn DisputeSearch.alliance_clause(
+fn DisputeSearch.clause_for(
   self,
   graph: AttackGraph,
   remainder: Remainder,

@@ -1,57 +1,17 @@
 // Debates with many standoffs, which mustn't multiply the work of getting past a dead end.
 
 import random
-import standing { Debate, Goal, Id, Settlement }
+import standing { Goal, Id, Settlement }
 import ./model { Node, Sketch, signs }
-
-// A sketch in which the claims from `start` up to `end` come `count` times, with all their attacks.
-data Pattern { sketch: Sketch, start: Int, end: Int, count: Int }
-
-// Where a claim of the sketch is in the whole debate, as seen from one of the repeats.
-fn Pattern.place(self, node: Int, repeat: Int) -> Int {
-  if node < @start { return node }
-  node + (@end - @start) * if node < @end { repeat } else { @count - 1 }
-}
-
-// `:by_role` has every repeat's first claim, then every repeat's second, and so on.
-type Order = as_named | reversed | by_role | by_role_reversed | shuffled(u64)
-
-fn orders(shuffles: Int) -> List<Order> {
-  fixed: List<Order> = [:as_named, :reversed, :by_role, :by_role_reversed]
-  fixed + List.filled_by(shuffles, seed => Order.shuffled(u64(seed)))
-}
-
-// Takes items that are listed by role, and returns each once.
-fn Order.arrange<T: Key + Ordered + Plain>(self, by_role: [T]) -> List<T> {
-  var items = Set.of(by_role).keys()
-  if self is :as_named | :reversed { items.sort() }
-  if self is :reversed | :by_role_reversed { items.reverse() }
-  if self is :shuffled(seed) {
-    var rng = random.new(seed)
-    rng.shuffle(edit items)
-  }
-
-  items
-}
+import ./patterns { Order, Pattern, orders }
 
 // Each settlement is written as signs, in the pattern's order whichever the claims were added in.
 type Answer = all(List<Text>) | more(List<Text>) | out_of_steps
 
 fn Pattern.settle(self, order: Order, goal: Goal, max_count: Size? = none) -> Answer {
-  repeats = List.filled_by(@count, repeat => repeat)
-  roles = List.filled_by(@sketch.size, node => node)
-  nodes = order.arrange(roles.flat_map(node => repeats.map(repeat => @place(node, repeat))))
-  attacks = order.arrange(@sketch.attacks.flat_map(((from, to)) => {
-    repeats.map(repeat => (@place(from, repeat), @place(to, repeat)))
-  }))
-
-  var debate = Debate<Int>.new()
-  for node in nodes { _ = debate.add(node) }
-  ids = debate.ids().sorted_by(id => debate.get(id))
-  for (from, to) in attacks { debate.add_attack(ids[from], ids[to]) }
-
+  (verdict, ids) = @evaluate(order)
   max_steps = if @count <= 30 { 1_000_000 } else { 100_000_000 }
-  match debate.evaluate().settle(max_steps, goal, max_count) {
+  match verdict.settle(max_steps, goal, max_count) {
     :all(found) => :all(signs_of(ids, found))
     :more(found) => :more(signs_of(ids, found))
     :out_of_steps(_) => :out_of_steps
