@@ -32,7 +32,20 @@ test outlook_of_a {
   "ba cd dc", :consistent, 0         => "no unknown no: unknown"
 }
 
-// The ticket's words, for the prospects of accepted, defeated and undecided.
+test "with nothing undecided, an outlook is free, and no supposition saves a defeated plan" {
+  debate = Sketch.parse("ba").debate()
+  verdict = debate.evaluate()
+  [plan, objection] = debate.ids() else panic("there are two claims")
+  goal = each(Goal.all)
+  outlook = verdict.outlook(plan, 0, goal)
+  expect prospects(debate.ids(), outlook) == ["no", "-+", "no"]
+  expect outlook.summary() is :never_stands
+  expect prospects(debate.ids(), verdict.outlook(plan, 0, goal, [:accepted(objection)]))
+    == ["no", "-+", "no"]
+  expect verdict.outlook(plan, 0, goal, [:defeated(objection)]).summary() is :nothing_fits
+}
+
+// What each summary means, from the prospects of accepted, defeated and undecided.
 fn summary_of(found: [Text]) -> Summary {
   is_possible = found.map(prospect => prospect is not "no" | "unknown")
   is_ruled_out = found.map(prospect => prospect == "no")

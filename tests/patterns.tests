@@ -49,3 +49,27 @@ pub fn Pattern.evaluate(self, order: Order) -> (Verdict, List<Id>) {
   for (from, to) in attacks { debate.add_attack(ids[from], ids[to]) }
   (debate.evaluate(), ids)
 }
+
+// Claim a is a plan, and all the others are repeated.
+pub fn thirty_of(attacks: Str) -> Pattern {
+  sketch = Sketch.parse(attacks)
+  Pattern { sketch, start: 1, end: sketch.size, count: 30 }
+}
+
+// A plan and thirty standoffs, in which each objection attacks the plan.
+pub fn contested_plan() -> Pattern { thirty_of("ba bc cb") }
+
+// Where the contested plan's claims are, counting its standoffs from 0.
+pub fn objection(standoff: Int) -> Int { 1 + 2 * standoff }
+
+pub fn reply(standoff: Int) -> Int { 2 + 2 * standoff }
+
+pub const ring_b = 62
+
+// Adds three claims at the end. A attacks B and the plan, B attacks C, and C attacks A.
+pub fn with_ring(take pattern: Pattern) -> Pattern {
+  a = pattern.sketch.size
+  pattern.sketch.size += 3
+  pattern.sketch.attacks.extend([(a, 0), (a, a + 1), (a + 1, a + 2), (a + 2, a)])
+  pattern
+}
