@@ -1,7 +1,7 @@
-// Asks for the outlook of every comment in some drawn reviews, which is too slow for a plain test.
+// Asks about every comment in some drawn reviews, which is too slow for a plain test.
 
 import random
-import standing { Debate, Goal, Id, Label }
+import standing { Debate, Goal, Id, Label, Supposition }
 
 fn check(holds: Bool, what: Str) {
   if not holds { panic("wrong answer: {what}") }
@@ -20,12 +20,28 @@ fn drawn_review(seed: u64) -> Debate<Int> {
   debate
 }
 
+// Rules on every comment as one settlement does, but for one.
+fn one_wrong_ruling(review: Debate<Int>, goal: Goal) {
+  verdict = review.evaluate()
+  :fits(settlement) = verdict.find_clash(1_000_000, :total) else panic("there's a total settlement")
+  for wrong in verdict.labeled(:undecided).first_items(20) {
+    supposing = review.ids().map(id => {
+      is_accepted = (settlement.label(id) is :accepted) == (id != wrong)
+      if is_accepted { Supposition.accepted(id) } else { :defeated(id) }
+    })
+
+    :clash(clash) = verdict.find_clash(10_000_000, goal, supposing) else panic("there's a clash")
+    check(clash.has(supposing[wrong.index]), "the wrong ruling is in the clash")
+  }
+}
+
 fn main() {
   for seed in 0..3 {
     review = drawn_review(u64(seed))
     verdict = review.evaluate()
     check(verdict.labeled(:undecided).size > 100, "there's much to settle")
     for goal in Goal.all {
+      one_wrong_ruling(review, goal)
       for id in review.ids() {
         outlook = verdict.outlook(id, 100_000_000, goal)
         check(Label.all.all(label => outlook.of(label) is not :unknown), "no label is unknown")
