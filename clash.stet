@@ -17,6 +17,15 @@ pub fn Verdict.find_clash(
 ) -> Fit {
   require supposing.all(supposition => @has(supposition.id()))
 
+  claim if result is :fits(witness) { @is_witness(witness, goal, supposing) }
+  claim if result is :clash(clash) {
+    (every supposition in clash { supposing.has(supposition) })
+      and not @has_fit(goal, clash)
+      and every at in 0..clash.size { @has_fit(goal, without(clash, at)) }
+  }
+
+  claim terminates
+
   remainder = Frozen.of(Remainder.new(@graph, @labeling.labels))
   var budget = Budget.new(max_steps)
   found = @find_fit(remainder, goal, supposing, edit budget) catch _ { return :out_of_steps }
@@ -36,11 +45,31 @@ fn Verdict.find_fit(
   supposing: [Supposition],
   edit budget: Budget,
 ) -> Settlement? {
-  @find_witness(remainder, try @question(goal, supposing), edit budget)
+  proved require @leaves(remainder)
+
+  claim if succeeds { (result is not none) == @has_fit(goal, supposing) }
+  claim if succeeds and result is some(witness) { @is_witness(witness, goal, supposing) }
+
+  prove every labels: List<Label> {
+    if @is_wanted(labels, goal) { rules.extends(labels, @labeling.labels) }
+  } by {
+    rules.founded_decisions_stand(@graph, @labeling.labels, @labeling.rounds, labels)
+  }
+
+  witness = try @find_witness(remainder, try @question(goal, supposing), edit budget)
+  proof rules.extends_to_maximal(@graph, witness.labels())
+  witness
 }
 
 // Leaves out the suppositions that plainly aren't needed for a clash, so that they cost no steps.
 fn Verdict.suspects(self, supposing: [Supposition]) -> List<Supposition> {
+  claim every supposition in result { supposing.has(supposition) }
+  claim every labels: List<Label> {
+    if rules.extends(labels, @labeling.labels) and are_true_of(result, labels) {
+      are_true_of(supposing, labels)
+    }
+  }
+
   var suspects = Set<Supposition>()
   for supposition in supposing {
     by_default = @label(supposition.id())
@@ -63,8 +92,21 @@ fn Verdict.narrow(
   take clash: List<Supposition>,
   edit budget: Budget,
 ) -> List<Supposition> {
+  proved require @leaves(remainder) and not @has_fit(goal, clash)
+
+  claim if succeeds {
+    (every supposition in result { (old clash).has(supposition) })
+      and not @has_fit(goal, result)
+      and every at in 0..result.size { @has_fit(goal, without(result, at)) }
+  }
+
   var needed: Size = 0, stride: Size = 1
   while needed < clash.size {
+    invariant stride >= 1 and not @has_fit(goal, clash)
+    invariant every supposition in clash { (old clash).has(supposition) }
+    invariant needed <= clash.size and every at in 0..needed { @has_fit(goal, without(clash, at)) }
+    decreases 2 * (clash.size - needed) + stride
+
     stride = min(stride, clash.size - needed)
     budget.spend(clash.size - stride)
     fewer = clash[..needed] + clash[needed + stride..]
@@ -79,4 +121,16 @@ fn Verdict.narrow(
   }
 
   clash
+}
+
+pub spec fn Verdict.has_fit(self, goal: Goal, supposing: [Supposition]) -> Bool {
+  any labels: List<Label> { @fits(labels, goal, supposing) }
+}
+
+pub spec fn without(suppositions: [Supposition], at: Int) -> [Supposition] {
+  if 0 <= at < suppositions.size {
+    suppositions[..at] + suppositions[at + 1..]
+  } else {
+    suppositions
+  }
 }

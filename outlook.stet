@@ -27,6 +27,30 @@ pub fn Verdict.outlook(
 ) -> Outlook {
   require @has(id), supposing.all(supposition => @has(supposition.id()))
 
+  // A label is never ruled out when a settlement that fits has it.
+  claim every labels: List<Label> {
+    if @fits(labels, goal, supposing) { result.of(labels[id.index]) is not :ruled_out }
+  }
+
+  claim every label: Label {
+    if result.of(label) is :possible(witness) {
+      @is_witness(witness, goal, supposing) and witness.label(id) == label
+    }
+  }
+
+  // Whatever the budget, a claim that's decided by default can have no other label.
+  claim every label: Label {
+    if @label(id) is not :undecided and label != @label(id) { result.of(label) is :ruled_out }
+  }
+
+  claim terminates
+
+  prove every labels: List<Label> {
+    if @is_wanted(labels, goal) { rules.extends(labels, @labeling.labels) }
+  } by {
+    rules.founded_decisions_stand(@graph, @labeling.labels, @labeling.rounds, labels)
+  }
+
   question = @question(goal, supposing)
     else return Outlook { accepted: :ruled_out, defeated: :ruled_out, undecided: :ruled_out }
 
@@ -46,6 +70,25 @@ fn Verdict.prospect(
   label: Label,
   edit budget: Budget,
 ) -> Prospect {
+  proved require @leaves(remainder) and @has(id)
+
+  claim every labels: List<Label> {
+    if @is_wanted(labels, old question.goal)
+        and rules.extends(labels, @labeling.labels)
+        and (old question).is_met_by(labels)
+        and labels[id.index] == label {
+      result is not :ruled_out
+    }
+  }
+
+  claim if result is :possible(witness) {
+    @is_settled_by(witness)
+      and (old question).is_met_by(witness.labels())
+      and witness.label(id) == label
+  }
+
+  claim if @label(id) is not :undecided and label != @label(id) { result is :ruled_out }
+
   if question.goal is :total and label is :undecided { return :ruled_out }
   if not question.pin(@labeling.labels, id.index, label) { return :ruled_out }
   found = @find_witness(remainder, question, edit budget) catch _ {
@@ -65,7 +108,17 @@ pub fn Outlook.of(self, label: Label) -> read Prospect {
   }
 }
 
-pub fn Outlook.summary(self) -> Summary { sum_up(@accepted, @defeated, @undecided) }
+pub fn Outlook.summary(self) -> Summary {
+  spec can_fall = @defeated is :possible(_) or @undecided is :possible(_)
+  spec cannot_fall = @defeated is :ruled_out and @undecided is :ruled_out
+
+  claim (result is :always_stands) == (@accepted is :possible(_) and cannot_fall)
+  claim (result is :sometimes_stands) == (@accepted is :possible(_) and can_fall)
+  claim (result is :never_stands) == (@accepted is :ruled_out and can_fall)
+  claim (result is :nothing_fits) == (@accepted is :ruled_out and cannot_fall)
+
+  sum_up(@accepted, @defeated, @undecided)
+}
 
 table sum_up(accepted: Prospect, defeated: Prospect, undecided: Prospect) -> Summary {
   :possible(_) | :ruled_out   | :ruled_out   => :always_stands

@@ -102,6 +102,24 @@ fn Verdict.find_witness(
   question: Question,
   edit budget: Budget,
 ) -> Settlement? {
+  proved require @leaves(remainder)
+
+  claim if succeeds and result is some(witness) {
+    @is_settled_by(witness) and question.is_met_by(witness.labels())
+  }
+
+  claim every labels: List<Label> {
+    if succeeds and @is_wanted(labels, question.goal) and question.is_met_by(labels) {
+      result is not none
+    }
+  }
+
+  prove every labels: List<Label> {
+    if @is_wanted(labels, question.goal) { remainder.allows(@graph, labels) }
+  } by {
+    rules.founded_decisions_stand(@graph, @labeling.labels, @labeling.rounds, labels)
+  }
+
   outcomes = try find_outcomes(@graph, remainder, question, edit budget)
   budget.spend(@steps_to_check(remainder))
   @check(remainder, question, outcomes)
@@ -114,7 +132,7 @@ fn Verdict.steps_to_check(self, remainder: Remainder) -> Size {
 
 // Panics unless these outcomes answer the question. It trusts nothing about the search.
 fn Verdict.check(self, remainder: Remainder, question: Question, outcomes: [Label]) {
-  proved require remainder.default_labels == @labeling.labels
+  proved require @leaves(remainder)
 
   claim outcomes.size == remainder.nodes.size
   claim remainder.allows(@graph, remainder.labels(outcomes))
@@ -176,6 +194,11 @@ pub spec fn Settlement.stored_size(self) -> Int { @outcomes.size }
 
 // Each claim's label, in the order that the claims were added.
 pub spec fn Settlement.labels(self) -> [Label] { @remainder.labels(@outcomes) }
+
+// This is the remainder that the verdict leaves undecided.
+spec fn Verdict.leaves(self, remainder: Remainder) -> Bool {
+  remainder.default_labels == @labeling.labels and remainder.is_of(@graph)
+}
 
 // These labels obey both rules, and are what the goal asks for.
 pub spec fn Verdict.is_wanted(self, labels: [Label], goal: Goal) -> Bool {

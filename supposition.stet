@@ -52,3 +52,16 @@ pub spec fn are_true_of(suppositions: [Supposition], labels: [Label]) -> Bool {
 pub spec fn Verdict.fits(self, labels: [Label], goal: Goal, supposing: [Supposition]) -> Bool {
   @is_wanted(labels, goal) and are_true_of(supposing, labels)
 }
+
+// The settlement obeys both rules and the suppositions, and leaves nothing undecided if the goal is
+// `:total`. This is all that it takes to fit, but for being maximal.
+pub spec fn Verdict.is_witness(
+  self,
+  settlement: Settlement,
+  goal: Goal,
+  supposing: [Supposition],
+) -> Bool {
+  @is_settled_by(settlement)
+    and are_true_of(supposing, settlement.labels())
+    and (goal is not :total or not settlement.labels().has(:undecided))
+}

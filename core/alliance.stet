@@ -5,6 +5,7 @@
 import graph as graphs
 import ./attack_graph { AttackGraph }
 import ./budget { Budget, steps_to_encode }
+import ./rules { Label, is_consistent, is_maximal }
 import ./solver { Literal, Solver }
 
 // Takes the nodes that a way to settle a dispute leaves undecided, and returns alliances that could
@@ -35,6 +36,56 @@ pub fn find_alliances(graph: AttackGraph, open: [Size], edit budget: Budget) -> 
   }
 
   groups.map(group => group.map(at => open[at]))
+}
+
+// Returns the attackers that the alliance doesn't answer. It trusts nothing about how the alliance
+// was found.
+pub fn threats_to(graph: AttackGraph, alliance: [Size], edit budget: Budget) -> List<Size> {
+  claim every labels: List<Label> {
+    if succeeds
+        and is_consistent(graph, labels)
+        and is_maximal(graph, labels)
+        and (every ally in alliance { labels.get(ally) != :defeated })
+        and (every threat in result { labels.get(threat) == :defeated }) {
+      every ally in alliance { labels.get(ally) == :accepted }
+    }
+  }
+
+  claim budget.spent_since(old budget) >= 0
+
+  budget.spend(alliance.sum(node => 1 + graph.targets[node].size + graph.attackers[node].size))
+  answered = Set.of(alliance.flat_map(node => graph.targets[node]))
+  if alliance.any(node => answered.has(node)) { panic("the alliance attacks itself") }
+
+  attackers = Set.of(alliance.flat_map(node => graph.attackers[node]))
+  threats = attackers.keys().filter(node => not answered.has(node))
+  prove every node in 0..graph.size() {
+    answered.has(node) == rules.is_answered_by(graph, node, alliance)
+  }
+
+  prove every ally in alliance {
+    ally < graph.size() and every attacker in graph.attackers[ally] { attackers.has(attacker) }
+  }
+
+  prove every ally in alliance {
+    not rules.is_answered_by(graph, ally, alliance) and every attacker in graph.attackers[ally] {
+      threats.has(attacker) or rules.is_answered_by(graph, attacker, alliance)
+    }
+  }
+
+  prove every labels: List<Label> {
+    if is_consistent(graph, labels)
+        and is_maximal(graph, labels)
+        and (every ally in alliance { labels.get(ally) != :defeated })
+        and (every threat in threats { labels.get(threat) == :defeated }) {
+      every ally in alliance { labels.get(ally) == :accepted }
+    }
+  } by {
+    prove rules.holds_its_own(graph, labels, alliance)
+    rules.maximal_accepts(graph, labels, alliance)
+  }
+
+  threats
 }
 
 // Its solutions are the alliances that answer all their attackers, including the empty one.

@@ -1,6 +1,6 @@
 // Finds the ways to settle one dispute, by writing the rules as clauses for the solver.
 
-import ./alliance { find_alliances }
+import ./alliance { find_alliances, threats_to }
 import ./attack_graph { AttackGraph }
 import ./budget { Budget, steps_to_encode }
 import ./question { Goal, Question }
@@ -37,7 +37,9 @@ pub fn DisputeSearch.new(
   }
 
   claim if succeeds {
-    result.goal == question.goal and result.size == dispute.end - dispute.start
+    result.goal == question.goal
+      and result.size == dispute.end - dispute.start
+      and result.ways.is_empty()
   }
 
   // Each claim and each attack is paid for.

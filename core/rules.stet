@@ -81,3 +81,97 @@ proof fn founded_decision_stands(
     founded_decision_stands(graph, founded, rounds, labels, attacker)
   }
 }
+
+// Each decision has its reason, though some that follow may not have been made.
+spec fn is_admissible(graph: AttackGraph, labels: [Label]) -> Bool {
+  labels.size == graph.size() and every node in 0..graph.size() {
+    labels[node] is :undecided or labels[node] == ruling(graph, labels, node)
+  }
+}
+
+// The label that the two rules give a node, from the labels of its attackers.
+spec fn ruling(graph: AttackGraph, labels: [Label], node: Int) -> Label {
+  attackers = graph.attackers.get(node) else []
+  if every attacker in attackers { labels.get(attacker) == :defeated } { return :accepted }
+  if any attacker in attackers { labels.get(attacker) == :accepted } {
+    :defeated
+  } else {
+    :undecided
+  }
+}
+
+// One of the alliance's nodes attacks this one.
+pub spec fn is_answered_by(graph: AttackGraph, node: Int, alliance: [Size]) -> Bool {
+  0 <= node < graph.size() and any ally in alliance { graph.attackers[node].has(ally) }
+}
+
+// No ally is defeated or is attacked by another, and each attacker of one is defeated or answered.
+pub spec fn holds_its_own(graph: AttackGraph, labels: [Label], alliance: [Size]) -> Bool {
+  labels.size == graph.size() and every ally in alliance {
+    ally < graph.size()
+      and labels[ally] is not :defeated
+      and not is_answered_by(graph, ally, alliance)
+      and every attacker in graph.attackers[ally] {
+        labels[attacker] is :defeated or is_answered_by(graph, attacker, alliance)
+      }
+  }
+}
+
+// A maximal labeling accepts each alliance that holds its own in it.
+pub proof fn maximal_accepts(graph: AttackGraph, labels: [Label], alliance: [Size]) {
+  require is_consistent(graph, labels), is_maximal(graph, labels)
+  require holds_its_own(graph, labels, alliance)
+
+  claim every ally in alliance { labels[ally] is :accepted }
+
+  more = range_list(0, graph.size()).map(node => {
+    if alliance.has(node) {
+      Label.accepted
+    } else if is_answered_by(graph, node, alliance) {
+      :defeated
+    } else {
+      labels[node]
+    }
+  })
+
+  prove extends(more, labels)
+  prove is_admissible(graph, more)
+  nothing_goes_past_maximal(graph, labels, more)
+}
+
+// Making the decisions that follow, one at a time, ends in a consistent labeling.
+proof fn nothing_goes_past_maximal(graph: AttackGraph, labels: [Label], more: [Label]) {
+  require is_maximal(graph, labels), is_admissible(graph, more), extends(more, labels)
+  decreases more.count(label => label is :undecided)
+
+  claim more == labels
+
+  if range_list(0, more.size).find_where(at => more[at] != ruling(graph, more, at)) is some(node) {
+    further = more[..node] + [ruling(graph, more, node)] + more[node + 1..]
+    prove extends(further, more)
+    prove is_admissible(graph, further)
+    nothing_goes_past_maximal(graph, labels, further)
+  } else {
+    prove is_consistent(graph, more)
+  }
+}
+
+// Some maximal labeling takes any consistent one as far as it can go.
+pub proof fn extends_to_maximal(graph: AttackGraph, labels: [Label]) {
+  require is_consistent(graph, labels)
+  decreases labels.count(label => label is :undecided)
+
+  claim any more: List<Label> {
+    is_consistent(graph, more) and is_maximal(graph, more) and extends(more, labels)
+  }
+
+  prove every other: List<Label> {
+    if is_consistent(graph, other) and extends(other, labels) and other != labels {
+      any more: List<Label> {
+        is_consistent(graph, more) and is_maximal(graph, more) and extends(more, labels)
+      }
+    }
+  } by {
+    extends_to_maximal(graph, other)
+  }
+}

@@ -100,6 +100,10 @@ pub fn Solver.add_clause(edit self, take literals: List<Literal>) {
     if (old self).is_solved_by(values) and values.satisfies(old literals) { @is_solved_by(values) }
   }
 
+  claim every values: Assignment {
+    if (old self).will_list(values) and values.satisfies(old literals) { @will_list(values) }
+  }
+
   claim @stored_size() == (old self).stored_size() + old literals.size
 
   for literal in literals[..2] { @watchers[literal.code].push(@clauses.size) }
@@ -154,7 +158,7 @@ pub fn Solver.find_next(edit self, edit budget: Budget) -> Bool {
   // No solution is passed over.
   claim every values: Assignment {
     if succeeds and (old self).will_list(values) {
-      result and (@will_list(values) or @is_at(values))
+      result and (@will_list(values) or @is_showing(values))
     }
   }
 
@@ -232,6 +236,16 @@ pub fn Solver.exclude_subsets(edit self, variable_count: Size, edit budget: Budg
 // when the first solution won't do, since any that were passed would stay passed.
 pub fn Solver.start_over(edit self, edit budget: Budget) {
   require @phase is :at_solution
+
+  claim every values: Assignment {
+    if succeeds and ((old self).will_list(values) or (old self).is_showing(values)) {
+      @will_list(values)
+    }
+  }
+
+  claim if succeeds { @guesses.is_empty() and @phase is :searching }
+  claim @variable_count() == (old self).variable_count()
+  claim budget.spent_since(old budget) >= if succeeds { old @trail.size } else { 0 }
 
   budget.spend(@trail.size)
   if not @guesses.is_empty() { @undo(1, edit budget) }
@@ -518,6 +532,11 @@ pub spec fn Solver.will_list(self, values: Assignment) -> Bool {
 // This is the solution that `is_true` reads.
 pub spec fn Solver.is_at(self, values: Assignment) -> Bool {
   every variable in 0..@variable_count() { @value(variable) == values.value(variable) }
+}
+
+// It is, and the search would come to it again if it started over.
+pub spec fn Solver.is_showing(self, values: Assignment) -> Bool {
+  @is_at(values) and @can_reach(values)
 }
 
 // One of the first `count` variables is true there, and not here.

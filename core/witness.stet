@@ -20,6 +20,8 @@ pub fn find_outcomes(
     if succeeds and is_sought(graph, remainder, question, labels) { result is not none }
   }
 
+  claim budget.spent_since(old budget) >= 0
+
   var outcomes = List<Label>()
   for dispute in remainder.disputes {
     outcomes.extend(try find_way(graph, remainder, dispute, question, edit budget))
@@ -41,24 +43,41 @@ fn find_way(
     if succeeds and is_sought(graph, remainder, question, labels) { result is not none }
   }
 
+  claim budget.spent_since(old budget) >= 0
+
   var search = DisputeSearch.new(graph, remainder, dispute, question, edit budget)
   nodes = remainder.nodes[dispute.start..dispute.end]
   may_fall_short =
     question.goal is :maximal and nodes.any(node => question.pins.get(node) == :undecided)
   var known = Set<List<Size>>()
   loop {
+    invariant every labels: List<Label> {
+      if is_sought(graph, remainder, question, labels) {
+        search.solver.will_list(encoded(remainder.way_in(labels, dispute)))
+      }
+    }
+
     decreases budget.steps_left
 
+    spec at_start = budget
     if not search.solver.find_next(edit budget) { return none }
     budget.spend(search.size)
     way = List.filled_by(search.size, member => search.label(member))
     if not may_fall_short { return way }
-    open = nodes.filter(node => way[remainder.slots[node] - dispute.start] is :undecided)
+    open = nodes.filter(node => way[member_of(remainder, dispute, node)] is :undecided)
     alliances = find_alliances(graph, open, edit budget)
     if alliances.is_empty() { return way }
 
     search.solver.start_over(edit budget)
     for alliance in alliances {
+      invariant every labels: List<Label> {
+        if is_sought(graph, remainder, question, labels) {
+          search.solver.will_list(encoded(remainder.way_in(labels, dispute)))
+        }
+      }
+
+      invariant budget.spent_since(at_start) >= 1
+
       if not known.add(alliance) { continue }
       clause = search.clause_for(graph, remainder, dispute, alliance, edit budget)
       search.solver.add_clause(clause)
@@ -66,8 +85,7 @@ fn find_way(
   }
 }
 
-// The alliance's first claim is accepted, unless one of its claims is defeated, or an attacker that
-// it doesn't answer is left standing. This trusts nothing about how the alliance was found.
+// The alliance's first claim is accepted, unless one of its claims is defeated, or a threat isn't.
 fn DisputeSearch.clause_for(
   self,
   graph: AttackGraph,
@@ -76,25 +94,62 @@ fn DisputeSearch.clause_for(
   alliance: [Size],
   edit budget: Budget,
 ) -> List<Literal> {
-  var answered = Set<Size>()
-  for node in alliance {
-    budget.spend(1 + graph.targets[node].size + graph.attackers[node].size)
-    answered.extend(graph.targets[node])
-  }
+  proved require remainder.is_of(graph) and @size == dispute.end - dispute.start
 
-  if alliance.any(node => answered.has(node)) { panic("the alliance attacks itself") }
-
-  var literals = Set.of([accepted(remainder.slots[alliance[0]] - dispute.start)])
-  for node in alliance {
-    literals.add(@defeated(remainder.slots[node] - dispute.start))
-    for attacker in graph.attackers[node] {
-      if remainder.default_labels[attacker] is :undecided and not answered.has(attacker) {
-        literals.add(@defeated(remainder.slots[attacker] - dispute.start).negated())
-      }
+  // It rules out no maximal settlement.
+  claim every labels: List<Label> {
+    if succeeds and remainder.allows(graph, labels) and is_maximal(graph, labels) {
+      encoded(remainder.way_in(labels, dispute)).satisfies(result)
     }
   }
 
-  literals.keys()
+  claim budget.spent_since(old budget) >= 0
+
+  threats = threats_to(graph, alliance, edit budget)
+    .filter(node => remainder.default_labels[node] is not :defeated)
+  allies = members_of(remainder, dispute, alliance)
+  rivals = members_of(remainder, dispute, threats)
+  prove every labels: List<Label> {
+    if remainder.allows(graph, labels) and is_maximal(graph, labels) {
+      way = remainder.way_in(labels, dispute)
+      way.get(allies.first() else 0) == :accepted
+        or allies.is_empty()
+        or (any ally in allies { way[ally] is :defeated })
+        or any rival in rivals { way[rival] is not :defeated }
+    }
+  }
+
+  clause = [accepted(allies[0])]
+    + allies.map(ally => @defeated(ally))
+    + rivals.map(rival => @defeated(rival).negated())
+
+  prove every ally in allies { ally < @size and clause.has(@defeated(ally)) }
+  prove every rival in rivals { rival < @size and clause.has(@defeated(rival).negated()) }
+  prove every way: List<Label> {
+    if way.size == @size and not encoded(way).satisfies(clause) {
+      way[allies[0]] is not :accepted
+        and (every ally in allies { way[ally] is not :defeated })
+        and every rival in rivals { way[rival] is :defeated }
+    }
+  }
+
+  clause
+}
+
+fn members_of(remainder: Remainder, dispute: Dispute, nodes: [Size]) -> List<Size> {
+  claim result.size == nodes.size and every at, member in result {
+    dispute.start + member < dispute.end
+      and remainder.nodes.get(dispute.start + member) == nodes[at]
+  }
+
+  nodes.map(node => member_of(remainder, dispute, node))
+}
+
+fn member_of(remainder: Remainder, dispute: Dispute, node: Size) -> Size {
+  require remainder.default_labels[node] is :undecided
+  require dispute.start <= remainder.slots[node] < dispute.end
+
+  remainder.slots[node] - dispute.start
 }
 
 // The proofs above are written in these terms.
