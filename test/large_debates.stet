@@ -1,7 +1,7 @@
 // Runs each call on debates of a million claims, in the shapes that would make a careless version
 // take quadratic time or run out of stack.
 
-import standing { Debate, Goal, Id }
+import standing { Debate, Goal, Id, Supposition }
 
 const size = 1_000_000
 
@@ -40,6 +40,19 @@ fn count_settlements(debate: Debate<Int>, goal: Goal) -> Int? {
   found.size
 }
 
+// A million suppositions agree with the default verdict, and the last one doesn't.
+fn decided_rulings() {
+  debate = chain(size)
+  verdict = debate.evaluate()
+  var supposing = debate.ids().map(id => {
+    if verdict.label(id) is :accepted { Supposition.accepted(id) } else { :defeated(id) }
+  })
+
+  check(verdict.settle(0, :total, none, supposing) is :all([_]), "the default verdict fits")
+  supposing.push(:accepted(debate.ids()[0]))
+  check(verdict.find_clash(0, :total, supposing) is :clash([_]), "the last one clashes alone")
+}
+
 fn even_ring() {
   var debate = chain(size)
   ids = debate.ids()
@@ -47,6 +60,8 @@ fn even_ring() {
   steps = debate.evaluate().explain(ids[0]).steps
   check(steps[size].mention == :circular(0), "the explanation comes back around")
   check(count_settlements(debate, :consistent) == 3, "a ring is settled two ways, or left open")
+  outlook = debate.evaluate().outlook(ids[0], 500 * size, :maximal)
+  check(outlook.undecided is :ruled_out, "an alliance of half the ring is found")
 }
 
 // One claim and each of the others attack one another.
@@ -56,6 +71,10 @@ fn star() {
   for n in 1..size { debate.add_attack(hub, debate.object_to(hub, n)) }
   check(count_settlements(debate, :total) == 2, "the hub wins, or all the others do")
   check(count_settlements(debate, :maximal) == 2, "no other settlement is maximal")
+  check(
+    debate.evaluate().outlook(hub, 500 * size, :maximal).undecided is :ruled_out,
+    "one side wins",
+  )
 }
 
 fn many_standoffs() {
@@ -67,6 +86,12 @@ fn many_standoffs() {
 
   found = debate.evaluate().settle(200 * size, :maximal, max_count: 3)
   check(found is :more([_, _, _]), "three settlements are listed")
+
+  supposing = debate.ids().map(id => Supposition.accepted(id))
+  check(
+    debate.evaluate().find_clash(size, :maximal, supposing) is :out_of_steps,
+    "it stops in time",
+  )
 }
 
 // Each objection to a plan is in a standoff, and attacks itself, so each is a dead end to learn
@@ -81,6 +106,8 @@ fn many_dead_ends() {
   }
 
   check(count_settlements(debate, :maximal) == 1, "every reply wins")
+  outlook = debate.evaluate().outlook(plan, 200 * size, :total)
+  check(outlook.summary() is :always_stands, "so the plan stands")
 }
 
 // README.md's tangled debate. There's one talk too many, so it has no total settlement.
@@ -107,11 +134,13 @@ fn tangle() {
   check(count_settlements(timetable(5), :total) == 0, "six talks don't fit in five slots")
   found = timetable(10).evaluate().settle(100_000_000, :total)
   check(found is :out_of_steps([]), "README.md's example runs out of steps")
+  check(timetable(10).evaluate().find_clash(size, :total) is :out_of_steps, "so does its clash")
 }
 
 fn main() {
   long_chain()
   slow_siege()
+  decided_rulings()
   even_ring()
   star()
   many_standoffs()
