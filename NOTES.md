@@ -1,7 +1,7 @@
 # Notes
 
 ## Open questions about the spec
-None.
+- Does a plan that attacks back into the 30 disputes that it hangs on count as truly tangled? It's taken to, since no case in the ticket had one. Nearly all such debates get their outlook, but for a few, the `:maximal` prospect of undecided stays unknown even with 100 million steps. For one, repeat the claims c to j 30 times, with the attacks `ae ja cd dc cg gc ch ed ef eh hi if dj fj hj ij jc`, in which a is the plan, and `ae` means that a attacks e.
 
 ## Rules that must always hold
 1. A claim is accepted exactly when all its attackers are defeated, and defeated exactly when an accepted claim attacks it.
@@ -16,7 +16,7 @@ None.
 10. A label is never called ruled out when a settlement that fits has it, and every witness fits. For `:maximal`, a witness is maximal among all settlements, even when it leaves the claim undecided.
 11. A clash fits nothing by itself, and would fit something if any one of its suppositions were dropped.
 12. Running out of steps is never passed off as an answer.
-13. No answer waits on going through the settlements one by one. In whatever order it's added, a plan that hangs on 30 small disputes gets its outlook or its clash within ten million steps. In a review of 1,000 comments that each attack one earlier comment, which may attack back, each outlook takes at most 100 million.
+13. No answer waits on going through the settlements one by one. In whatever order it's added, a plan that hangs on 30 small disputes, and attacks none of them, gets its outlook or its clash within ten million steps. In a review of 1,000 comments that each attack one earlier comment, which may attack back, each outlook takes at most 100 million.
 
 ## Other rules
 - Claims are never compared, so two with the same content are two claims.

@@ -1,5 +1,5 @@
 # standing
-A Stet package that works out which claims still stand. You give it claims of any type, and the attacks between them. It labels each claim accepted, defeated or undecided, explains each label as a tree of challenges and answers, and lists the self-consistent ways to settle what's undecided.
+A Stet package that works out which claims still stand. You give it claims of any type, and the attacks between them. It labels each claim accepted, defeated or undecided, explains each label as a tree of challenges and answers, and lists the self-consistent ways to settle what's undecided. Without going through those, it can say whether a claim can stand, whether it must, and what follows once you rule on a few disputes.
 
 It accepts the unattacked, defeats whatever they attack, and repeats until nothing changes. Claims in a circular dispute that nothing outside it resolves stay undecided, as do those that hang on one.
 
@@ -22,6 +22,15 @@ fn main() {
     :all(ways) => for way in ways { Console.print("The plan may be {way.label(plan).name}.") }
     :more(_) | :out_of_steps(_) => Console.print("The search was cut short.")
   }
+
+  verdict = debate.evaluate()
+  Console.print(verdict.outlook(plan, 1_000_000, :maximal).summary().name)
+  Console.print(verdict.outlook(plan, 1_000_000, :maximal, [:accepted(reply)]).summary().name)
+  match verdict.find_clash(1_000_000, :maximal, [:accepted(plan), :defeated(reply)]) {
+    :fits(_) => Console.print("Both can hold.")
+    :clash(clash) => Console.print("Take back one of {clash.size} rulings.")
+    :out_of_steps => Console.print("The search was cut short.")
+  }
 }
 ```
 ```text
@@ -31,6 +40,9 @@ Ship on Friday [accepted]
 
 The plan may be accepted.
 The plan may be defeated.
+sometimes_stands
+always_stands
+Take back one of 2 rulings.
 ```
 demo/main.stet is a longer example, whose claims are records.
 
@@ -42,10 +54,15 @@ demo/main.stet is a longer example, whose claims are records.
 | | `evaluate()` | Returns a `Verdict`, which later changes to the debate don't affect. |
 | `Verdict` | `label(id)`, `labeled(label)` | Give a claim's default label, or the claims that have one. |
 | | `explain(id)` | Returns an `Explanation`. |
-| | `settle(max_steps, goal, max_count)` | Lists `Settlement`s. The last two arguments are optional. |
+| | `settle(max_steps, goal, max_count, supposing)` | Lists `Settlement`s. In this and the next two, the arguments after `max_steps` are optional. |
+| | `outlook(id, max_steps, goal, supposing)` | Returns a claim's `Outlook`. |
+| | `find_clash(max_steps, goal, supposing)` | Says whether the suppositions fit, and if not, which of them clash. |
 | `Explanation` | `steps` | The tree, root first. Each step has its claim, label, role, parent and children. |
 | | `outline(describe)` | Writes the tree as text. |
 | `Settlement` | `label(id)`, `settled_as(label)` | Give any claim's label, or the claims that were undecided by default and now have one. |
+| `Supposition` | `id()`, `label()` | Give its claim, and the label that it supposes. |
+| `Outlook` | `accepted`, `defeated`, `undecided`, `of(label)` | Give a label's `Prospect`. |
+| | `summary()` | Says whether the claim stands. |
 
 Use an `Id` only with the debate that made it. It's just a position, so another debate takes it for its own claim at that position, and `has(id)` can't tell. If there's no claim there, `has` and `has_attack` return false, `remove_attack` does nothing, and any other call panics.
 
@@ -61,11 +78,36 @@ Use an `Id` only with the debate that made it. It's just a position, so another 
 
 The answer is `:all(list)` if there are no others, `:more(list)` if there are more than `max_count`, or `:out_of_steps(list)` if the budget ran out, perhaps before any was found.
 
-**Cost.** `evaluate` and `explain` take linear time. A million claims with four million attacks are labeled in about 0.4 s. `settle` makes one pass over the debate, and the rest of its time and memory is in proportion to `max_steps`. A million steps take 2 to 110 ms, and up to about 30 MB, counting all that the search remembers. They're usually enough for the first twenty settlements of a review with a thousand comments.
+**Suppositions.** `supposing` is a list such as `[:accepted(reply), :defeated(plan)]`. A settlement *fits* if the goal asks for it, and it gives each supposed claim that label. Supposing only picks among settlements. It's no evidence, and overturns no default label. `settle` then lists just those that fit.
+
+**Outlooks.** A list that's cut short can mislead, since a claim may keep one label throughout and yet have others. An outlook speaks of all the settlements that fit. Each label's prospect is `:possible(witness)`, with a settlement that fits and gives the claim that label, `:ruled_out` if there's none, or `:unknown` if the steps ran out.
+
+| `summary()` | When |
+|-|-|
+| `:always_stands` | Accepted is possible, and both other labels are ruled out. |
+| `:sometimes_stands` | Accepted and another label are possible. |
+| `:never_stands` | Accepted is ruled out, and another label is possible. |
+| `:nothing_fits` | All three are ruled out. |
+| `:unknown` | Anything else. |
+
+The default verdict is itself a `:consistent` settlement, so to ask whether an undecided claim must stand once the disputes are settled, use `:maximal` or `:total`.
+
+**Clashes.** `find_clash` answers `:fits(witness)`, `:out_of_steps` or `:clash(list)`. A clash is some of the suppositions, in the order given, that fit nothing by themselves, and would fit something if any one were dropped. The rest may hold another clash, so ask again after you take one back. It's empty when the goal has no settlement at all.
+
+**Cost.** `evaluate` and `explain` take linear time. A million claims with four million attacks are labeled in about 0.4 s. `settle`, `outlook` and `find_clash` make one pass over the debate and the suppositions, and the rest of their time and memory is in proportion to `max_steps`. A million steps take 2 to 110 ms, and up to about 30 MB, counting all that the search remembers. They're usually enough for the first twenty settlements of a review with a thousand comments.
 
 The search learns from each dead end, so standoffs (two claims that attack each other) that have no part in it don't multiply the work. A plan with thirty objections in standoffs, and a circular one, is answered within a million steps in whatever order it was added, and one with 300 within 100 million. Where many dead ends bear on the same claim, the work can grow as the square of their number, or rarely faster.
 
-A truly tangled debate can still take exponential time. Say that eleven talks need ten slots. Each booking of a talk in a slot is a claim, which attacks every other booking of that talk or that slot. For each talk, the claim that it's left out attacks itself, and is attacked by its bookings. That's 121 claims, and 100 million steps don't show that they have no `:total` settlement.
+An outlook takes a search for each label, and a clash takes a few for each supposition that's in it, or a few dozen if it's among thousands. Each search settles all that's undecided, so it costs about as much as listing one settlement. The exception is undecided for `:maximal`, which may search again for each dispute that the claim hangs on. These were measured:
+
+| Question | Steps |
+|-|-|
+| The outlook of a plan that hangs on 30 standoffs, or on 30 circles of four | Under 200,000 |
+| The same with 300, for `:maximal` | Up to about 10 million |
+| The outlook of any of 1,000 comments that each attack an earlier one, which may attack back | Under 400,000 |
+| A clash of 31 suppositions, about a plan and 30 standoffs | Under 100,000 |
+
+A truly tangled debate can still take exponential time. Say that eleven talks need ten slots. Each booking of a talk in a slot is a claim, which attacks every other booking of that talk or that slot. For each talk, the claim that it's left out attacks itself, and is attacked by its bookings. That's 121 claims, and 100 million steps don't show that they have no `:total` settlement. For `:maximal`, ruling out that a plan is undecided can also take exponential time, if the plan attacks back into many disputes that it hangs on, and so ties them into one. That was rare in generated debates, and the other two labels are searched first.
 
 ## What's proved
 - A claim is accepted exactly when all its attackers are defeated, and defeated exactly when an accepted claim attacks it.
@@ -76,7 +118,10 @@ A truly tangled debate can still take exponential time. Say that eleven talks ne
 - An explanation leaves out no challenge. A claim's first step has a child for each of its attackers, or an answer if it's defeated. Any other step points back to such a step for the same claim.
 - An explanation is one tree, in which each step but the root is a child of an earlier one. No claim is explained twice, and `explain` always finishes.
 - An answer is the attacker that was accepted in the earliest round, or in a tie, the one that was added first.
-- When `settle` answers `:all`, the list has every settlement that the goal asks for, whatever the size of the debate.
+- When `settle` answers `:all`, the list has every settlement that fits, whatever the size of the debate.
+- An outlook never calls a label ruled out when a settlement that fits has it. If the default verdict decided the claim, its other two labels are ruled out, whatever the budget. The summary is as the table says.
+- A clash is made of the given suppositions, fits nothing, and would fit something if any one were dropped. That last part rests on witnesses, which are checked as the next section says.
+- `outlook` and `find_clash` always finish.
 - `settle` lists at most `max_count` settlements, and exactly that many when it answers `:more`.
 - `settle` always finishes, and the settlements that it lists hold at most one label of an undecided claim for every two steps of its budget.
 - `add`, `object_to`, `add_attack` and `remove_attack` make just the change that they name.
@@ -85,14 +130,15 @@ A truly tangled debate can still take exponential time. Say that eleven talks ne
 The proofs are checked for the types of claim that this project uses, such as Text. The code that labels, explains and settles never sees a claim's content. Apart from `evaluate`, they don't rule out a panic.
 
 ## What's checked on every call
-Each settlement is checked before it's listed, and one that failed would be a panic. It's proved that those that pass obey both halves of the first rule above, overturn nothing that the default verdict decided, and leave nothing undecided if the goal is `:total`.
+Each settlement is checked before it's listed or given as a witness, and one that failed would be a panic. It's proved that those that pass obey both halves of the first rule above, overturn nothing that the default verdict decided, give each supposed claim its label, and leave nothing undecided if the goal is `:total`. An outlook's witness also gives the claim the label that it's a witness for.
 
 ## What's only tested
-- That no settlement is listed twice, that each one listed for `:maximal` is maximal, that `:more` means there's another, and the order that they come in. The settlements are compared with brute force on every debate of up to four claims, and on generated ones of seven and twelve. On debates of thirty, the goals are compared with each other.
+- That no settlement is listed twice, that each one that's listed or given as a witness for `:maximal` is maximal, that `:more` means there's another, and the order that they come in. The settlements are compared with brute force on every debate of up to four claims, and on generated ones of seven and twelve. On debates of thirty, the goals are compared with each other. Suppositions, outlooks and clashes are compared with brute force on every debate of three claims, and on generated ones of seven.
+- That a clash is in the order given, that a larger budget keeps what a smaller one found, and that a budget of 0 answers everything when nothing is undecided.
 - That the search's work is in proportion to its budget. Each part of the search is proved to spend steps on what it does, such as visiting a clause or remembering a dead end, but no proof adds up all of its work.
 - That a fair budget is enough for an ordinary debate, and for one with many standoffs, which is tried in many orders and in generated shapes. It isn't for every small one, as Cost says. The proofs would allow a search that always ran out of steps, or a check that refused every settlement.
 - That the earliest round means the defense with the fewest levels, and that no step has the same child twice.
 - An explanation's order, roles, depths and outline, that a claim's words can't start a line of their own, and whether a step is circular or just repeated.
 - `get`, and speed, which is tried on debates of a million claims.
 
-No test or proof checks how much memory a call takes. The figure under Cost was measured by hand.
+No test or proof checks how much memory a call takes. The figure under Cost was measured by hand, as were those in its table.

@@ -1,8 +1,11 @@
 // A design review, in which each comment is a claim that may object to others.
 
-import standing { Debate, Id }
+import standing { Debate, Id, Supposition }
 
 data Comment { author: Text, says: Text }
+
+// A million steps take up to about a tenth of a second. A review this small needs far fewer.
+const max_steps = 1_000_000
 
 fn describe(review: Debate<Comment>, id: Id) -> Text {
   comment = review.get(id)
@@ -14,8 +17,8 @@ fn print_explanation(review: Debate<Comment>, id: Id) {
   Console.print(outline)
 }
 
-fn print_settlements(review: Debate<Comment>) {
-  found = match review.evaluate().settle(1_000_000, :maximal) {
+fn print_settlements(review: Debate<Comment>, rulings: [Supposition]) {
+  found = match review.evaluate().settle(max_steps, :maximal, supposing: rulings) {
     :all(all) => all
     :more(first) | :out_of_steps(first) => {
       Console.print("There may be other ways than these.")
@@ -26,6 +29,31 @@ fn print_settlements(review: Debate<Comment>) {
   for index, settlement in found {
     Console.print("Way {index + 1} to settle it accepts:")
     for id in settlement.settled_as(:accepted) { Console.print("  {describe(review, id)}") }
+  }
+}
+
+fn print_outlook(review: Debate<Comment>, id: Id, rulings: [Supposition]) {
+  words = match review.evaluate().outlook(id, max_steps, :maximal, rulings).summary() {
+    :always_stands => "stands however the rest is settled"
+    :sometimes_stands => "can stand, but needn't"
+    :never_stands => "can't stand"
+    :nothing_fits => "has no outlook, since the rulings clash"
+    :unknown => "needs more steps to judge"
+  }
+
+  Console.print("\"{review.get(id).says}\" {words}.")
+}
+
+fn print_clash(review: Debate<Comment>, rulings: [Supposition]) {
+  match review.evaluate().find_clash(max_steps, :maximal, rulings) {
+    :fits(_) => Console.print("The rulings can all hold.")
+    :out_of_steps => Console.print("It needs more steps to tell whether the rulings can all hold.")
+    :clash(clash) => {
+      Console.print("Take back one of these rulings:")
+      for ruling in clash {
+        Console.print("  {describe(review, ruling.id())} [{ruling.label().name}]")
+      }
+    }
   }
 }
 
@@ -43,5 +71,13 @@ fn main() {
   fits = review.object_to(too_big, Comment { author: "Di", says: "They take 40 MB" })
   review.add_attack(too_big, fits)
   print_explanation(review, plan)
-  print_settlements(review)
+  print_settlements(review, [])
+  print_outlook(review, plan, [])
+
+  Console.print("\nSuppose that Di is right.")
+  print_settlements(review, [:accepted(fits)])
+  print_outlook(review, plan, [:accepted(fits)])
+
+  Console.print("\nSuppose instead that Cy is right, Bo is wrong, and the plan stands.")
+  print_clash(review, [:accepted(too_big), :defeated(stale), :accepted(plan)])
 }

@@ -23,6 +23,18 @@ test "the plan falls, is defended, and then hangs on a standoff" {
       Di: They take 40 MB
     Way 2 to settle it accepts:
       Cy: They won't fit in memory
+    "Cache the prices" can stand, but needn't.
+
+    Suppose that Di is right.
+    Way 1 to settle it accepts:
+      Ann: Cache the prices
+      Di: They take 40 MB
+    "Cache the prices" stands however the rest is settled.
+
+    Suppose instead that Cy is right, Bo is wrong, and the plan stands.
+    Take back one of these rulings:
+      Cy: They won't fit in memory [accepted]
+      Ann: Cache the prices [accepted]
 
     """
 }
