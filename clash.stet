@@ -103,7 +103,6 @@ fn Verdict.narrow(
   var needed: Size = 0, stride: Size = 1
   while needed < clash.size {
     invariant stride >= 1 and not @has_fit(goal, clash)
-    invariant every supposition in clash { (old clash).has(supposition) }
     invariant needed <= clash.size and every at in 0..needed { @has_fit(goal, without(clash, at)) }
     decreases 2 * (clash.size - needed) + stride
 

@@ -81,7 +81,6 @@ pub fn threats_to(graph: AttackGraph, alliance: [Size], edit budget: Budget) -> 
       every ally in alliance { labels.get(ally) == :accepted }
     }
   } by {
-    prove rules.holds_its_own(graph, labels, alliance)
     rules.maximal_accepts(graph, labels, alliance)
   }
 

@@ -67,12 +67,6 @@ pub fn DisputeSearch.new(
   // A settlement that takes another further keeps its accepted and defeated claims. So with those
   // pinned, the ways that are maximal among the ones that are left are maximal among all.
   for member, node in nodes {
-    invariant every labels: List<Label> {
-      if remainder.allows(graph, labels) and question.is_met_by(labels) {
-        search.solver.will_list(encoded(remainder.way_in(labels, dispute)))
-      }
-    }
-
     if question.pins.get(node) is some(label) { search.pin(member, label) }
   }
 

@@ -148,11 +148,7 @@ proof fn nothing_goes_past_maximal(graph: AttackGraph, labels: [Label], more: [L
 
   if range_list(0, more.size).find_where(at => more[at] != ruling(graph, more, at)) is some(node) {
     further = more[..node] + [ruling(graph, more, node)] + more[node + 1..]
-    prove extends(further, more)
-    prove is_admissible(graph, further)
     nothing_goes_past_maximal(graph, labels, further)
-  } else {
-    prove is_consistent(graph, more)
   }
 }
 

@@ -51,6 +51,7 @@ fn find_way(
     question.goal is :maximal and nodes.any(node => question.pins.get(node) == :undecided)
   var known = Set<List<Size>>()
   loop {
+    // No alliance's clause has ruled out a settlement that's sought.
     invariant every labels: List<Label> {
       if is_sought(graph, remainder, question, labels) {
         search.solver.will_list(encoded(remainder.way_in(labels, dispute)))
