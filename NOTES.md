@@ -1,7 +1,7 @@
 # Notes
 
 ## Open questions about the spec
-- Does a plan that attacks back into the 30 disputes that it hangs on count as truly tangled? It's taken to, since no case in the ticket had one. Nearly all such debates get their outlook, but for a few, the `:maximal` prospect of undecided stays unknown even with 100 million steps. For one, repeat the claims c to j 30 times, with the attacks `ae ja cd dc cg gc ch ed ef eh hi if dj fj hj ij jc`, in which a is the plan, and `ae` means that a attacks e.
+- Should the default verdict be a free witness where it isn't known to fit? The ticket "Don't search for what the default verdict already shows" names no exceptions, but rule 10 says that every witness fits, so it's taken not to be. With anything undecided, the default verdict isn't `:total`, and only a search can tell in general whether it's `:maximal`. Nor does it fit a supposition that differs from it. Those questions still need a search, even about a comment that nothing attacks. For `:maximal` with no suppositions, such a comment does stand always, but saying so for free would take a prospect that's possible and has no witness.
 
 ## Rules that must always hold
 1. A claim is accepted exactly when all its attackers are defeated, and defeated exactly when an accepted claim attacks it.
@@ -17,6 +17,7 @@
 11. A clash fits nothing by itself, and would fit something if any one of its suppositions were dropped.
 12. Running out of steps is never passed off as an answer.
 13. No answer waits on going through the settlements one by one. In whatever order it's added, a plan that hangs on 30 small disputes, and attacks none of them, gets its outlook or its clash within ten million steps. In a review of 1,000 comments that each attack one earlier comment, which may attack back, each outlook takes at most 100 million.
+14. A larger budget keeps whatever a smaller one found for an outlook or a clash, witnesses too.
 
 ## Other rules
 - Claims are never compared, so two with the same content are two claims.
@@ -29,9 +30,11 @@
 - Finishing sooner matters more than favoring the earliest claims. The search tries to accept claims in the order that they were added, but after a dead end it first tries the claims that were in it. If every attack is part of a standoff between two claims, the first settlement accepts the first claim, then the second if it still can, and so on.
 - The same debate, built the same way, gives the same answer to the same question on every machine.
 - The budget counts steps of work, and not time.
-- A larger budget lists the same settlements in the same order, and then goes on. It also keeps whatever a smaller one found for an outlook or a clash, witnesses too.
+- A larger budget lists the same settlements in the same order, and then goes on.
 - With nothing undecided, the default verdict is the one settlement for every goal, and a budget of 0 answers everything.
 - A supposition that's given twice counts once, at its first place. A claim that's supposed both ways leaves nothing that fits.
 - Even with a budget of 0, an outlook rules out each label that goes against the default verdict or a supposition, and undecided for `:total`.
-- An outlook spends its budget on accepted, then defeated, then undecided. Once the steps run out, it searches for none of the rest.
+- For `:consistent`, if no supposition differs from the default verdict, that verdict is the witness for a claim's default label, and for `find_clash`. It costs no steps, and is the same for every budget. A supposition about an undecided claim always differs.
+- For `:consistent`, a supposition that goes against a label that the default verdict decided is a clash by itself, even with a budget of 0.
+- An outlook spends its budget on accepted, then defeated, then undecided. Once the steps run out, it searches for none of the rest, but still gives those that need no search.
 - Where there are several clashes, any one will do.

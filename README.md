@@ -107,7 +107,7 @@ An outlook takes a search for each label, and a clash takes a few for each suppo
 | The outlook of any of 1,000 comments that each attack an earlier one, which may attack back | Under 400,000 |
 | A clash of 31 suppositions, about a plan and 30 standoffs | Under 100,000 |
 
-A truly tangled debate can still take exponential time. Say that eleven talks need ten slots. Each booking of a talk in a slot is a claim, which attacks every other booking of that talk or that slot. For each talk, the claim that it's left out attacks itself, and is attacked by its bookings. That's 121 claims, and 100 million steps don't show that they have no `:total` settlement. For `:maximal`, ruling out that a plan is undecided can also take exponential time, if the plan attacks back into many disputes that it hangs on, and so ties them into one. That was rare in generated debates, and the other two labels are searched first.
+A truly tangled debate can still take exponential time. Say that eleven talks need ten slots. Each booking of a talk in a slot is a claim, which attacks every other booking of that talk or that slot. For each talk, the claim that it's left out attacks itself, and is attacked by its bookings. That's 121 claims, and 100 million steps don't show that they have no `:total` settlement. A plan that attacks back into many disputes that it hangs on ties them into one, and may also count as truly tangled. For `:maximal`, ruling out that it's undecided can then take exponential time. That was rare in generated debates, and the other two labels are searched first. For one that 100 million steps don't answer, repeat the claims c to j 30 times, with the attacks `ae ja cd dc cg gc ch ed ef eh hi if dj fj hj ij jc`, in which a is the plan, and `ae` means that a attacks e.
 
 ## What's proved
 - A claim is accepted exactly when all its attackers are defeated, and defeated exactly when an accepted claim attacks it.
