@@ -8,7 +8,9 @@ part of standing
 pub type Fit = fits(Settlement) | clash(List<Supposition>) | out_of_steps
 
 // Beyond one pass over the debate and the suppositions, this takes time and memory in proportion to
-// `max_steps` at most. If a budget is enough, any larger one gives the same answer.
+// `max_steps` at most. If a budget is enough, any larger one gives the same answer. For
+// `:consistent`, unless a supposition differs from the default verdict, that verdict is the
+// witness, and costs no steps.
 pub fn Verdict.find_clash(
   self,
   max_steps: Size,
@@ -109,7 +111,10 @@ fn Verdict.narrow(
     stride = min(stride, clash.size - needed)
     budget.spend(clash.size - stride)
     fewer = clash[..needed] + clash[needed + stride..]
-    if @find_fit(remainder, goal, fewer, edit budget) is none {
+
+    // The default verdict fits then. Building it as a witness each time would be unpaid work.
+    is_sure_to_fit = goal is :consistent and fewer.is_empty()
+    if not is_sure_to_fit and @find_fit(remainder, goal, fewer, edit budget) is none {
       clash = fewer
       stride *= 2
     } else if stride > 1 {

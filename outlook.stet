@@ -17,7 +17,9 @@ pub type Outlook {
 pub type Summary = always_stands | sometimes_stands | never_stands | nothing_fits | unknown
 
 // Beyond one pass over the debate and the suppositions, this takes time and memory in proportion to
-// `max_steps` at most. A larger budget keeps all that a smaller one found, witnesses too.
+// `max_steps` at most. A larger budget keeps all that a smaller one found, witnesses too. For
+// `:consistent`, unless a supposition differs from the default verdict, that verdict is the witness
+// for the claim's default label, and costs no steps.
 pub fn Verdict.outlook(
   self,
   id: Id,

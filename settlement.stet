@@ -95,7 +95,8 @@ pub fn Verdict.settle(
   }
 }
 
-// Returns a settlement that answers the question, or none if there isn't one.
+// Returns a settlement that answers the question, or none if there isn't one. If the default
+// verdict plainly does, that's the one, and it costs no steps.
 fn Verdict.find_witness(
   self,
   remainder: Frozen<Remainder>,
@@ -118,6 +119,10 @@ fn Verdict.find_witness(
     if @is_wanted(labels, question.goal) { remainder.allows(@graph, labels) }
   } by {
     rules.founded_decisions_stand(@graph, @labeling.labels, @labeling.rounds, labels)
+  }
+
+  if question.is_met_by_default(@labeling.labels) {
+    return Settlement { remainder, outcomes: List.filled(remainder.nodes.size, Label.undecided) }
   }
 
   outcomes = try find_outcomes(@graph, remainder, question, edit budget)

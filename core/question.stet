@@ -22,6 +22,12 @@ pub fn Question.pin(edit self, default_labels: [Label], node: Size, label: Label
   @pins.get_or_insert(node, label) == label
 }
 
+// Says whether the default labels plainly answer the question. They're always consistent, but with
+// anything undecided they aren't total, and it takes a search to tell whether they're maximal.
+pub fn Question.is_met_by_default(self, default_labels: [Label]) -> Bool {
+  @goal is :consistent and @pins.all((node, label) => default_labels[node] == label)
+}
+
 // The proofs are written in these terms.
 
 // These labels keep to the pins, and leave nothing undecided if the goal is `:total`.

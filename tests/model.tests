@@ -1,6 +1,6 @@
 // Small debates for the tests, and a slow model that's written from the spec's words.
 
-import standing { Debate, Goal, Id, Label, Supposition }
+import standing { Debate, Goal, Id, Label, Outlook, Supposition }
 
 pub type Node = Int where 0 <= it < 7
 
@@ -149,6 +149,15 @@ pub fn signs(labels: [Label]) -> Text {
       :undecided => "?"
     })
     .join("")
+}
+
+// Writes each label's prospect as its witness, as "no" if it's ruled out, or as "unknown".
+pub fn prospects(ids: [Id], outlook: Outlook) -> List<Text> {
+  Label.all.map(label => match outlook.of(label) {
+    :possible(witness) => signs(ids.map(id => witness.label(id)))
+    :ruled_out => "no"
+    :unknown => "unknown"
+  })
 }
 
 pub fn takes_further(way: Str, other: Str) -> Bool {

@@ -1,17 +1,8 @@
 import random
-import standing { Goal, Id, Label, Outlook, Summary }
-import ./model { Node, Ruling, Sketch, contested, each_sketch, fitting, signs, suppose }
+import standing { Goal, Label, Summary }
+import ./model { Node, Ruling, Sketch, contested, each_sketch, fitting, prospects, signs, suppose }
 
 const plenty = 10_000_000
-
-// Writes each label's prospect as its witness, as "no" if it's ruled out, or as "unknown".
-fn prospects(ids: [Id], outlook: Outlook) -> List<Text> {
-  Label.all.map(label => match outlook.of(label) {
-    :possible(witness) => signs(ids.map(id => witness.label(id)))
-    :ruled_out => "no"
-    :unknown => "unknown"
-  })
-}
 
 fn outlook_of_a(attacks: Str, goal: Goal, steps: Size) -> Text {
   debate = Sketch.parse(attacks).debate()
@@ -29,7 +20,7 @@ test outlook_of_a {
   "ba bc cb dd da", :maximal, plenty => "no -+-? ?-+?: never_stands"
   "a bb", :total, plenty             => "no no no: nothing_fits"
   "a bb", :total, 0                  => "unknown no no: unknown"
-  "ba cd dc", :consistent, 0         => "no unknown no: unknown"
+  "ba cd dc", :consistent, 0         => "no -+?? no: never_stands"
 }
 
 test "with nothing undecided, an outlook is free, and no supposition saves a defeated plan" {
