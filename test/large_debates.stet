@@ -92,6 +92,17 @@ fn many_standoffs() {
     debate.evaluate().find_clash(size, :maximal, supposing) is :out_of_steps,
     "it stops in time",
   )
+
+  bystander(debate)
+}
+
+// A comment that nothing attacks, beside a debate that's large or tangled.
+fn bystander(take debate: Debate<Int>) {
+  comment = debate.add(-1)
+  verdict = debate.evaluate()
+  check(verdict.outlook(comment, 0).summary() is :always_stands, "it stands, with no search")
+  :fits(witness) = verdict.find_clash(0, supposing: [:accepted(comment)]) else panic("it fits")
+  check(witness.settled_as(:undecided).size == comment.index, "the rest is left undecided")
 }
 
 // Each objection to a plan is in a standoff, and attacks itself, so each is a dead end to learn
@@ -135,6 +146,7 @@ fn tangle() {
   found = timetable(10).evaluate().settle(100_000_000, :total)
   check(found is :out_of_steps([]), "README.md's example runs out of steps")
   check(timetable(10).evaluate().find_clash(size, :total) is :out_of_steps, "so does its clash")
+  bystander(timetable(17))
 }
 
 fn main() {

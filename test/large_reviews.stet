@@ -1,7 +1,7 @@
 // Asks about every comment in some drawn reviews, which is too slow for a plain test.
 
 import random
-import standing { Debate, Goal, Id, Label, Supposition }
+import standing { Debate, Goal, Id, Label, Summary, Supposition }
 
 fn check(holds: Bool, what: Str) {
   if not holds { panic("wrong answer: {what}") }
@@ -35,11 +35,22 @@ fn one_wrong_ruling(review: Debate<Int>, goal: Goal) {
   }
 }
 
+fn decided_for_free(review: Debate<Int>) {
+  verdict = review.evaluate()
+  for (label, summary) in [(Label.accepted, Summary.always_stands), (:defeated, :never_stands)] {
+    check(verdict.labeled(label).size > 100, "there's much that's decided")
+    for id in verdict.labeled(label) {
+      check(verdict.outlook(id, 0).summary() == summary, "a decided comment needs no steps")
+    }
+  }
+}
+
 fn main() {
   for seed in 0..3 {
     review = drawn_review(u64(seed))
     verdict = review.evaluate()
     check(verdict.labeled(:undecided).size > 100, "there's much to settle")
+    decided_for_free(review)
     for goal in Goal.all {
       one_wrong_ruling(review, goal)
       for id in review.ids() {

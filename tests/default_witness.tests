@@ -1,7 +1,7 @@
 // What outlooks and clashes take from the default verdict, with no search.
 
-import standing { Fit, Goal, Id, Supposition, Verdict }
-import ./model { Sketch, prospects, signs }
+import standing { Fit, Goal, Id, Label, Supposition, Verdict }
+import ./model { Node, Ruling, Sketch, contested, each_sketch, fitting, prospects, signs, suppose }
 import ./patterns { Order, contested_plan, orders }
 
 const plenty = 10_000_000
@@ -108,4 +108,44 @@ test "the plain witness isn't offered for a goal or a supposition that it doesn'
   :possible(witness) =
     verdict.outlook(ids[note], plenty, goal, supposing).accepted else panic("the budget is ample")
   expect witness.settled_as(:undecided).is_empty()
+}
+
+// The default verdict is the witness wherever it's owed, and no witness fails to fit.
+fn check_against_model(sketch: Sketch, rulings: [Ruling], steps: Size) {
+  debate = sketch.debate()
+  verdict = debate.evaluate()
+  ids = debate.ids()
+  supposing = suppose(ids, rulings)
+  by_default = sketch.default_labels()
+  for goal in Goal.all {
+    wanted = fitting(sketch.settlements(goal), supposing).map(labels => signs(labels))
+    is_owed = goal is :consistent and wanted.has(signs(by_default))
+    witness = witness_of(ids, verdict.find_clash(steps, goal, supposing))
+    if witness is some(found) { expect wanted.has(found) }
+    if is_owed { expect witness == signs(by_default) }
+
+    for id in ids {
+      for at, found in prospects(ids, verdict.outlook(id, steps, goal, supposing)) {
+        expect found is "no" | "unknown" or wanted.has(found)
+        if is_owed and Label.all[at] == by_default[id.index] { expect found == signs(by_default) }
+      }
+    }
+  }
+}
+
+test "in every debate of three claims, a budget of 0 gets the default witness, if it fits" {
+  set_time_limit(120s)
+  rulings: List<Ruling> = [(0, each(true, false)), (1, each(true, false))]
+  each_sketch(3, sketch => {
+    for count in 0..=2 { check_against_model(sketch, rulings[..count], 0) }
+  })
+}
+
+test "in larger debates, any budget gets the default witness, if it fits" (
+  one_way: List<(Node, Node)>,
+  mutual: List<(Node, Node)>,
+  rulings: List<Ruling>,
+  steps: u8,
+) {
+  check_against_model(contested(one_way, mutual), rulings.first_items(each(0..3)), 4 * Int(steps))
 }
