@@ -26,6 +26,11 @@ pub fn Verdict.find_clash(
       and every at in 0..clash.size { @has_fit(goal, without(clash, at)) }
   }
 
+  // Whatever the budget, suppositions that agree with the default verdict have it as their witness.
+  claim if goal is :consistent and are_true_of(supposing, @labeling.labels) {
+    result is :fits(witness) and witness.labels() == @labeling.labels
+  }
+
   claim terminates
 
   remainder = Frozen.of(Remainder.new(@graph, @labeling.labels))
@@ -51,6 +56,9 @@ fn Verdict.find_fit(
 
   claim if succeeds { (result is not none) == @has_fit(goal, supposing) }
   claim if succeeds and result is some(witness) { @is_witness(witness, goal, supposing) }
+  claim if goal is :consistent and are_true_of(supposing, @labeling.labels) {
+    succeeds and result is some(witness) and witness.labels() == @labeling.labels
+  }
 
   prove every labels: List<Label> {
     if @is_wanted(labels, goal) { rules.extends(labels, @labeling.labels) }

@@ -45,6 +45,11 @@ pub fn Verdict.outlook(
     if @label(id) is not :undecided and label != @label(id) { result.of(label) is :ruled_out }
   }
 
+  // Whatever the budget, the default verdict is the witness for the label that it gives.
+  claim if goal is :consistent and are_true_of(supposing, @labeling.labels) {
+    result.of(@label(id)) is :possible(witness) and witness.labels() == @labeling.labels
+  }
+
   claim terminates
 
   prove every labels: List<Label> {
@@ -90,6 +95,9 @@ fn Verdict.prospect(
   }
 
   claim if @label(id) is not :undecided and label != @label(id) { result is :ruled_out }
+  claim if label == @label(id) and @plainly_answers(old question) {
+    result is :possible(witness) and witness.labels() == @labeling.labels
+  }
 
   if question.goal is :total and label is :undecided { return :ruled_out }
   if not question.pin(@labeling.labels, id.index, label) { return :ruled_out }

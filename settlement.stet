@@ -115,6 +115,10 @@ fn Verdict.find_witness(
     }
   }
 
+  claim if @plainly_answers(question) {
+    succeeds and result is some(witness) and witness.labels() == @labeling.labels
+  }
+
   prove every labels: List<Label> {
     if @is_wanted(labels, question.goal) { remainder.allows(@graph, labels) }
   } by {
@@ -203,6 +207,11 @@ pub spec fn Settlement.labels(self) -> [Label] { @remainder.labels(@outcomes) }
 // This is the remainder that the verdict leaves undecided.
 spec fn Verdict.leaves(self, remainder: Remainder) -> Bool {
   remainder.default_labels == @labeling.labels and remainder.is_of(@graph)
+}
+
+// The default verdict answers the question, and it takes no search to tell.
+spec fn Verdict.plainly_answers(self, question: Question) -> Bool {
+  question.goal is :consistent and question.is_met_by(@labeling.labels)
 }
 
 // These labels obey both rules, and are what the goal asks for.
