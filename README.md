@@ -98,7 +98,11 @@ The default verdict is itself a `:consistent` settlement, so to ask whether an u
 
 The search learns from each dead end, so standoffs (two claims that attack each other) that have no part in it don't multiply the work. A plan with thirty objections in standoffs, and a circular one, is answered within a million steps in whatever order it was added, and one with 300 within 100 million. Where many dead ends bear on the same claim, the work can grow as the square of their number, or rarely faster.
 
-An outlook takes a search for each label, and a clash takes a few for each supposition that's in it, or a few dozen if it's among thousands. Each search settles all that's undecided, so it costs about as much as listing one settlement. The exception is undecided for `:maximal`, which may search again for each dispute that the claim hangs on. These were measured:
+What the default verdict already shows costs no steps, if the goal is `:consistent` and no supposition differs from that verdict. It's then the witness for a claim's default label and for `find_clash`, with a budget of 0 or any other. So a claim that's accepted by default stands always, and one that's defeated by default never stands, however large or tangled the rest is. An undecided claim's other two labels are still searched for.
+
+That doesn't go for `:maximal` or `:total`, unless nothing is undecided, or for a supposition about an undecided claim. The default verdict may not fit those, so even a claim that nothing attacks needs a search for its witness. `settle` pays for the default verdict as it does for any settlement.
+
+Beyond what's free, an outlook takes a search for each label, and a clash takes a few for each supposition that's in it, or a few dozen if it's among thousands. Each search settles all that's undecided, so it costs about as much as listing one settlement. The exception is undecided for `:maximal`, which may search again for each dispute that the claim hangs on. These were measured:
 
 | Question | Steps |
 |-|-|
@@ -120,6 +124,7 @@ A truly tangled debate can still take exponential time. Say that eleven talks ne
 - An answer is the attacker that was accepted in the earliest round, or in a tie, the one that was added first.
 - When `settle` answers `:all`, the list has every settlement that fits, whatever the size of the debate.
 - An outlook never calls a label ruled out when a settlement that fits has it. If the default verdict decided the claim, its other two labels are ruled out, whatever the budget. The summary is as the table says.
+- For `:consistent`, when no supposition differs from the default verdict, that verdict is the witness for a claim's default label and for `find_clash`, whatever the budget.
 - A clash is made of the given suppositions, fits nothing, and would fit something if any one were dropped. That last part rests on witnesses, which are checked as the next section says.
 - `outlook` and `find_clash` always finish.
 - `settle` lists at most `max_count` settlements, and exactly that many when it answers `:more`.
@@ -130,11 +135,11 @@ A truly tangled debate can still take exponential time. Say that eleven talks ne
 The proofs are checked for the types of claim that this project uses, such as Text. The code that labels, explains and settles never sees a claim's content. Apart from `evaluate`, they don't rule out a panic.
 
 ## What's checked on every call
-Each settlement is checked before it's listed or given as a witness, and one that failed would be a panic. It's proved that those that pass obey both halves of the first rule above, overturn nothing that the default verdict decided, give each supposed claim its label, and leave nothing undecided if the goal is `:total`. An outlook's witness also gives the claim the label that it's a witness for.
+Each settlement that a search finds is checked before it's listed or given as a witness, and one that failed would be a panic. It's proved that those that pass, and the default verdict when it's a free witness, obey both halves of the first rule above, overturn nothing that the default verdict decided, give each supposed claim its label, and leave nothing undecided if the goal is `:total`. An outlook's witness also gives the claim the label that it's a witness for.
 
 ## What's only tested
 - That no settlement is listed twice, that each one that's listed or given as a witness for `:maximal` is maximal, that `:more` means there's another, and the order that they come in. The settlements are compared with brute force on every debate of up to four claims, and on generated ones of seven and twelve. On debates of thirty, the goals are compared with each other. Suppositions, outlooks and clashes are compared with brute force on every debate of three claims, and on generated ones of seven.
-- That a clash is in the order given, that a larger budget keeps what a smaller one found, and that a budget of 0 answers everything when nothing is undecided.
+- That a clash is in the order given, that a larger budget keeps what a smaller one found, and that a budget of 0 answers everything when nothing is undecided, and finds a `:consistent` clash with a label that's decided by default.
 - That the search's work is in proportion to its budget. Each part of the search is proved to spend steps on what it does, such as visiting a clause or remembering a dead end, but no proof adds up all of its work.
 - That a fair budget is enough for an ordinary debate, and for one with many standoffs, which is tried in many orders and in generated shapes. It isn't for every small one, as Cost says. The proofs would allow a search that always ran out of steps, or a check that refused every settlement.
 - That the earliest round means the defense with the fewest levels, and that no step has the same child twice.
