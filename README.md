@@ -100,7 +100,7 @@ The search learns from each dead end, so standoffs (two claims that attack each 
 
 What the default verdict already shows costs no steps, if the goal is `:consistent` and no supposition differs from that verdict. It's then the witness for a claim's default label and for `find_clash`, with a budget of 0 or any other. So a claim that's accepted by default stands always, and one that's defeated by default never stands, however large or tangled the rest is. An undecided claim's other two labels are still searched for.
 
-That doesn't go for `:maximal` or `:total`, unless nothing is undecided, or for a supposition about an undecided claim. The default verdict may not fit those, so even a claim that nothing attacks needs a search for its witness. `settle` pays for the default verdict as it does for any settlement.
+With anything undecided, the default verdict isn't `:total`, may not be `:maximal`, and fits no supposition about an undecided claim. So for those questions, even a claim that nothing attacks needs a search for its witness. `settle` pays for the default verdict as it does for any settlement.
 
 Beyond what's free, an outlook takes a search for each label, and a clash takes a few for each supposition that's in it, or a few dozen if it's among thousands. Each search settles all that's undecided, so it costs about as much as listing one settlement. The exception is undecided for `:maximal`, which may search again for each dispute that the claim hangs on. These were measured:
 
