@@ -121,27 +121,33 @@ A truly tangled debate can still take exponential time. Say that eleven talks ne
 - Each step of an explanation has its claim's true label, and attacks its parent. A step under a decided claim was decided earlier, so no claim appears in its own defense.
 - An explanation leaves out no challenge. A claim's first step has a child for each of its attackers, or an answer if it's defeated. Any other step points back to such a step for the same claim.
 - An explanation is one tree, in which each step but the root is a child of an earlier one. No claim is explained twice, and `explain` always finishes.
-- An answer is the attacker that was accepted in the earliest round, or in a tie, the one that was added first.
+- A defeated claim is explained by the attacker that `evaluate` accepted in the earliest round, or in a tie, the one that was added first.
 - When `settle` answers `:all`, the list has every settlement that fits, whatever the size of the debate.
 - An outlook never calls a label ruled out when a settlement that fits has it. If the default verdict decided the claim, its other two labels are ruled out, whatever the budget. The summary is as the table says.
 - For `:consistent`, when no supposition differs from the default verdict, that verdict is the witness for a claim's default label and for `find_clash`, whatever the budget.
-- A clash is made of the given suppositions, fits nothing, and would fit something if any one were dropped. That last part rests on witnesses, which are checked as the next section says.
-- `outlook` and `find_clash` always finish.
+- A clash is made of the given suppositions, fits nothing, and would fit something if any one were dropped. That last part rests on the check that the next section describes.
 - `settle` lists at most `max_count` settlements, and exactly that many when it answers `:more`.
-- `settle` always finishes, and the settlements that it lists hold at most one label of an undecided claim for every two steps of its budget.
+- A list can't outgrow its budget: its length, times the number of claims that are undecided by default, is at most half of `max_steps`.
+- `settle`, `outlook` and `find_clash` always finish.
 - `add`, `object_to`, `add_attack` and `remove_attack` make just the change that they name.
 - `ids`, `labeled` and `settled_as` list exactly the claims that they should, each once, in the order that they were added.
 
-The proofs are checked for the types of claim that this project uses, such as Text. The code that labels, explains and settles never sees a claim's content. Apart from `evaluate`, they don't rule out a panic.
+The proofs leave three gaps:
+- A search may finish by running out of steps. No budget is proved to be enough for one.
+- For `:maximal`, it's only tested that a listed settlement or a witness is maximal. So when such an outlook says that a claim can stay undecided, it isn't proved that a maximal settlement leaves it so.
+- Apart from `evaluate`, no call is proved never to panic.
+
+The proofs are checked for the types of claim that this project uses, such as Text. The code that labels, explains and settles never sees a claim's content.
 
 ## What's checked on every call
-Each settlement that a search finds is checked before it's listed or given as a witness, and one that failed would be a panic. It's proved that those that pass, and the default verdict when it's a free witness, obey both halves of the first rule above, overturn nothing that the default verdict decided, give each supposed claim its label, and leave nothing undecided if the goal is `:total`. An outlook's witness also gives the claim the label that it's a witness for.
+Each settlement that a search finds is checked before it's listed or given as a witness, and one that failed would be a panic. It's proved that those that pass, and the default verdict when it's a free witness, obey the first rule under "What's proved", overturn nothing that the default verdict decided, give each supposed claim its label, and leave nothing undecided if the goal is `:total`. An outlook's witness also gives the claim the label that it's a witness for.
 
 ## What's only tested
-- That no settlement is listed twice, that each one that's listed or given as a witness for `:maximal` is maximal, that `:more` means there's another, and the order that they come in. The settlements are compared with brute force on every debate of up to four claims, and on generated ones of seven and twelve. On debates of thirty, the goals are compared with each other. Suppositions, outlooks and clashes are compared with brute force on every debate of three claims, and on generated ones of seven.
+- That no settlement is listed twice, that those for `:maximal` are maximal, that `:more` means there's another, and the order that they come in. The settlements are compared with brute force on every debate of up to four claims, and on generated ones of seven and twelve. On debates of thirty, the goals are compared with each other. Suppositions, outlooks and clashes are compared with brute force on every debate of three claims, and on generated ones of seven.
 - That a clash is in the order given, that a larger budget keeps what a smaller one found, and that a budget of 0 answers everything when nothing is undecided, and finds a `:consistent` clash with a label that's decided by default.
 - That the search's work is in proportion to its budget. Each part of the search is proved to spend steps on what it does, such as visiting a clause or remembering a dead end, but no proof adds up all of its work.
-- That a fair budget is enough for an ordinary debate, and for one with many standoffs, which is tried in many orders and in generated shapes. It isn't for every small one, as Cost says. The proofs would allow a search that always ran out of steps, or a check that refused every settlement.
+- That a fair budget is enough for an ordinary debate, and for one with many standoffs, which is tried in many orders and in generated shapes. It isn't enough for every small one, as Cost and REVIEWS.md show.
+- That the check on every call lets a right settlement through.
 - That the earliest round means the defense with the fewest levels, and that no step has the same child twice.
 - An explanation's order, roles, depths and outline, that a claim's words can't start a line of their own, and whether a step is circular or just repeated.
 - `get`, and speed, which is tried on debates of a million claims.
