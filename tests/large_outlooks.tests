@@ -1,20 +1,10 @@
 // Outlooks in debates that have far too many settlements to go through.
 
 import random
-import standing { Goal, Id, Label, Prospect, Supposition, Verdict }
+import standing { Goal, Id, Label, Prospect, Supposition }
 import ./model { Sketch }
 import ./patterns {
-  Pattern, contested_plan, objection, orders, reply, ring_b, thirty_of, with_ring,
-}
-
-// The labels that are possible. The others have to be ruled out within ten million steps.
-fn possible(verdict: Verdict, id: Id, goal: Goal, supposing: [Supposition] = []) -> List<Label> {
-  outlook = verdict.outlook(id, 10_000_000, goal, supposing)
-  Label.all.filter(label => match outlook.of(label) {
-    :possible(_) => true
-    :ruled_out => false
-    :unknown => panic("the budget ran out")
-  })
+  Pattern, contested_plan, objection, orders, possible, reply, ring_b, thirty_of, with_ring,
 }
 
 fn accepts_every_reply(prospect: Prospect, ids: [Id]) -> Bool {

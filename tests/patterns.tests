@@ -1,7 +1,7 @@
 // Large debates that repeat a small one, and the orders that they can be added in.
 
 import random
-import standing { Debate, Id, Verdict }
+import standing { Debate, Goal, Id, Label, Supposition, Verdict }
 import ./model { Sketch }
 
 // A sketch in which the claims from `start` up to `end` come `count` times, with all their attacks.
@@ -72,4 +72,19 @@ pub fn with_ring(take pattern: Pattern) -> Pattern {
   pattern.sketch.size += 3
   pattern.sketch.attacks.extend([(a, 0), (a, a + 1), (a + 1, a + 2), (a + 2, a)])
   pattern
+}
+
+// The labels that are possible. The others have to be ruled out within ten million steps.
+pub fn possible(
+  verdict: Verdict,
+  id: Id,
+  goal: Goal,
+  supposing: [Supposition] = [],
+) -> List<Label> {
+  outlook = verdict.outlook(id, 10_000_000, goal, supposing)
+  Label.all.filter(label => match outlook.of(label) {
+    :possible(_) => true
+    :ruled_out => false
+    :unknown => panic("the budget ran out")
+  })
 }
