@@ -1,14 +1,16 @@
 // A plan that hangs on thirty small disputes, and attacks none, needs at most ten million steps.
 
-import standing { Goal, Id, Supposition, Verdict }
-import ./patterns { orders, possible, thirty_of }
+import random
+import standing { Goal, Id, Label, Supposition, Verdict }
+import ./model { Sketch }
+import ./patterns { Pattern, orders, possible, thirty_of }
 
 const promised = 10_000_000
 
-fn expect_no_defeat(verdict: Verdict, plan: Id, goal: Goal) {
+fn expect_no_defeat(verdict: Verdict, plan: Id, goal: Goal, steps: Size = promised) {
   supposing = [Supposition.defeated(plan)]
-  expect verdict.find_clash(promised, goal, supposing) is :clash(clash) and clash == supposing
-  expect verdict.settle(promised, goal, none, supposing) is :all([])
+  expect verdict.find_clash(steps, goal, supposing) is :clash(clash) and clash == supposing
+  expect verdict.settle(steps, goal, none, supposing) is :all([])
 }
 
 test "a plan stands always if each of its attackers undermines itself" {
@@ -29,4 +31,39 @@ test "a plan stands always if no total settlement lets an attacker win" {
   (verdict, ids) = debate.evaluate(each(orders(10)))
   expect possible(verdict, ids[0], :total) == [:accepted]
   expect_no_defeat(verdict, ids[0], :total)
+}
+
+// A plan, and eight claims that have any attacks among them. Each that's never accepted attacks the
+// plan, so it takes a search of every dispute to show that the plan is never defeated.
+fn hard_to_rule_out(seed: u64, goal: Goal) -> Sketch {
+  var rng = random.new(seed), sketch = Sketch { size: 9, attacks: [] }
+  for n in 0..12 + rng.below(12) { sketch.attacks.push((1 + rng.below(8), 1 + n % 8)) }
+
+  settlements = sketch.settlements(goal)
+  for node in 1..sketch.size {
+    if settlements.all(labels => labels[node] is not :accepted) { sketch.attacks.push((node, 0)) }
+  }
+
+  sketch
+}
+
+// Any dispute can be settled as another is, so more of them give the plan no new label. Few shapes
+// would use up ten million steps even if the disputes multiplied each other's work, so ruling out
+// a defeat gets just enough for their work to add up.
+test "a plan on thirty of any small dispute has the outlook that one gives it, in any order" {
+  set_time_limit(120s)
+  seed = u64(each(0..200))
+  goal = each(Goal.all)
+  sketch = hard_to_rule_out(seed, goal)
+  settlements = sketch.settlements(goal)
+  wanted = Label.all.filter(label => settlements.any(labels => labels[0] == label))
+  for order in orders(1) {
+    (verdict, ids) = Pattern { sketch, start: 1, end: 9, count: 30 }.evaluate(order)
+    expect possible(verdict, ids[0], goal) == wanted
+    if settlements.is_empty() {
+      expect verdict.find_clash(200_000, goal, [:defeated(ids[0])]) is :clash([])
+    } else {
+      expect_no_defeat(verdict, ids[0], goal, 200_000)
+    }
+  }
 }
