@@ -16,7 +16,7 @@
 10. A label is never called ruled out when a settlement that fits has it, and every witness fits. For `:maximal`, a witness is maximal among all settlements, even when it leaves the claim undecided.
 11. A clash fits nothing by itself, and would fit something if any one of its suppositions were dropped.
 12. Running out of steps is never passed off as an answer.
-13. No answer waits on going through the settlements one by one. In whatever order it's added, a plan that hangs on 30 small disputes, and attacks none of them, gets its outlook or its clash within ten million steps. In a review of 1,000 comments that each attack one earlier comment, which may attack back, each outlook takes at most 100 million.
+13. No answer waits on going through the settlements one by one. In whatever order it's added, a plan that hangs on 30 small disputes (of at most eight claims each), and attacks none of them, gets its outlook or its clash within ten million steps. In a review of 1,000 comments that each attack one earlier comment, which may attack back, each outlook takes at most 100 million.
 14. A larger budget keeps whatever a smaller one found for an outlook or a clash, witnesses too.
 
 ## Other rules
@@ -27,7 +27,7 @@
 - A defeated claim is explained by the accepted attacker with the shortest defense, which means the fewest levels and not the fewest lines. A tie goes to the one that was added first.
 - An outline indents 20 levels, and deeper lines give their depth as a number. So that a claim can't forge a step, each line break, other control character (such as a tab or a terminal's escape) and mark of text direction in its words becomes a space. A line ending at their very end is dropped.
 - No settlement is listed before one that takes it further, so the first is always maximal.
-- Finishing sooner matters more than favoring the earliest claims. The search tries to accept claims in the order that they were added, but after a dead end it first tries the claims that were in it. If every attack is part of a standoff between two claims, the first settlement accepts the first claim, then the second if it still can, and so on.
+- Finishing sooner matters more than favoring the earliest claims. The search tries to accept claims in the order that they were added, but after a dead end it first tries the claims that were in it, and takes the disputes that a plan hangs on one at a time. If every attack is part of a standoff between two claims, the first settlement accepts the first claim, then the second if it still can, and so on.
 - The same debate, built the same way, gives the same answer to the same question on every machine.
 - The budget counts steps of work, and not time.
 - A larger budget lists the same settlements in the same order, and then goes on.

@@ -1,5 +1,7 @@
 // Finds the ways to settle one dispute, by writing the rules as clauses for the solver.
 
+import graph as graphs
+import ./agenda { Agenda, Turn }
 import ./alliance { find_alliances, threats_to }
 import ./attack_graph { AttackGraph }
 import ./budget { Budget, steps_to_encode }
@@ -8,7 +10,7 @@ import ./remainder { Dispute, Remainder }
 import ./rules { Label, is_maximal }
 import ./solver { Assignment, Literal, Solver }
 
-part witness
+part hubs, witness
 
 // A way to settle the dispute has a label for each of its members, which are numbered from 0.
 pub type DisputeSearch {
@@ -52,7 +54,12 @@ pub fn DisputeSearch.new(
   }
 
   goal = question.goal
-  var search = DisputeSearch { goal, size: nodes.size, solver: Solver.new(2 * nodes.size) }
+  pins = nodes.map(node => copy question.pins.get(node))
+  attackers =
+    List.filled_by(nodes.size, member => { attackers_within(graph, remainder, dispute, member) })
+
+  solver = Solver.new(2 * nodes.size, agenda_for(attackers, pins.has(:undecided)))
+  var search = DisputeSearch { goal, size: nodes.size, solver }
   for member in 0..nodes.size {
     // Each labeling that's wanted meets all the clauses so far.
     invariant every labels: List<Label> {
@@ -61,13 +68,13 @@ pub fn DisputeSearch.new(
       }
     }
 
-    search.add_rules(member, attackers_within(graph, remainder, dispute, member))
+    search.add_rules(member, attackers[member])
   }
 
   // A settlement that takes another further keeps its accepted and defeated claims. So with those
   // pinned, the ways that are maximal among the ones that are left are maximal among all.
-  for member, node in nodes {
-    if question.pins.get(node) is some(label) { search.pin(member, label) }
+  for member, pin in pins {
+    if pin is some(label) { search.pin(member, label) }
   }
 
   search

@@ -3,7 +3,11 @@
 // After each guess it assigns whatever the clauses force, and it learns from each dead end. It
 // guesses the variables of its latest dead ends first, and the rest in order. A guess tries true
 // first, so no solution comes twice, or after one whose true variables are a subset of its own.
+//
+// If it has an agenda, it starts on that at its first dead end, and then finishes each stage before
+// it guesses in the next. Where the agenda tries false first, a solution may follow its subsets.
 
+import ./agenda { Agenda }
 import ./budget { Budget }
 
 part dead_ends
@@ -47,6 +51,7 @@ pub type Solver {
   fruitful: Size = 0,          // How many of the guesses, from the first, have led to a solution.
   suspects: List<Size> = [],   // Variables from dead ends. The last is the next to be guessed.
   next_variable: Size = 0,     // All the variables before this one have values.
+  agenda: Agenda,
   phase: Phase = :searching,
 }
   claim @truths.size == 2 * @causes.size
@@ -79,7 +84,7 @@ pub type Solver {
     }
   }
 
-pub fn Solver.new(variable_count: Size) -> Solver {
+pub fn Solver.new(variable_count: Size, take agenda: Agenda = Agenda.new()) -> Solver {
   claim result.variable_count() == variable_count and result.is_fresh()
   claim every values: Assignment { result.is_solved_by(values) }
 
@@ -87,6 +92,7 @@ pub fn Solver.new(variable_count: Size) -> Solver {
     watchers: List.filled(2 * variable_count, List<Size>()),
     truths: List.filled(2 * variable_count, false),
     causes: List.filled(variable_count, Cause { level: 0 }),
+    agenda,
   }
 }
 
@@ -178,7 +184,11 @@ pub fn Solver.find_next(edit self, edit budget: Budget) -> Bool {
 
     budget.spend(1)
     if @propagate(edit budget) is some(broken) {
-      @leave_dead_end(broken, edit budget)
+      if @agenda.is_waiting() {
+        @start_agenda(edit budget)
+      } else {
+        @leave_dead_end(broken, edit budget)
+      }
     } else if 2 * @next_variable == @truths.size {
       @phase = :at_solution
     } else {
@@ -268,11 +278,25 @@ fn Solver.remember(edit self, take literals: List<Literal>) {
   @add_clause(literals)
 }
 
+// The guesses so far were made in another order, so it takes back those that it can before it
+// draws any lesson from them.
+fn Solver.start_agenda(edit self, edit budget: Budget) {
+  proved require @phase is :searching
+
+  claim if succeeds { @loses_nothing_from(old self) }
+  claim @variable_count() == (old self).variable_count()
+  claim @stored_size() == (old self).stored_size() and budget.spent_since(old budget) >= 0
+
+  @agenda.start()
+  if @fruitful < @guesses.size { @undo(@fruitful + 1, edit budget) }
+}
+
 fn Solver.guess_next_variable(edit self) {
   claim @loses_nothing_from(old self) and @stored_size() <= (old self).stored_size()
 
-  variable = @suspects.pop() else @next_variable
-  literal = Literal.of(variable)
+  variable = @agenda.next(@suspects.pop()) else @next_variable
+  positive = Literal.of(variable)
+  literal = if @agenda.first_value(variable) { positive } else { positive.negated() }
   if not @is_true(literal) and not @is_false(literal) {
     @guesses.push(Guess { literal, at: @trail.size })
     @truths[literal.code] = true
@@ -358,6 +382,7 @@ fn Solver.undo(edit self, level: Size, edit budget: Budget) {
     if @causes[literal.variable()].level < level { continue }
     @truths[literal.code] = false
     @next_variable = min(@next_variable, literal.variable())
+    @agenda.reopen(literal.variable())
   }
 
   @trail.truncate(start)

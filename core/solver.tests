@@ -1,3 +1,4 @@
+import ./agenda { Turn }
 import ./budget { OutOfSteps }
 
 const variable_count = 5
@@ -10,8 +11,8 @@ fn literal_of(term: Term) -> Literal {
   if term.1 { Literal.of(term.0) } else { Literal.of(term.0).negated() }
 }
 
-fn solver_for(formula: Formula) -> Solver {
-  var solver = Solver.new(variable_count)
+fn solver_for(formula: Formula, stages: [Variable] = []) -> Solver {
+  var solver = Solver.new(variable_count, Agenda.new(stages.map(stage => Turn { stage })))
   for (first, second, rest) in formula {
     solver.add_clause(([first, second] + rest).map(literal_of))
   }
@@ -40,8 +41,12 @@ fn solutions_of(formula: Formula) -> List<List<Bool>> {
 
 fn is_subset(a: [Bool], b: [Bool]) -> Bool { List.filled_by(a.size, at => a[at] and b[at]) == a }
 
-test "it lists each solution once, and before its subsets" (formula: Formula) {
-  var solver = solver_for(formula), budget = Budget.new(1_000_000), found = List<List<Bool>>()
+test "it lists each solution once, and before its subsets" (
+  formula: Formula,
+  stages: [Variable; variable_count],
+) {
+  var solver = solver_for(formula, stages[..each(0, variable_count)])
+  var budget = Budget.new(1_000_000), found = List<List<Bool>>()
   while solver.find_next(edit budget) { found.push(solver.values()) }
   expect found.sorted() == solutions_of(formula)
   for at, later in found {

@@ -1,5 +1,6 @@
 // Small debates for the tests, and a slow model that's written from the spec's words.
 
+import random
 import standing { Debate, Goal, Id, Label, Outlook, Supposition }
 
 pub type Node = Int where 0 <= it < 7
@@ -14,6 +15,21 @@ pub fn Sketch.of(attacks: [(Node, Node)]) -> Sketch {
 // Mutual attacks keep most of the claims undecided, which one-way attacks seldom do.
 pub fn contested(one_way: [(Node, Node)], mutual: [(Node, Node)]) -> Sketch {
   Sketch.of(mutual.flat_map(((a, b)) => [(a, b), (b, a)]) + one_way)
+}
+
+// Claim 0 is a hub, which ten others attack. They come in groups, with any attacks within each.
+pub fn around_a_hub(seed: u64) -> Sketch {
+  var rng = random.new(seed), sketch = Sketch { size: 11, attacks: [] }
+  groups = List.filled_by(10, n => n + 1).group_by(_ => rng.below(3))
+  for _, nodes in groups {
+    for node in nodes {
+      attacker = nodes[rng.below(nodes.size)]
+      sketch.attacks.extend([(node, 0), (attacker, node)])
+      if rng.below(2) == 0 { sketch.attacks.push((node, attacker)) }
+    }
+  }
+
+  sketch
 }
 
 // Reads a list such as "ab bc d", in which a attacks b, b attacks c, and d stands apart.

@@ -1,6 +1,8 @@
 import random
 import standing { Goal, Label, Summary }
-import ./model { Node, Ruling, Sketch, contested, each_sketch, fitting, prospects, signs, suppose }
+import ./model {
+  Node, Ruling, Sketch, around_a_hub, contested, each_sketch, fitting, prospects, signs, suppose,
+}
 
 const plenty = 10_000_000
 
@@ -82,6 +84,11 @@ test "larger debates have the model's outlooks" (
   rulings: [Ruling; 3],
 ) {
   check_against_model(contested(one_way, mutual), rulings)
+}
+
+test "debates with a hub have the model's outlooks" {
+  set_time_limit(120s)
+  check_against_model(around_a_hub(u64(each(0..100))), [(1, false), (0, false)])
 }
 
 // These are too large for the model, and have circles of many lengths, both odd and even.

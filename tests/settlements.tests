@@ -1,6 +1,6 @@
 import random
 import standing { Debate, Goal, Id, Settlement, Settlements }
-import ./model { Node, Sketch, contested, each_sketch, signs, takes_further }
+import ./model { Node, Sketch, around_a_hub, contested, each_sketch, signs, takes_further }
 
 const plenty = 10_000_000
 
@@ -52,6 +52,11 @@ test "larger debates have the model's settlements" (
   mutual: List<(Node, Node)>,
 ) {
   check_against_model(contested(one_way, mutual))
+}
+
+test "debates with a hub have the model's settlements" {
+  set_time_limit(120s)
+  check_against_model(around_a_hub(u64(each(0..100))))
 }
 
 fn accepted_in(way: Str) -> List<Bool> { way.bytes.map(sign => sign == '+') }

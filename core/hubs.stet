@@ -1,0 +1,59 @@
+// Has the search settle the groups around a hub one at a time.
+//
+// A hub, such as a plan, has many attackers that it can't affect. One long clause says that if it's
+// defeated, one of them is accepted. A lesson that's drawn from that clause names a guess about
+// each group, and the search could need one for each combination. If it tries a group's attackers
+// before it guesses anything else there, each lesson is about that group alone, and lasts.
+
+part of dispute_search
+
+// The most claims in a small dispute. None of them has more attackers, so none is taken for a hub.
+const small_dispute = 8
+
+// Takes each member's attackers, and whether the search has to leave some member undecided. With no
+// hub, the agenda is empty.
+fn agenda_for(attackers: [List<Size>], leaves_one_open: Bool) -> Agenda {
+  if attackers.all(others => others.size <= small_dispute) { return Agenda.new() }
+  (hubs, groups) = find_hubs(attackers)
+
+  // If a group has many attackers, guessing them all would keep the search from its dead ends.
+  by_group = Set.of(hubs.flat_map(hub => attackers[hub])).keys().group_by(member => groups[member])
+  to_try_first = by_group.values().filter(members => members.size <= small_dispute).join([])
+  if to_try_first.is_empty() { return Agenda.new() }
+
+  // Each group has an odd stage, and what's to be tried first there has the even one before it.
+  var accepting = groups.map(group => Turn { stage: 2 * group + 1 })
+  var defeating = accepting
+  for attacker in to_try_first {
+    stage = 2 * groups[attacker]
+    accepting[attacker] = Turn { stage }
+
+    // Another long clause says that if the hub is undecided, one of its attackers isn't defeated.
+    if leaves_one_open { defeating[attacker] = Turn { stage, first_value: false } }
+  }
+
+  // The hubs come last, when their attackers have decided them.
+  for hub in hubs {
+    accepting[hub] = Turn { stage: 2 * groups.size }
+    defeating[hub] = accepting[hub]
+  }
+
+  Agenda.new(accepting + defeating)
+}
+
+// Returns the hubs, and each member's group. A group is what attacks join once the hubs are taken
+// away, and they're numbered in the order of their first members.
+fn find_hubs(attackers: [List<Size>]) -> (List<Int>, List<Int>) {
+  hangs_on = graphs.Graph.of(attackers, (edit graph, others) => {
+    for other in others { graph.add(other) }
+  })
+
+  circles = hangs_on.strongly_connected_components().labels
+  is_hub = List.filled_by(attackers.size, member => {
+    attackers[member].count(other => circles[other] != circles[member]) > small_dispute
+  })
+
+  links = hangs_on.filter_edges((member, edge) => not is_hub[member] and not is_hub[edge.target])
+  hubs = List.filled_by(attackers.size, member => member).filter(member => is_hub[member])
+  (hubs, links.connected_components().labels.map(group => Int(group)))
+}
