@@ -1,0 +1,54 @@
+// Questions beside a tangle, which is a dispute that no fair budget can search.
+
+import random
+import standing { Debate, Id, Supposition, Verdict }
+import ./model { Sketch, prospects }
+
+const promised = 1_000_000
+
+fn tangle() -> Sketch {
+  attacks = List.filled_by(307, i => i).flat_map(i => {
+    [2 * i + 1, 3 * i + 2, 5 * i + 3, 7 * i + 4].map(attacker => (attacker % 307, i))
+  })
+
+  Sketch { size: 307, attacks }
+}
+
+type Placement = first | last | shuffled(u64)
+
+const placements: List<Placement> = [:first, :last, :shuffled(0), :shuffled(1)]
+
+// Adds the sketch's claims among the tangle's, with no attack between them. The sketch's ids come
+// first in the result.
+fn beside(tangled: Sketch, sketch: Sketch, placement: Placement) -> (Verdict, List<Id>) {
+  var nodes = List.filled_by(sketch.size + tangled.size, node => node)
+  match placement {
+    :first => {}
+    :last => nodes = nodes[sketch.size..] + nodes[..sketch.size]
+    :shuffled(seed) => {
+      var rng = random.new(seed)
+      rng.shuffle(edit nodes)
+    }
+  }
+
+  var debate = Debate<Int>.new()
+  for node in nodes { _ = debate.add(node) }
+  ids = debate.ids().sorted_by(id => debate.get(id))
+  for (from, to) in sketch.attacks { debate.add_attack(ids[from], ids[to]) }
+  rest = ids[sketch.size..]
+  for (from, to) in tangled.attacks { debate.add_attack(rest[from], rest[to]) }
+  (debate.evaluate(), ids)
+}
+
+// Here a is a note that nothing attacks, and b and c are a standoff.
+test "a standoff beside a tangle has its outlook, and its witnesses settle the whole debate" {
+  (verdict, ids) = beside(tangle(), Sketch.parse("a bc cb"), each(placements))
+  outlook = verdict.outlook(ids[1], promised)
+  expect prospects(ids, outlook) == ["++-", "+-+", "+??"].map(way => way + "?".repeat(307))
+  expect outlook.summary() is :sometimes_stands
+
+  supposing = [Supposition.accepted(ids[1])]
+  expect verdict.outlook(ids[0], promised, :consistent, supposing).summary() is :always_stands
+  expect verdict.outlook(ids[2], promised, :consistent, supposing).summary() is :never_stands
+  expect verdict.find_clash(promised, :consistent, supposing) is :fits(_)
+}
