@@ -1,5 +1,5 @@
 import standing { Fit, Goal, Id, Supposition }
-import ./model { Node, Ruling, Sketch, contested, each_sketch, fitting, signs, suppose }
+import ./model { Node, Ruling, Sketch, contested, each_sketch, fitting, suppose, text_of }
 import ./patterns { contested_plan, objection, orders, reply, ring_b, with_ring }
 
 const plenty = 10_000_000
@@ -82,14 +82,6 @@ test "with nothing undecided, a clash is free" {
   expect clash_of(verdict.find_clash(0, goal, [:defeated(rival)])) == [:defeated(rival)]
   expect clash_of(verdict.find_clash(0, goal, [:defeated(plan), :defeated(rival), :accepted(plan)]))
     == [:defeated(rival)]
-}
-
-fn text_of(ids: [Id], fit: Fit) -> Text {
-  match fit {
-    :fits(witness) => signs(ids.map(id => witness.label(id)))
-    :clash(clash) => "{clash.map(supposition => (supposition.id().index, supposition.label()))}"
-    :out_of_steps => "unknown"
-  }
 }
 
 test "a budget gives the whole answer or none, and a supposition that's repeated costs nothing" {

@@ -1,7 +1,7 @@
 // Small debates for the tests, and a slow model that's written from the spec's words.
 
 import random
-import standing { Debate, Goal, Id, Label, Outlook, Supposition }
+import standing { Debate, Fit, Goal, Id, Label, Outlook, Supposition }
 
 pub type Node = Int where 0 <= it < 7
 
@@ -174,6 +174,21 @@ pub fn prospects(ids: [Id], outlook: Outlook) -> List<Text> {
     :ruled_out => "no"
     :unknown => "unknown"
   })
+}
+
+// Writes a fit as its witness, as its clash, or as "unknown".
+pub fn text_of(ids: [Id], fit: Fit) -> Text {
+  match fit {
+    :fits(witness) => signs(ids.map(id => witness.label(id)))
+    :clash(clash) => {
+      rulings = clash.map(supposition => {
+        (ids.find(supposition.id()) else panic("it's another claim"), supposition.label())
+      })
+
+      "{rulings}"
+    }
+    :out_of_steps => "unknown"
+  }
 }
 
 pub fn takes_further(way: Str, other: Str) -> Bool {

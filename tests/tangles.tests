@@ -2,7 +2,7 @@
 
 import random
 import standing { Debate, Id, Supposition, Verdict }
-import ./model { Sketch, prospects }
+import ./model { Node, Ruling, Sketch, contested, prospects, suppose, text_of }
 
 const promised = 1_000_000
 
@@ -51,4 +51,23 @@ test "a standoff beside a tangle has its outlook, and its witnesses settle the w
   expect verdict.outlook(ids[0], promised, :consistent, supposing).summary() is :always_stands
   expect verdict.outlook(ids[2], promised, :consistent, supposing).summary() is :never_stands
   expect verdict.find_clash(promised, :consistent, supposing) is :fits(_)
+}
+
+test "for the default goal, a tangle that's apart changes no answer, whatever the budget" (
+  one_way: List<(Node, Node)>,
+  mutual: List<(Node, Node)>,
+  rulings: List<Ruling>,
+  steps: u8,
+) {
+  placement = each(Placement.first, Placement.last)
+  max_steps = each(8 * Int(steps), promised)
+  answers = [Sketch.parse(""), tangle()].map(rest => {
+    (verdict, all_ids) = beside(rest, contested(one_way, mutual), placement)
+    ids = all_ids[..7]
+    supposing = suppose(ids, rulings.first_items(3))
+    outlooks = ids.map(id => prospects(ids, verdict.outlook(id, max_steps, :consistent, supposing)))
+    (outlooks, text_of(ids, verdict.find_clash(max_steps, :consistent, supposing)))
+  })
+
+  expect answers[0] == answers[1]
 }
