@@ -110,8 +110,13 @@ fn Verdict.narrow(
       and every at in 0..result.size { @has_fit(goal, without(result, at)) }
   }
 
+  // Whatever fits a consistent settlement fits the maximal ones that take it further.
+  first_goal = if goal is :maximal { Goal.consistent } else { goal }
+  first = @find_fit(remainder, first_goal, [], edit budget) else return []
+  var trials = Trials.new(first.outcomes)
   var needed: Size = 0, stride: Size = 1
   while needed < clash.size {
+    invariant trials.is_for(@graph, remainder, goal)
     invariant stride >= 1 and not @has_fit(goal, clash)
     invariant needed <= clash.size and every at in 0..needed { @has_fit(goal, without(clash, at)) }
     decreases 2 * (clash.size - needed) + stride
@@ -119,10 +124,7 @@ fn Verdict.narrow(
     stride = min(stride, clash.size - needed)
     budget.spend(clash.size - stride)
     fewer = clash[..needed] + clash[needed + stride..]
-
-    // The default verdict fits then. Building it as a witness each time would be unpaid work.
-    is_sure_to_fit = goal is :consistent and fewer.is_empty()
-    if not is_sure_to_fit and @find_fit(remainder, goal, fewer, edit budget) is none {
+    if not @can_fit(remainder, goal, fewer, edit trials, edit budget) {
       clash = fewer
       stride *= 2
     } else if stride > 1 {
@@ -133,6 +135,31 @@ fn Verdict.narrow(
   }
 
   clash
+}
+
+fn Verdict.can_fit(
+  self,
+  remainder: Remainder,
+  goal: Goal,
+  supposing: [Supposition],
+  edit trials: Trials,
+  edit budget: Budget,
+) -> Bool {
+  proved require @leaves(remainder) and trials.is_for(@graph, remainder, goal)
+
+  claim if succeeds { result == @has_fit(goal, supposing) }
+  claim if succeeds { trials.is_for(@graph, remainder, goal) }
+
+  prove every labels: List<Label> {
+    if @is_wanted(labels, goal) { rules.extends(labels, @labeling.labels) }
+  } by {
+    rules.founded_decisions_stand(@graph, @labeling.labels, @labeling.rounds, labels)
+  }
+
+  question = @question(goal, supposing) else return false
+  is_met = trials.meet(@graph, remainder, question, edit budget)
+  proof rules.extends_to_maximal(@graph, remainder.labels(trials.outcomes))
+  is_met
 }
 
 pub spec fn Verdict.has_fit(self, goal: Goal, supposing: [Supposition]) -> Bool {

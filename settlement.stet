@@ -53,7 +53,7 @@ pub fn Verdict.settle(
   }
 
   remainder = Frozen.of(Remainder.new(@graph, @labeling.labels))
-  steps_to_check = @steps_to_check(remainder)
+  steps_to_check = @graph.steps_to_check(remainder.nodes)
   var budget = Budget.new(max_steps)
   var found = List<Settlement>()
   prove every labels: List<Label> {
@@ -130,13 +130,9 @@ fn Verdict.find_witness(
   }
 
   outcomes = try find_outcomes(@graph, remainder, question, edit budget)
-  budget.spend(@steps_to_check(remainder))
+  budget.spend(@graph.steps_to_check(remainder.nodes))
   @check(remainder, question, outcomes)
   Settlement { remainder, outcomes }
-}
-
-fn Verdict.steps_to_check(self, remainder: Remainder) -> Size {
-  remainder.nodes.sum(node => 1 + @graph.attackers[node].size)
 }
 
 // Panics unless these outcomes answer the question. It trusts nothing about the search.
@@ -148,13 +144,8 @@ fn Verdict.check(self, remainder: Remainder, question: Question, outcomes: [Labe
   claim question.is_met_by(remainder.labels(outcomes))
 
   if not remainder.is_settled_by(@graph, outcomes) { panic("the search broke the rules") }
-  if question.goal is :total and outcomes.has(:undecided) {
-    panic("the search left a claim undecided")
-  }
-
-  if not question.pins.all((node, label) => remainder.label(node, outcomes) == label) {
-    panic("the search ignored a supposition")
-  }
+  question.goal.check(outcomes)
+  question.check_pins(remainder, outcomes)
 }
 
 pub fn Settlement.has(self, id: Id) -> Bool { id.index < @remainder.default_labels.size }

@@ -7,7 +7,7 @@ part clash, explanation, outlook, settlement, supposition
 import ./core/attack_graph { AttackGraph }
 import ./core/budget { Budget }
 import ./core/combinations { Combinations }
-import ./core/dispute_search { find_outcomes }
+import ./core/dispute_search { Trials, find_outcomes }
 import ./core/grounded
 import ./core/question as questions { Question }
 import ./core/remainder { Remainder, has_no_repeats }

@@ -31,6 +31,11 @@ pub fn AttackGraph.from_targets(take targets: List<List<Size>>) -> AttackGraph {
 
 pub fn AttackGraph.size(self) -> Size { @attackers.size }
 
+// A step for each of these nodes, and for each attack on one.
+pub fn AttackGraph.steps_to_check(self, nodes: [Size]) -> Size {
+  nodes.sum(node => 1 + @attackers[node].size)
+}
+
 spec fn is_ascending(nodes: [Size]) -> Bool {
   every later in 0..nodes.size {
     every earlier in 0..later { nodes[earlier] <= nodes[later] }

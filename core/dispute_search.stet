@@ -7,10 +7,11 @@ import ./attack_graph { AttackGraph }
 import ./budget { Budget, steps_to_encode }
 import ./question { Goal, Question }
 import ./remainder { Dispute, Remainder }
-import ./rules { Label, is_maximal }
+import ./rules { Label, is_consistent, is_maximal }
+import ./schedule
 import ./solver { Assignment, Literal, Solver }
 
-part hubs, witness
+part hubs, trials, witness
 
 // A way to settle the dispute has a label for each of its members, which are numbered from 0.
 pub type DisputeSearch {

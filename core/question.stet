@@ -1,5 +1,6 @@
 // Says which settlements a search is for.
 
+import ./remainder { Remainder }
 import ./rules { Label }
 
 pub type Goal = consistent | maximal | total
@@ -28,11 +29,30 @@ pub fn Question.is_met_by_default(self, default_labels: [Label]) -> Bool {
   @goal is :consistent and @pins.all((node, label) => default_labels[node] == label)
 }
 
+// This and the next panic unless a search has done as it was asked.
+pub fn Question.check_pins(self, remainder: Remainder, outcomes: [Label]) {
+  claim @is_pinned_in(remainder.labels(outcomes))
+
+  if not @pins.all((node, label) => remainder.label(node, outcomes) == label) {
+    panic("the search ignored a supposition")
+  }
+}
+
+pub fn Goal.check(self, outcomes: [Label]) {
+  claim @allows(outcomes)
+
+  if self is :total and outcomes.has(:undecided) { panic("the search left a claim undecided") }
+}
+
 // The proofs are written in these terms.
 
 // These labels keep to the pins, and leave nothing undecided if the goal is `:total`.
 pub spec fn Question.is_met_by(self, labels: [Label]) -> Bool {
-  @goal.allows(labels) and every node, label in @pins { labels.get(node) == label }
+  @goal.allows(labels) and @is_pinned_in(labels)
+}
+
+pub spec fn Question.is_pinned_in(self, labels: [Label]) -> Bool {
+  every node, label in @pins { labels.get(node) == label }
 }
 
 pub spec fn Goal.allows(self, labels: [Label]) -> Bool {

@@ -107,6 +107,11 @@ pub fn Remainder.label(self, node: Size, outcomes: [Label]) -> Label {
   if @default_labels[node] is :undecided { outcomes[@slots[node]] } else { @default_labels[node] }
 }
 
+// The position of an undecided node's dispute.
+pub fn Remainder.dispute_of(self, node: Size) -> Size {
+  @disputes.partition_point(dispute => dispute.end <= @slots[node])
+}
+
 // Checks both rules for each of the remainder's nodes. It trusts nothing about the search.
 pub fn Remainder.is_settled_by(self, graph: AttackGraph, outcomes: [Label]) -> Bool {
   proved require is_consistent(graph, @default_labels)
@@ -115,13 +120,49 @@ pub fn Remainder.is_settled_by(self, graph: AttackGraph, outcomes: [Label]) -> B
     outcomes.size == @nodes.size and is_consistent(graph, @labels(outcomes))
   }
 
-  outcomes.size == @nodes.size and @nodes.all(node => {
-    attackers = graph.attackers[node]
-    all_defeated = attackers.all(attacker => @label(attacker, outcomes) is :defeated)
-    any_accepted = attackers.any(attacker => @label(attacker, outcomes) is :accepted)
-    label = @label(node, outcomes)
-    (label is :accepted) == all_defeated and (label is :defeated) == any_accepted
-  })
+  outcomes.size == @nodes.size and @nodes.all(node => @obeys_rules(graph, node, outcomes))
+}
+
+// Settles one dispute in another way, and panics if that breaks the rules. No other dispute is
+// affected, so none is checked again.
+pub fn Remainder.replace_way(
+  self,
+  graph: AttackGraph,
+  dispute: Dispute,
+  way: [Label],
+  edit outcomes: [Label],
+) {
+  proved require @is_of(graph) and @disputes.has(dispute)
+  proved require outcomes.size == @nodes.size and is_consistent(graph, @labels(outcomes))
+
+  claim is_consistent(graph, @labels(outcomes))
+  claim every label in outcomes { way.has(label) or (old outcomes).has(label) }
+
+  outcomes[dispute.start..dispute.end].copy_from(way)
+  if not @nodes[dispute.start..dispute.end].all(node => @obeys_rules(graph, node, outcomes)) {
+    panic("the search broke the rules")
+  }
+
+  prove every node in 0..graph.size() {
+    @is_in(dispute, node) or @labels(outcomes)[node] == @labels(old outcomes)[node]
+  }
+
+  prove every node in @nodes[dispute.start..dispute.end] { obeys(graph, @labels(outcomes), node) }
+  prove every node in 0..graph.size() {
+    if @is_in(dispute, node) {
+      @nodes[dispute.start..dispute.end][@slots[node] - dispute.start] == node
+    }
+  }
+
+  proof others_still_obey(self, graph, dispute, @labels(old outcomes), @labels(outcomes))
+}
+
+fn Remainder.obeys_rules(self, graph: AttackGraph, node: Size, outcomes: [Label]) -> Bool {
+  attackers = graph.attackers[node]
+  all_defeated = attackers.all(attacker => @label(attacker, outcomes) is :defeated)
+  any_accepted = attackers.any(attacker => @label(attacker, outcomes) is :accepted)
+  label = @label(node, outcomes)
+  (label is :accepted) == all_defeated and (label is :defeated) == any_accepted
 }
 
 pub spec fn Remainder.labels(self, outcomes: [Label]) -> [Label] {
@@ -148,6 +189,77 @@ pub spec fn Remainder.is_of(self, graph: AttackGraph) -> Bool {
 pub spec fn Remainder.is_split_well(self, graph: AttackGraph) -> Bool {
   every dispute in @disputes {
     is_closed(graph, @default_labels, @nodes[dispute.start..dispute.end])
+  }
+}
+
+spec fn Remainder.is_in(self, dispute: Dispute, node: Int) -> Bool {
+  @default_labels.get(node) == :undecided and dispute.start <= @slots[node] < dispute.end
+}
+
+// No node in this range of the remainder has an undecided attacker outside it.
+spec fn Remainder.encloses(self, graph: AttackGraph, start: Int, end: Int) -> Bool {
+  @default_labels.size == graph.size() and every slot, node in @nodes {
+    every attacker in graph.attackers[node] {
+      if start <= slot < end and @default_labels[attacker] is :undecided {
+        start <= @slots[attacker] < end
+      }
+    }
+  }
+}
+
+spec fn obeys(graph: AttackGraph, labels: [Label], node: Int) -> Bool {
+  labels.size == graph.size() and labels.get(node) == rules.ruling(graph, labels, node)
+}
+
+// A change within one dispute can't break the rules anywhere else.
+proof fn others_still_obey(
+  remainder: Remainder,
+  graph: AttackGraph,
+  dispute: Dispute,
+  before: [Label],
+  after: [Label],
+) {
+  require remainder.is_of(graph), remainder.disputes.has(dispute), remainder.allows(graph, before)
+  require after.size == before.size and every node, label in after {
+    if remainder.is_in(dispute, node) { obeys(graph, after, node) } else { label == before[node] }
+  }
+
+  claim is_consistent(graph, after)
+
+  attacks_no_other(remainder, graph, dispute)
+}
+
+proof fn attacks_no_other(remainder: Remainder, graph: AttackGraph, dispute: Dispute) {
+  require remainder.is_of(graph), remainder.disputes.has(dispute)
+
+  claim every node in 0..graph.size() {
+    every attacker in graph.attackers[node] {
+      if remainder.is_in(dispute, attacker) {
+        remainder.is_in(dispute, node) or remainder.default_labels[node] is not :undecided
+      }
+    }
+  }
+
+  at = remainder.disputes.find(dispute) else 0
+  run_is_enclosed(remainder, graph, 0, at)
+  run_is_enclosed(remainder, graph, at + 1, remainder.disputes.size)
+}
+
+// What holds for each dispute holds for those from `first` up to `last`, taken together.
+proof fn run_is_enclosed(remainder: Remainder, graph: AttackGraph, first: Int, last: Int) {
+  require remainder.is_of(graph), 0 <= first <= last <= remainder.disputes.size
+  decreases last
+
+  claim remainder.encloses(
+    graph,
+    end_of(remainder.disputes, first),
+    end_of(remainder.disputes, last),
+  )
+
+  if first < last {
+    run_is_enclosed(remainder, graph, first, last - 1)
+    dispute = remainder.disputes[last - 1]
+    prove remainder.encloses(graph, dispute.start, dispute.end)
   }
 }
 

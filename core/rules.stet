@@ -90,7 +90,7 @@ spec fn is_admissible(graph: AttackGraph, labels: [Label]) -> Bool {
 }
 
 // The label that the two rules give a node, from the labels of its attackers.
-spec fn ruling(graph: AttackGraph, labels: [Label], node: Int) -> Label {
+pub spec fn ruling(graph: AttackGraph, labels: [Label], node: Int) -> Label {
   attackers = graph.attackers.get(node) else []
   if every attacker in attackers { labels.get(attacker) == :defeated } { return :accepted }
   if any attacker in attackers { labels.get(attacker) == :accepted } {
