@@ -18,6 +18,7 @@
 12. Running out of steps is never passed off as an answer.
 13. No answer waits on going through the settlements one by one. In whatever order it's added, a plan that hangs on 30 small disputes (of at most eight claims each), and attacks none of them, gets its outlook or its clash within ten million steps. In a review of 1,000 comments that each attack one earlier comment, which may attack back, each outlook takes at most 100 million.
 14. A larger budget keeps whatever a smaller one found for an outlook or a clash, witnesses too.
+15. For `:consistent`, a tangle that's apart from the claim asked about, and from every supposed claim, never holds up an outlook or a clash. Claims are apart if no chain of attacks joins them through claims that are undecided by default, whichever way each attack points.
 
 ## Other rules
 - Claims are never compared, so two with the same content are two claims.

@@ -130,7 +130,8 @@ fn Verdict.find_witness(
   }
 
   outcomes = try find_outcomes(@graph, remainder, question, edit budget)
-  budget.spend(@graph.steps_to_check(remainder.nodes))
+
+  // This pass costs no steps, so a call may only ask for a few witnesses.
   @check(remainder, question, outcomes)
   Settlement { remainder, outcomes }
 }

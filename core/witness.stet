@@ -7,7 +7,8 @@
 
 part of dispute_search
 
-// Returns a label for each of the remainder's nodes.
+// Returns a label for each of the remainder's nodes. Any dispute can be left undecided in a
+// consistent settlement, so for that goal it searches just those that a pin says can't be.
 pub fn find_outcomes(
   graph: AttackGraph,
   remainder: Remainder,
@@ -22,9 +23,16 @@ pub fn find_outcomes(
 
   claim budget.spent_since(old budget) >= 0
 
-  var outcomes = List<Label>()
-  for dispute in remainder.disputes {
-    outcomes.extend(try find_way(graph, remainder, dispute, question, edit budget))
+  var outcomes = List.filled(remainder.nodes.size, Label.undecided)
+  disputes = match question.goal {
+    :consistent => schedule.unmet_disputes(remainder, question, outcomes)
+    :maximal | :total => List.filled_by(remainder.disputes.size, at => Size(at))
+  }
+
+  for at in disputes {
+    dispute = remainder.disputes[at]
+    way = try find_way(graph, remainder, dispute, question, edit budget)
+    outcomes[dispute.start..dispute.end].copy_from(way)
   }
 
   outcomes
