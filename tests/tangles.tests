@@ -1,7 +1,7 @@
 // Questions beside a tangle, which is a dispute that no fair budget can search.
 
 import random
-import standing { Debate, Id, Supposition, Verdict }
+import standing { Debate, Goal, Id, Supposition, Verdict }
 import ./model { Node, Ruling, Sketch, contested, prospects, suppose, text_of }
 
 const promised = 1_000_000
@@ -70,4 +70,17 @@ test "for the default goal, a tangle that's apart changes no answer, whatever th
   })
 
   expect answers[0] == answers[1]
+}
+
+test "suppositions that clash beside a tangle are named" {
+  cases: List<(Text, List<Ruling>, Text)> = [
+    ("a bc cb", [(1, true), (1, false)], "[(1, accepted), (1, defeated)]"),
+    ("a bc cb", [(0, true), (1, true), (2, true)], "[(1, accepted), (2, accepted)]"),
+    ("a bc cb bb", [(1, false), (1, true)], "[(1, accepted)]"),
+  ]
+
+  (attacks, rulings, clash) = each(cases)
+  (verdict, ids) = beside(tangle(), Sketch.parse(attacks), each(placements))
+  goal = each(Goal.consistent, Goal.maximal)
+  expect text_of(ids, verdict.find_clash(promised, goal, suppose(ids, rulings))) == clash
 }
