@@ -2,7 +2,7 @@
 
 import random
 import standing { Debate, Goal, Id, Supposition, Verdict }
-import ./model { Node, Ruling, Sketch, contested, prospects, suppose, text_of }
+import ./model { Node, Ruling, Sketch, contested, fitting, prospects, suppose, text_of }
 
 const promised = 1_000_000
 
@@ -83,4 +83,28 @@ test "suppositions that clash beside a tangle are named" {
   (verdict, ids) = beside(tangle(), Sketch.parse(attacks), each(placements))
   goal = each(Goal.consistent, Goal.maximal)
   expect text_of(ids, verdict.find_clash(promised, goal, suppose(ids, rulings))) == clash
+}
+
+test "for the maximal goal, any clash that's apart from a tangle is named, and is all needed" (
+  one_way: List<(Node, Node)>,
+  mutual: List<(Node, Node)>,
+  drawn: List<Ruling>,
+  placement: Placement,
+) {
+  sketch = contested(one_way, mutual)
+  all = sketch.settlements(:maximal)
+  own_ids = sketch.debate().ids()
+  rulings = drawn.first_items(each(2, 40))
+  if not fitting(all, suppose(own_ids, rulings)).is_empty() { return }
+
+  (verdict, ids) = beside(tangle(), sketch, placement)
+  supposing = suppose(ids, rulings)
+  expect verdict.outlook(ids[0], promised, :maximal, supposing).summary() is :nothing_fits
+
+  :clash(found) = verdict.find_clash(promised, :maximal, supposing) else panic("none was named")
+  clash = suppose(own_ids, found.map(one => rulings[supposing.find(one) else panic("not given")]))
+  expect fitting(all, clash).is_empty()
+  for at in 0..clash.size {
+    expect not fitting(all, clash[..at] + clash[at + 1..]).is_empty()
+  }
 }
