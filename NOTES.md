@@ -1,7 +1,7 @@
 # Notes
 
 ## Open questions about the spec
-- Should the default verdict be a free witness where it isn't known to fit? The ticket "Don't search for what the default verdict already shows" names no exceptions, but rule 10 says that every witness fits, so it's taken not to be. With anything undecided, the default verdict isn't `:total`, and only a search can tell in general whether it's `:maximal`. Nor does it fit a supposition that differs from it. Those questions still need a search, even about a comment that nothing attacks. For `:maximal` with no suppositions, such a comment does stand always, but saying so for free would take a prospect that's possible and has no witness.
+None.
 
 ## Rules that must always hold
 1. A claim is accepted exactly when all its attackers are defeated, and defeated exactly when an accepted claim attacks it.
@@ -19,6 +19,7 @@
 13. No answer waits on going through the settlements one by one. In whatever order it's added, a plan that hangs on 30 small disputes (of at most eight claims each), and attacks none of them, gets its outlook or its clash within ten million steps. In a review of 1,000 comments that each attack one earlier comment, which may attack back, each outlook takes at most 100 million.
 14. A larger budget keeps whatever a smaller one found for an outlook or a clash, witnesses too.
 15. For `:consistent`, a tangle that's apart from the claim asked about, and from every supposed claim, never holds up an outlook or a clash. Claims are apart if no chain of attacks joins them through claims that are undecided by default, whichever way each attack points.
+16. Suppositions that clash, and are all apart from a tangle, have their clash named for `:maximal` too.
 
 ## Other rules
 - Claims are never compared, so two with the same content are two claims.
@@ -36,6 +37,7 @@
 - A supposition that's given twice counts once, at its first place. A claim that's supposed both ways leaves nothing that fits.
 - Even with a budget of 0, an outlook rules out each label that goes against the default verdict or a supposition, and undecided for `:total`.
 - For `:consistent`, if no supposition differs from the default verdict, that verdict is the witness for a claim's default label, and for `find_clash`. It costs no steps, and is the same for every budget. A supposition about an undecided claim always differs.
-- For `:consistent`, a supposition that goes against a label that the default verdict decided is a clash by itself, even with a budget of 0.
+- The default verdict is a free witness only where it's known to fit, and a possible label always has a witness.
+- For `:consistent` and `:maximal`, a supposition that goes against a label that the default verdict decided is a clash by itself, even with a budget of 0.
 - An outlook spends its budget on accepted, then defeated, then undecided. Once the steps run out, it searches for none of the rest, but still gives those that need no search.
 - Where there are several clashes, any one will do.

@@ -13,3 +13,12 @@ pub fn unmet_disputes(remainder: Remainder, question: Question, outcomes: [Label
 
   unmet.keys()
 }
+
+// Every dispute. Those that may have no way come first, since one such ends the search.
+pub fn all_disputes(remainder: Remainder, question: Question) -> List<Size> {
+  var may_fail = List.filled(remainder.disputes.size, question.goal is :total)
+  for node, _ in question.pins { may_fail[remainder.dispute_of(node)] = true }
+
+  all = List.filled_by(remainder.disputes.size, at => Size(at))
+  all.filter(at => may_fail[at]) + all.filter(at => not may_fail[at])
+}

@@ -26,7 +26,7 @@ pub fn find_outcomes(
   var outcomes = List.filled(remainder.nodes.size, Label.undecided)
   disputes = match question.goal {
     :consistent => schedule.unmet_disputes(remainder, question, outcomes)
-    :maximal | :total => List.filled_by(remainder.disputes.size, at => Size(at))
+    :maximal | :total => schedule.all_disputes(remainder, question)
   }
 
   for at in disputes {

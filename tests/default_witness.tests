@@ -62,7 +62,8 @@ test "suppositions that agree with the default verdict fit for free" {
 test "a supposition that goes against the default verdict clashes for free" {
   (verdict, ids) = review(:as_named)
   supposing: List<Supposition> = [:accepted(ids[plan]), :defeated(ids[note])]
-  :clash(clash) = verdict.find_clash(0, supposing: supposing) else panic("there's a clash")
+  goal = each(Goal.consistent, Goal.maximal)
+  :clash(clash) = verdict.find_clash(0, goal, supposing) else panic("there's a clash")
   expect clash == [supposing[1]]
   expect verdict.outlook(ids[note], 0, supposing: supposing).summary() is :nothing_fits
 }
