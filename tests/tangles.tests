@@ -14,6 +14,21 @@ fn tangle() -> Sketch {
   Sketch { size: 307, attacks }
 }
 
+// README.md's eleven talks in ten slots. Each talk's first claim is that it's left out, and its
+// other ten are its bookings.
+fn eleven_talks() -> Sketch {
+  var sketch = Sketch { size: 121, attacks: [] }
+  for from in 0..121 {
+    for to in 0..121 {
+      is_rival = from != to and (from / 11 == to / 11 or from % 11 == to % 11)
+      attacks = if from % 11 == 0 { from == to } else { is_rival }
+      if attacks { sketch.attacks.push((from, to)) }
+    }
+  }
+
+  sketch
+}
+
 type Placement = first | last | shuffled(u64)
 
 const placements: List<Placement> = [:first, :last, :shuffled(0), :shuffled(1)]
@@ -107,4 +122,23 @@ test "for the maximal goal, any clash that's apart from a tangle is named, and i
   for at in 0..clash.size {
     expect not fitting(all, clash[..at] + clash[at + 1..]).is_empty()
   }
+}
+
+fn expect_nothing_total(verdict: Verdict, ids: [Id], supposing: [Supposition]) {
+  expect verdict.settle(promised, :total, none, supposing) is :all([])
+  expect verdict.find_clash(promised, :total, supposing) is :clash([])
+  for id in ids {
+    expect verdict.outlook(id, promised, :total, supposing).summary() is :nothing_fits
+  }
+}
+
+test "beside the eleven talks, a claim that attacks itself or a circle of three leaves none total" {
+  (verdict, ids) = beside(eleven_talks(), Sketch.parse(each("aa", "ab bc ca")), each(placements))
+  expect_nothing_total(verdict, ids, [])
+}
+
+test "beside the eleven talks, suppositions aren't blamed when nothing would fit without them" {
+  (verdict, ids) = beside(eleven_talks(), Sketch.parse("ab ba"), each(placements))
+  found = verdict.find_clash(promised, :total, [:accepted(ids[0]), :defeated(ids[0])])
+  expect found is :out_of_steps | :clash([])
 }
