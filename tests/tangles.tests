@@ -142,3 +142,18 @@ test "beside the eleven talks, suppositions aren't blamed when nothing would fit
   found = verdict.find_clash(promised, :total, [:accepted(ids[0]), :defeated(ids[0])])
   expect found is :out_of_steps | :clash([])
 }
+
+test "any small dispute with no total settlement shows that there's none, wherever it's added" (
+  attackers: [Node; 7],  // Each claim has one, so that none is decided by default.
+  more_attacks: List<(Node, Node)>,
+  placement: Placement,
+) {
+  var sketch = Sketch.of(more_attacks)
+  for target, attacker in attackers { sketch.attacks.push((attacker, target)) }
+  if not sketch.settlements(:total).is_empty() { return }
+
+  // Claims 7 and 8 are in the tangle.
+  (verdict, ids) = beside(eleven_talks(), sketch, placement)
+  expect_nothing_total(verdict, ids[..9], [])
+  expect_nothing_total(verdict, ids[..9], [:accepted(ids[0]), :defeated(ids[8])])
+}
