@@ -20,6 +20,7 @@ None.
 14. A larger budget keeps whatever a smaller one found for an outlook or a clash, witnesses too.
 15. For `:consistent`, a tangle that's apart from the claim asked about, and from every supposed claim, never holds up an outlook or a clash. Claims are apart if no chain of attacks joins them through claims that are undecided by default, whichever way each attack points.
 16. Suppositions that clash, and are all apart from a tangle, have their clash named for `:maximal` too.
+17. If a small dispute that's apart from the rest has no `:total` settlement, no tangle holds up the answer that there's none, in any order of adding.
 
 ## Other rules
 - Claims are never compared, so two with the same content are two claims.

@@ -7,6 +7,7 @@ import ./dispute_search { DisputeSearch }
 import ./question { Goal, Question }
 import ./remainder { Dispute, Remainder, end_of }
 import ./rules { Label }
+import ./schedule
 
 type Digit { search: DisputeSearch, choice: Size = 0 }
 
@@ -92,20 +93,30 @@ fn Combinations.start(
   claim budget.spent_since(old budget) >= 0
 
   @has_started = true
-  for _at, dispute in remainder.disputes {
-    invariant @digits.size == _at and every done, digit in @digits {
-      digit.choice == 0 and digit.is_for(remainder.disputes[done], @question.goal)
+  var started = Map<Size, Digit>()
+  for at in schedule.all_disputes(remainder, @question) {
+    invariant every done, digit in started {
+      done < remainder.disputes.size
+        and digit.is_at_start(graph, remainder, remainder.disputes[done], @question)
     }
 
-    invariant every labels: List<Label> {
-      if remainder.allows(graph, labels) and @question.is_met_by(labels) {
-        every done, digit in @digits { digit.search.will_offer(remainder.ways_in(labels)[done], 0) }
-      }
-    }
-
-    var search = DisputeSearch.new(graph, remainder, dispute, @question, edit budget)
+    var search = DisputeSearch.new(graph, remainder, remainder.disputes[at], @question, edit budget)
     if not search.reach(0, edit budget) { return false }
-    @digits.push(Digit { search })
+    started[at] = Digit { search }
+  }
+
+  // The digits keep the remainder's order, whichever was searched first.
+  for at in 0..remainder.disputes.size {
+    invariant every done, digit in started {
+      done < remainder.disputes.size
+        and digit.is_at_start(graph, remainder, remainder.disputes[done], @question)
+    }
+
+    invariant @digits.size == at and every done, digit in @digits {
+      digit.is_at_start(graph, remainder, remainder.disputes[done], @question)
+    }
+
+    @digits.push(started.swap_remove(at) else panic("a dispute wasn't searched"))
   }
 
   true
@@ -157,6 +168,21 @@ spec fn Digit.is_for(self, dispute: Dispute, goal: Goal) -> Bool {
   @search.goal == goal
     and @search.size == dispute.end - dispute.start
     and @choice < @search.ways.size
+}
+
+// It shows the dispute's first way, and has passed over none that the question allows.
+spec fn Digit.is_at_start(
+  self,
+  graph: AttackGraph,
+  remainder: Remainder,
+  dispute: Dispute,
+  question: Question,
+) -> Bool {
+  @choice == 0 and @is_for(dispute, question.goal) and every labels: List<Label> {
+    if remainder.allows(graph, labels) and question.is_met_by(labels) {
+      @search.will_offer(remainder.way_in(labels, dispute), 0)
+    }
+  }
 }
 
 // Each digit is for the same dispute as before, and has a way to show.

@@ -1,4 +1,5 @@
-// Picks the disputes that a question needs searched. Each is a position in the remainder's list.
+// Picks the disputes that a question needs searched, and their order. Each is a position in the
+// remainder's list.
 
 import ./question { Question }
 import ./remainder { Remainder }
@@ -11,7 +12,7 @@ pub fn unmet_disputes(remainder: Remainder, question: Question, outcomes: [Label
     if remainder.label(node, outcomes) != label { unmet.add(remainder.dispute_of(node)) }
   }
 
-  unmet.keys()
+  smallest_first(remainder, unmet.keys())
 }
 
 // Every dispute. Those that may have no way come first, since one such ends the search.
@@ -20,5 +21,11 @@ pub fn all_disputes(remainder: Remainder, question: Question) -> List<Size> {
   for node, _ in question.pins { may_fail[remainder.dispute_of(node)] = true }
 
   all = List.filled_by(remainder.disputes.size, at => Size(at))
-  all.filter(at => may_fail[at]) + all.filter(at => not may_fail[at])
+  smallest_first(remainder, all.filter(at => may_fail[at])) + all.filter(at => not may_fail[at])
+}
+
+// A small dispute can't be a tangle, so it holds up nothing that comes after it.
+fn smallest_first(remainder: Remainder, take disputes: List<Size>) -> List<Size> {
+  disputes.sort_by_int(at => remainder.disputes[at].end - remainder.disputes[at].start)
+  disputes
 }
