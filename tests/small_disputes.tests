@@ -67,3 +67,23 @@ test "a plan on thirty of any small dispute has the outlook that one gives it, i
     }
   }
 }
+
+// Supposes the last of each eight accepted, and every other claim defeated, the plan included.
+fn rule_on_all(ids: [Id]) -> List<Supposition> {
+  List.filled_by(ids.size, at => {
+    if at > 0 and at % 8 == 0 { Supposition.accepted(ids[at]) } else { :defeated(ids[at]) }
+  })
+}
+
+test "a clash is named among 241 suppositions, most of which are needed" {
+  debate = thirty_of("""
+    aa ba bc bd be bf bg bh bi ca cb cd ce cf cg ch ci da db dc df dg dh di ea eb ec ee ef eg eh ei
+    fa fb fc fd fe ff fg fh fi ga gb gc gd ge gf gh gi ha hb hc hd he hf hg hi ib ic id ie if ig ih
+    """)
+
+  (verdict, ids) = debate.evaluate(each(orders(1)))
+  :clash(clash) =
+    verdict.find_clash(promised, :total, rule_on_all(ids).reversed()) else panic("none was named")
+  expect verdict.settle(promised, :total, none, clash) is :all([])
+  expect verdict.find_clash(promised, :total, clash[1..]) is :fits(_)
+}
