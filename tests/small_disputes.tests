@@ -87,3 +87,36 @@ test "a clash is named among 241 suppositions, most of which are needed" {
   expect verdict.settle(promised, :total, none, clash) is :all([])
   expect verdict.find_clash(promised, :total, clash[1..]) is :fits(_)
 }
+
+// Eight rivals all attack one another, but for the attacks that are `left_out`. All but the last
+// attack the plan.
+fn rivals(left_out: [(Int, Int)]) -> Pattern {
+  var sketch = Sketch { size: 9, attacks: [] }
+  for from in 1..9 {
+    for to in 0..9 {
+      if from == to or (from, to) == (8, 0) or left_out.has((from, to)) { continue }
+      sketch.attacks.push((from, to))
+    }
+  }
+
+  Pattern { sketch, start: 1, end: 9, count: 30 }
+}
+
+// Few of these would use up ten million steps even if each trial cost a whole search, so they get
+// half of that.
+test "a clash is named when all the claims of any thirty crowded disputes are ruled on" {
+  set_time_limit(120s)
+  seed = u64(each(0..10))
+  var rng = random.new(seed)
+  debate = rivals(List.filled_by(rng.below(20), _ => (1 + rng.below(8), 1 + rng.below(8))))
+  (verdict, ids) = debate.evaluate(:shuffled(seed))
+  var supposing = rule_on_all(ids).reversed()
+  if each(false, true) { rng.shuffle(edit supposing) }
+
+  goal = each(Goal.all)
+  :clash(clash) = verdict.find_clash(promised / 2, goal, supposing) else panic("none was named")
+  expect verdict.settle(promised, goal, none, clash) is :all([])
+  if clash.is_empty() { return }
+  at = rng.below(clash.size)
+  expect verdict.find_clash(promised, goal, clash[..at] + clash[at + 1..]) is :fits(_)
+}
