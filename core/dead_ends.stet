@@ -15,6 +15,13 @@ fn Solver.leave_dead_end(edit self, broken: Size, edit budget: Budget) {
   claim @variable_count() == (old self).variable_count()
   claim budget.spent_since(old budget) >= @stored_size() - (old self).stored_size() >= 0
 
+  // The guesses below the dead end's level stay.
+  claim every literal in (old @clauses)[broken].literals {
+    if succeeds {
+      @keeps_guesses_below(level_in(old @causes, literal), old self)
+    }
+  }
+
   literals = @clauses[broken].literals
   budget.spend(literals.size)
   level = @highest_level(literals)
@@ -43,6 +50,7 @@ fn Solver.learn(edit self, broken: Size, level: Size, edit budget: Budget) {
 
   claim @variable_count() == (old self).variable_count()
   claim budget.spent_since(old budget) >= @stored_size() - (old self).stored_size() >= 0
+  claim if succeeds { @keeps_guesses_below(level, old self) }
 
   (last_hope, others) = @find_lesson(broken, level, edit budget)
   budget.spend(2 + others.size)
@@ -151,6 +159,10 @@ fn Solver.blame_all(
 }
 
 // The proofs above are written in these terms.
+
+spec fn Solver.keeps_guesses_below(self, level: Int, before: Solver) -> Bool {
+  @guesses.is_prefix_of(before.guesses) and @guesses.size >= level - 1
+}
 
 spec fn Blame.has(self, literal: Literal) -> Bool { @latest.has(literal) or @earlier.has(literal) }
 

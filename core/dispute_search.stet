@@ -55,7 +55,7 @@ pub fn DisputeSearch.new(
   }
 
   goal = question.goal
-  pins = nodes.map(node => copy question.pins.get(node))
+  pins = question.pins_on(nodes)
   attackers =
     List.filled_by(nodes.size, member => { attackers_within(graph, remainder, dispute, member) })
 
@@ -161,13 +161,21 @@ fn DisputeSearch.pin(edit self, member: Size, label: Label) {
     }
   }
 
-  match label {
-    :accepted => @solver.assume(accepted(member))
-    :defeated => @solver.assume(@defeated(member))
-    :undecided => {
-      @solver.assume(accepted(member).negated())
-      @solver.assume(@defeated(member).negated())
+  for literal in @literals_for(member, label) { @solver.assume(literal) }
+}
+
+// What's true when the member has this label.
+fn DisputeSearch.literals_for(self, member: Size, label: Label) -> List<Literal> {
+  claim every way: List<Label> {
+    if way.size == @size and way.get(member) == label {
+      every literal in result { encoded(way).makes_true(literal) }
     }
+  }
+
+  match label {
+    :accepted => [accepted(member)]
+    :defeated => [@defeated(member)]
+    :undecided => [accepted(member).negated(), @defeated(member).negated()]
   }
 }
 

@@ -23,6 +23,10 @@ pub fn Question.pin(edit self, default_labels: [Label], node: Size, label: Label
   @pins.get_or_insert(node, label) == label
 }
 
+pub fn Question.pins_on(self, nodes: [Size]) -> List<Label?> {
+  nodes.map(node => copy @pins.get(node))
+}
+
 // Says whether the default labels plainly answer the question. They're always consistent, but with
 // anything undecided they aren't total, and it takes a search to tell whether they're maximal.
 pub fn Question.is_met_by_default(self, default_labels: [Label]) -> Bool {

@@ -199,6 +199,54 @@ pub fn Solver.find_next(edit self, edit budget: Budget) -> Bool {
   @phase is :at_solution
 }
 
+// Looks for a solution that makes these literals true, which `is_true` then reads. They're only
+// guessed, so all that it learns holds for the next call too, whichever literals that has.
+pub fn Solver.find_with(edit self, wanted: [Literal], edit budget: Budget) -> Bool {
+  require @phase is not :at_solution
+
+  claim every values: Assignment {
+    if succeeds and (old self).will_list(values) {
+      @will_list(values) and (result or any literal in wanted { not values.makes_true(literal) })
+    }
+  }
+
+  claim @variable_count() == (old self).variable_count()
+  claim budget.spent_since(old budget) >= @stored_size() - (old self).stored_size()
+
+  if not @guesses.is_empty() { @undo(1, edit budget) }
+  @agenda.start()
+  var placed: Size = 0, depth: Size = 0
+  while @phase is :searching {
+    invariant every values: Assignment {
+      if (old self).will_list(values) { @phase is :searching and @can_reach(values) }
+    }
+
+    // The first `depth` guesses are wanted, so a dead end that rests on them alone is final.
+    invariant depth <= @guesses.size and (depth == @guesses.size or placed >= wanted.size)
+    invariant every at in 0..depth { wanted.has(@guesses[at].literal) }
+    decreases budget.steps_left
+
+    budget.spend(1)
+    if @propagate(edit budget) is some(broken) {
+      level = @highest_level(@clauses[broken].literals)
+      proof meeting_it_parts_from_a_guess(self, @clauses[broken].literals, level)
+      if level <= depth { return false }
+      @leave_dead_end(broken, edit budget)
+    } else if placed < wanted.size {
+      if @is_false(wanted[placed]) { return false }
+      @guess(wanted[placed])
+      placed += 1
+      depth = @guesses.size
+    } else if 2 * @next_variable == @truths.size {
+      return true
+    } else {
+      @guess_next_variable()
+    }
+  }
+
+  false
+}
+
 // Rules out each later solution in which none of the first `variable_count` variables is true that
 // is false in the current one. The next call of `find_next` goes on from here.
 pub fn Solver.exclude_subsets(edit self, variable_count: Size, edit budget: Budget) {
@@ -293,18 +341,23 @@ fn Solver.start_agenda(edit self, edit budget: Budget) {
 
 fn Solver.guess_next_variable(edit self) {
   claim @loses_nothing_from(old self) and @stored_size() <= (old self).stored_size()
+  claim (old @guesses).is_prefix_of(@guesses)
 
   variable = @agenda.next(@suspects.pop()) else @next_variable
-  positive = Literal.of(variable)
-  literal = if @agenda.first_value(variable) { positive } else { positive.negated() }
-  if not @is_true(literal) and not @is_false(literal) {
-    @guesses.push(Guess { literal, at: @trail.size })
-    @truths[literal.code] = true
-    @causes[variable] = Cause { level: @guesses.size }
-    @trail.push(literal)
-  }
-
+  literal = Literal.of(variable)
+  @guess(if @agenda.first_value(variable) { literal } else { literal.negated() })
   if variable == @next_variable { @next_variable += 1 }
+}
+
+// Does nothing if the literal's variable has a value already.
+fn Solver.guess(edit self, literal: Literal) {
+  claim @loses_nothing_from(old self)
+
+  if @is_true(literal) or @is_false(literal) { return }
+  @guesses.push(Guess { literal, at: @trail.size })
+  @truths[literal.code] = true
+  @causes[literal.variable()] = Cause { level: @guesses.size }
+  @trail.push(literal)
 }
 
 fn Solver.assign(edit self, literal: Literal, cause: Cause) {

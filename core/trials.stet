@@ -1,11 +1,15 @@
 // Tries many sets of pins in turn, to say of each whether any settlement keeps to it.
 //
 // It keeps one settlement, and changes just the disputes that go against a pin. So a trial's work
-// doesn't grow with the rest of the debate.
+// doesn't grow with the rest of the debate. A dispute's clauses are only written once, and what
+// one trial learns about it serves the rest.
 
 part of dispute_search
 
-pub type Trials { pub readonly outcomes: List<Label> }
+pub type Trials {
+  pub readonly outcomes: List<Label>,
+  searches: Map<Size, DisputeSearch> = Map(),  // By the dispute's position. They have no pins.
+}
 
 // Starts from any settlement, which has to be total if the goal is.
 pub fn Trials.new(take outcomes: List<Label>) -> Trials { Trials { outcomes } }
@@ -31,7 +35,7 @@ pub fn Trials.meet(
     invariant @is_for(graph, remainder, question.goal)
 
     dispute = remainder.disputes[at]
-    way = find_way(graph, remainder, dispute, question, edit budget) else return false
+    way = @try_dispute(graph, remainder, at, question, edit budget) else return false
     budget.spend(graph.steps_to_check(remainder.nodes[dispute.start..dispute.end]))
     question.goal.check(way)
     remainder.replace_way(graph, dispute, way, edit @outcomes)
@@ -41,11 +45,74 @@ pub fn Trials.meet(
   true
 }
 
+fn Trials.try_dispute(
+  edit self,
+  graph: AttackGraph,
+  remainder: Remainder,
+  at: Size,
+  question: Question,
+  edit budget: Budget,
+) -> List<Label>? {
+  require at < remainder.disputes.size
+  proved require remainder.is_of(graph) and @is_for(graph, remainder, question.goal)
+
+  claim every labels: List<Label> {
+    if succeeds and is_sought(graph, remainder, question, labels) { result is not none }
+  }
+
+  claim if succeeds { @is_for(graph, remainder, question.goal) }
+
+  dispute = remainder.disputes[at]
+  var search = @searches.swap_remove(at)
+    else DisputeSearch.new(graph, remainder, dispute, Question { goal: question.goal }, edit budget)
+  way = search.find_with(question.pins_on(remainder.nodes[dispute.start..dispute.end]), edit budget)
+  @searches[at] = search
+  way
+}
+
+// Returns a way that keeps to each member's pin. The search isn't bound by them afterward.
+fn DisputeSearch.find_with(edit self, pins: [Label?], edit budget: Budget) -> List<Label>? {
+  require pins.size == @size
+
+  claim every way: List<Label> {
+    if succeeds and way.size == @size and (old @solver).will_list(encoded(way)) {
+      @solver.will_list(encoded(way)) and (result is not none or not keeps_to(way, pins))
+    }
+  }
+
+  budget.spend(@size)
+  var wanted = List<Literal>()
+  for member, pin in pins {
+    invariant every way: List<Label> {
+      if keeps_to(way, pins) {
+        every literal in wanted { encoded(way).makes_true(literal) }
+      }
+    }
+
+    if pin is some(label) { wanted.extend(@literals_for(member, label)) }
+  }
+
+  if not @solver.find_with(wanted, edit budget) { return none }
+  List.filled_by(@size, member => @label(member))
+}
+
 // The proofs above are written in these terms.
 
-// The outcomes obey both rules, and leave nothing undecided if the goal is `:total`.
+// The outcomes obey both rules, and leave nothing undecided if the goal is `:total`. No search has
+// ruled out a way that the rules and the goal allow.
 pub spec fn Trials.is_for(self, graph: AttackGraph, remainder: Remainder, goal: Goal) -> Bool {
   @outcomes.size == remainder.nodes.size
     and is_consistent(graph, remainder.labels(@outcomes))
     and goal.allows(@outcomes)
+    and every at, search in @searches {
+      at < remainder.disputes.size and every labels: List<Label> {
+        if remainder.allows(graph, labels) and goal.allows(labels) {
+          search.solver.will_list(encoded(remainder.way_in(labels, remainder.disputes[at])))
+        }
+      }
+    }
+}
+
+spec fn keeps_to(way: [Label], pins: [Label?]) -> Bool {
+  way.size == pins.size and every member, pin in pins { pin is none or pin == way[member] }
 }

@@ -1,5 +1,7 @@
 import standing { Fit, Goal, Id, Supposition }
-import ./model { Node, Ruling, Sketch, contested, each_sketch, fitting, suppose, text_of }
+import ./model {
+  Node, Ruling, Sketch, around_a_hub, contested, each_sketch, fitting, suppose, text_of,
+}
 import ./patterns { contested_plan, objection, orders, reply, ring_b, with_ring }
 
 const plenty = 10_000_000
@@ -36,6 +38,12 @@ test "larger debates have a true clash or witness" (
   rulings: List<Ruling>,
 ) {
   check_against_model(contested(one_way, mutual), rulings.first_items(each(2, 4, 40)))
+}
+
+test "debates with a hub have a true clash or witness" {
+  set_time_limit(120s)
+  rulings: List<Ruling> = [(1, false), (2, true), (0, false), (3, false), (4, false), (5, false)]
+  check_against_model(around_a_hub(u64(each(0..100))), rulings)
 }
 
 fn clash_of(fit: Fit) -> List<Supposition>? {
