@@ -21,6 +21,7 @@ None.
 15. For `:consistent`, a tangle that's apart from the claim asked about, and from every supposed claim, never holds up an outlook or a clash. Claims are apart if no chain of attacks joins them through claims that are undecided by default, whichever way each attack points.
 16. Suppositions that clash, and are all apart from a tangle, have their clash named for `:maximal` too.
 17. If a small dispute that's apart from the rest has no `:total` settlement, no tangle holds up the answer that there's none, in any order of adding.
+18. The work of listing the `:maximal` settlements of a plan on standoffs grows about as the list does. With 17 standoffs, in any order of adding, all 131,072 are listed within 500 million steps.
 
 ## Other rules
 - Claims are never compared, so two with the same content are two claims.

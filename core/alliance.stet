@@ -4,7 +4,7 @@
 
 import graph as graphs
 import ./attack_graph { AttackGraph }
-import ./budget { Budget, steps_to_encode }
+import ./budget { Budget, steps_to_encode, steps_to_split }
 import ./rules { Label, is_consistent, is_maximal }
 import ./solver { Literal, Solver }
 
@@ -15,14 +15,8 @@ pub fn find_alliances(graph: AttackGraph, open: [Size], edit budget: Budget) -> 
 
   // From here on, a claim is a position in `open`. Its attackers that aren't there are all
   // defeated.
-  var positions = Map<Size, Size>()
-  for at, node in open {
-    budget.spend(steps_to_encode * (1 + graph.attackers[node].size))
-    positions[node] = at
-  }
-
-  attackers = open.map(node => graph.attackers[node].filter_map(other => positions.get(other)))
-  degrees = open.map(node => graph.attackers[node].size + graph.targets[node].size)
+  budget.spend(steps_to_encode * graph.steps_to_check(open))
+  (attackers, degrees) = attacks_among(graph, open)
   var solver = solver_for(attackers)
   var groups = split(find_allies(edit solver, open.size, edit budget), attackers, degrees)
 
@@ -36,6 +30,33 @@ pub fn find_alliances(graph: AttackGraph, open: [Size], edit budget: Budget) -> 
   }
 
   groups.map(group => group.map(at => open[at]))
+}
+
+// Takes a dispute's nodes and a way to settle them, and splits those that it accepts into
+// alliances. Each holds its own once the ones that it relies on are accepted, and none relies on
+// itself through others.
+pub fn alliances_of(
+  graph: AttackGraph,
+  nodes: [Size],
+  way: [Label],
+  edit budget: Budget,
+) -> List<List<Size>> {
+  claim budget.spent_since(old budget) >= 0
+
+  budget.spend(steps_to_split * graph.steps_to_check(nodes))
+  (attackers, degrees) = attacks_among(graph, nodes)
+  allies = List.filled_by(nodes.size, at => Size(at)).filter(at => way[at] is :accepted)
+  split(allies, attackers, degrees).map(group => group.map(at => nodes[at]))
+}
+
+// Returns the positions of each node's attackers among these, and how many attacks it has a part
+// in.
+fn attacks_among(graph: AttackGraph, nodes: [Size]) -> (List<List<Size>>, List<Int>) {
+  var positions = Map<Size, Size>()
+  for at, node in nodes { positions[node] = at }
+
+  attackers = nodes.map(node => graph.attackers[node].filter_map(other => positions.get(other)))
+  (attackers, nodes.map(node => graph.attackers[node].size + graph.targets[node].size))
 }
 
 // Returns the attackers that the alliance doesn't answer. It trusts nothing about how the alliance

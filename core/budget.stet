@@ -7,6 +7,9 @@ pub data OutOfSteps {}
 // About what the clauses for one claim or one attack cost, beside a step of the solver.
 pub const steps_to_encode = 10
 
+// The same, for splitting a way into alliances.
+pub const steps_to_split = 3
+
 pub fn Budget.new(steps: Size) -> Budget { Budget { steps_left: steps } }
 
 pub fn Budget.spend(edit self, steps: Size) fails OutOfSteps {

@@ -3,7 +3,7 @@
 
 import ./attack_graph { AttackGraph }
 import ./budget { Budget }
-import ./dispute_search { DisputeSearch }
+import ./dispute_search { DisputeSearch, is_sought, is_wanted_way }
 import ./question { Goal, Question }
 import ./remainder { Dispute, Remainder, end_of }
 import ./rules { Label }
@@ -49,7 +49,7 @@ pub fn Combinations.next(
   }
 
   is_found = if @has_started {
-    @advance(edit budget)
+    @advance(graph, remainder, edit budget)
   } else {
     @start(graph, remainder, edit budget)
   }
@@ -84,7 +84,7 @@ fn Combinations.start(
   proved require remainder.is_of(graph) and @digits.is_empty()
 
   claim every labels: List<Label> {
-    if succeeds and remainder.allows(graph, labels) and @question.is_met_by(labels) {
+    if succeeds and is_sought(graph, remainder, @question, labels) {
       result and @can_reach(remainder.ways_in(labels))
     }
   }
@@ -101,7 +101,7 @@ fn Combinations.start(
     }
 
     var search = DisputeSearch.new(graph, remainder, remainder.disputes[at], @question, edit budget)
-    if not search.reach(0, edit budget) { return false }
+    if not search.reach(graph, remainder, 0, edit budget) { return false }
     started[at] = Digit { search }
   }
 
@@ -122,11 +122,20 @@ fn Combinations.start(
   true
 }
 
-fn Combinations.advance(edit self, edit budget: Budget) -> Bool {
+fn Combinations.advance(
+  edit self,
+  graph: AttackGraph,
+  remainder: Remainder,
+  edit budget: Budget,
+) -> Bool {
+  proved require remainder.is_of(graph)
   proved require every digit in @digits { digit.choice < digit.search.ways.size }
 
   claim every ways: List<List<Label>> {
-    if succeeds and (old self).can_reach(ways) and (old self).offers_later(ways) {
+    if succeeds
+        and (old self).wants(graph, remainder, ways)
+        and (old self).can_reach(ways)
+        and (old self).offers_later(ways) {
       result and @can_reach(ways)
     }
   }
@@ -140,7 +149,7 @@ fn Combinations.advance(edit self, edit budget: Budget) -> Bool {
     invariant every at in 0.._at { identical(@digits[at], (old @digits)[at]) }
     invariant every at in _at..@digits.size { @digits[at].choice == 0 }
     invariant every ways: List<List<Label>> {
-      if (old self).can_reach(ways) {
+      if (old self).wants(graph, remainder, ways) and (old self).can_reach(ways) {
         every at in _at..@digits.size {
           @digits[at].search.will_offer(ways[at], 0)
             and not (old @digits)[at].offers_later(ways[at])
@@ -149,7 +158,7 @@ fn Combinations.advance(edit self, edit budget: Budget) -> Bool {
     }
 
     digit.choice += 1
-    if digit.search.reach(digit.choice, edit budget) { return true }
+    if digit.search.reach(graph, remainder, digit.choice, edit budget) { return true }
     digit.choice = 0
   }
 
@@ -165,9 +174,7 @@ pub spec fn Combinations.is_for(self, remainder: Remainder) -> Bool {
 }
 
 spec fn Digit.is_for(self, dispute: Dispute, goal: Goal) -> Bool {
-  @search.goal == goal
-    and @search.size == dispute.end - dispute.start
-    and @choice < @search.ways.size
+  @search.goal == goal and @search.dispute == dispute and @choice < @search.ways.size
 }
 
 // It shows the dispute's first way, and has passed over none that the question allows.
@@ -179,7 +186,7 @@ spec fn Digit.is_at_start(
   question: Question,
 ) -> Bool {
   @choice == 0 and @is_for(dispute, question.goal) and every labels: List<Label> {
-    if remainder.allows(graph, labels) and question.is_met_by(labels) {
+    if is_sought(graph, remainder, question, labels) {
       @search.will_offer(remainder.way_in(labels, dispute), 0)
     }
   }
@@ -189,7 +196,7 @@ spec fn Digit.is_at_start(
 spec fn Combinations.is_like(self, before: Combinations) -> Bool {
   @digits.size == before.digits.size and every at, digit in @digits {
     digit.search.goal == before.digits[at].search.goal
-      and digit.search.size == before.digits[at].search.size
+      and digit.search.dispute == before.digits[at].search.dispute
       and digit.choice < digit.search.ways.size
   }
 }
@@ -201,11 +208,21 @@ pub spec fn Combinations.will_list(
   remainder: Remainder,
   labels: [Label],
 ) -> Bool {
-  if not @has_started {
-    return remainder.allows(graph, labels) and @question.is_met_by(labels)
-  }
+  if not is_sought(graph, remainder, @question, labels) { return false }
+  if not @has_started { return true }
 
   @can_reach(remainder.ways_in(labels)) and @offers_later(remainder.ways_in(labels))
+}
+
+spec fn Combinations.wants(
+  self,
+  graph: AttackGraph,
+  remainder: Remainder,
+  ways: [List<Label>],
+) -> Bool {
+  ways.size == @digits.size and every at, digit in @digits {
+    is_wanted_way(graph, remainder, digit.search.dispute, digit.search.goal, ways[at])
+  }
 }
 
 // A digit that has passed its way will come round again, when one before it turns.

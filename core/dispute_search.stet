@@ -2,7 +2,7 @@
 
 import graph as graphs
 import ./agenda { Agenda, Turn }
-import ./alliance { find_alliances, threats_to }
+import ./alliance { alliances_of, find_alliances, threats_to }
 import ./attack_graph { AttackGraph }
 import ./budget { Budget, steps_to_encode }
 import ./question { Goal, Question }
@@ -11,16 +11,18 @@ import ./rules { Label, is_consistent, is_maximal }
 import ./schedule
 import ./solver { Assignment, Literal, Solver }
 
-part hubs, trials, witness
+part hubs, maximal_ways, trials, witness
 
 // A way to settle the dispute has a label for each of its members, which are numbered from 0.
 pub type DisputeSearch {
   pub readonly goal: Goal,
+  pub readonly dispute: Dispute,
   pub readonly size: Size,
   solver: Solver,
   pub readonly ways: List<List<Label>> = [],
+  sightings: Map<List<Size>, Int> = Map(),  // How often each alliance has been seen in a way.
 }
-  claim @solver.variable_count() == 2 * @size
+  claim @size == @dispute.end - @dispute.start and @solver.variable_count() == 2 * @size
   claim every way in @ways { way.size == @size }
 
 pub fn DisputeSearch.new(
@@ -40,9 +42,7 @@ pub fn DisputeSearch.new(
   }
 
   claim if succeeds {
-    result.goal == question.goal
-      and result.size == dispute.end - dispute.start
-      and result.ways.is_empty()
+    result.goal == question.goal and result.dispute == dispute and result.ways.is_empty()
   }
 
   // Each claim and each attack is paid for.
@@ -60,7 +60,7 @@ pub fn DisputeSearch.new(
     List.filled_by(nodes.size, member => { attackers_within(graph, remainder, dispute, member) })
 
   solver = Solver.new(2 * nodes.size, agenda_for(attackers, pins.has(:undecided)))
-  var search = DisputeSearch { goal, size: nodes.size, solver }
+  var search = DisputeSearch { goal, dispute, size: nodes.size, solver }
   for member in 0..nodes.size {
     // Each labeling that's wanted meets all the clauses so far.
     invariant every labels: List<Label> {
@@ -180,11 +180,19 @@ fn DisputeSearch.literals_for(self, member: Size, label: Label) -> List<Literal>
 }
 
 // Says whether `ways` has an item at `index`, searching until it does or there are no more.
-pub fn DisputeSearch.reach(edit self, index: Size, edit budget: Budget) -> Bool {
+pub fn DisputeSearch.reach(
+  edit self,
+  graph: AttackGraph,
+  remainder: Remainder,
+  index: Size,
+  edit budget: Budget,
+) -> Bool {
+  proved require remainder.is_of(graph)
+
   // No way is lost, and none that's still to come is denied.
   claim every way: List<Label>, start: Size {
     if succeeds
-        and way.size == @size
+        and is_wanted_way(graph, remainder, @dispute, @goal, way)
         and start <= old @ways.size
         and (old self).will_offer(way, start) {
       @will_offer(way, start) and (result or start < index)
@@ -192,14 +200,16 @@ pub fn DisputeSearch.reach(edit self, index: Size, edit budget: Budget) -> Bool 
   }
 
   claim if succeeds { result == (index < @ways.size) }
-  claim (old @ways).is_prefix_of(@ways) and @goal == old @goal and @size == old @size
+  claim (old @ways).is_prefix_of(@ways) and @goal == old @goal and @dispute == old @dispute
 
   // Each way is paid for, when it's found and when it's stored.
   claim budget.spent_since(old budget) >= (@ways.size - old @ways.size) * (1 + @size)
 
   while @ways.size <= index {
     invariant every way: List<Label>, start: Size {
-      if way.size == @size and start <= old @ways.size and (old self).will_offer(way, start) {
+      if is_wanted_way(graph, remainder, @dispute, @goal, way)
+          and start <= old @ways.size
+          and (old self).will_offer(way, start) {
         @will_offer(way, start)
       }
     }
@@ -209,10 +219,7 @@ pub fn DisputeSearch.reach(edit self, index: Size, edit budget: Budget) -> Bool 
     if not @solver.find_next(edit budget) { return false }
     budget.spend(@size)
     @ways.push(List.filled_by(@size, member => @label(member)))
-
-    // A way that accepts more defeats at least as much, so it comes before any that accepts a
-    // subset of it. The ways that aren't subsets of earlier ones are then exactly the maximal ones.
-    if @goal is :maximal { @solver.exclude_subsets(@size, edit budget) }
+    if @goal is :maximal { @exclude_lesser_ways(graph, remainder, edit budget) }
   }
 
   true
@@ -224,6 +231,22 @@ fn DisputeSearch.label(self, member: Size) -> Label {
 }
 
 // The proofs above are written in these terms.
+
+// It has a label for each member. For `:maximal`, it's also part of a maximal settlement.
+pub spec fn is_wanted_way(
+  graph: AttackGraph,
+  remainder: Remainder,
+  dispute: Dispute,
+  goal: Goal,
+  way: [Label],
+) -> Bool {
+  way.size == dispute.end - dispute.start
+    and (goal is not :maximal or any labels: List<Label> {
+      remainder.allows(graph, labels)
+        and is_maximal(graph, labels)
+        and way == remainder.way_in(labels, dispute)
+    })
+}
 
 // One of `ways` from `start` on covers this one, or else the solver has yet to come to it.
 pub spec fn DisputeSearch.will_offer(self, way: [Label], start: Int) -> Bool {

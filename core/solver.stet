@@ -96,7 +96,8 @@ pub fn Solver.new(variable_count: Size, take agenda: Agenda = Agenda.new()) -> S
   }
 }
 
-// Other modules add their clauses before the search starts, or after it starts over.
+// Other modules add their clauses before the search starts, after it starts over, or at a solution
+// that makes the first literal true.
 pub fn Solver.add_clause(edit self, take literals: List<Literal>) {
   require literals.size >= 2
 
@@ -133,6 +134,8 @@ pub fn Solver.assume(edit self, literal: Literal) {
     @assign(literal, Cause { level: 0 })
   }
 }
+
+pub fn Solver.has_agenda(self) -> Bool { not @agenda.is_empty() }
 
 pub fn Solver.is_true(self, literal: Literal) -> Bool { @truths[literal.code] }
 
@@ -248,8 +251,14 @@ pub fn Solver.find_with(edit self, wanted: [Literal], edit budget: Budget) -> Bo
 }
 
 // Rules out each later solution in which none of the first `variable_count` variables is true that
-// is false in the current one. The next call of `find_next` goes on from here.
-pub fn Solver.exclude_subsets(edit self, variable_count: Size, edit budget: Budget) {
+// is false in the current one. The next call of `find_next` goes on from here. With `has_clauses`,
+// the caller's clauses rule them out already, so it only skips the guesses that lead to no others.
+pub fn Solver.exclude_subsets(
+  edit self,
+  variable_count: Size,
+  edit budget: Budget,
+  has_clauses: Bool = false,
+) {
   require @phase is :at_solution
 
   claim every values: Assignment {
@@ -286,7 +295,7 @@ pub fn Solver.exclude_subsets(edit self, variable_count: Size, edit budget: Budg
 
   level = @highest_level(literals)
   proof meeting_it_parts_from_a_guess(self, literals, level)
-  if not literals.is_empty() { @remember(literals) }
+  if not has_clauses and not literals.is_empty() { @remember(literals) }
   @backtrack(level, edit budget)
 }
 

@@ -88,27 +88,29 @@ fn find_way(
       invariant budget.spent_since(at_start) >= 1
 
       if not known.add(alliance) { continue }
-      clause = search.clause_for(graph, remainder, dispute, alliance, edit budget)
+      clause = search.clause_for(graph, remainder, alliance, 0, edit budget)
       search.solver.add_clause(clause)
     }
   }
 }
 
-// The alliance's first claim is accepted, unless one of its claims is defeated, or a threat isn't.
+// The alliance's claim at `at` is accepted, unless one of its claims is defeated, or a threat
+// isn't.
 fn DisputeSearch.clause_for(
   self,
   graph: AttackGraph,
   remainder: Remainder,
-  dispute: Dispute,
   alliance: [Size],
+  at: Size,
   edit budget: Budget,
 ) -> List<Literal> {
-  proved require remainder.is_of(graph) and @size == dispute.end - dispute.start
+  require at < alliance.size
+  proved require remainder.is_of(graph)
 
   // It rules out no maximal settlement.
   claim every labels: List<Label> {
     if succeeds and remainder.allows(graph, labels) and is_maximal(graph, labels) {
-      encoded(remainder.way_in(labels, dispute)).satisfies(result)
+      encoded(remainder.way_in(labels, @dispute)).satisfies(result)
     }
   }
 
@@ -116,19 +118,18 @@ fn DisputeSearch.clause_for(
 
   threats = threats_to(graph, alliance, edit budget)
     .filter(node => remainder.default_labels[node] is not :defeated)
-  allies = members_of(remainder, dispute, alliance)
-  rivals = members_of(remainder, dispute, threats)
+  allies = members_of(remainder, @dispute, alliance)
+  rivals = members_of(remainder, @dispute, threats)
   prove every labels: List<Label> {
     if remainder.allows(graph, labels) and is_maximal(graph, labels) {
-      way = remainder.way_in(labels, dispute)
-      way.get(allies.first() else 0) == :accepted
-        or allies.is_empty()
+      way = remainder.way_in(labels, @dispute)
+      way.get(allies[at]) == :accepted
         or (any ally in allies { way[ally] is :defeated })
         or any rival in rivals { way[rival] is not :defeated }
     }
   }
 
-  clause = [accepted(allies[0])]
+  clause = [accepted(allies[at])]
     + allies.map(ally => @defeated(ally))
     + rivals.map(rival => @defeated(rival).negated())
 
@@ -136,7 +137,7 @@ fn DisputeSearch.clause_for(
   prove every rival in rivals { rival < @size and clause.has(@defeated(rival).negated()) }
   prove every way: List<Label> {
     if way.size == @size and not encoded(way).satisfies(clause) {
-      way[allies[0]] is not :accepted
+      way[allies[at]] is not :accepted
         and (every ally in allies { way[ally] is not :defeated })
         and every rival in rivals { way[rival] is :defeated }
     }
