@@ -5,6 +5,7 @@
 import graph as graphs
 import ./attack_graph { AttackGraph }
 import ./budget { Budget, steps_to_encode, steps_to_split }
+import ./hubs { agenda_for }
 import ./rules { Label, is_consistent, is_maximal }
 import ./solver { Literal, Solver }
 
@@ -110,19 +111,22 @@ pub fn threats_to(graph: AttackGraph, alliance: [Size], edit budget: Budget) -> 
 
 // Its solutions are the alliances that answer all their attackers, including the empty one.
 fn solver_for(attackers: [List<Size>]) -> Solver {
-  var solver = Solver.new(2 * attackers.size)
+  count = attackers.size
+  var solver = Solver.new(2 * count, agenda_for(attackers, false))
   for at, others in attackers {
-    solver.add_clause([ally(at).negated(), answered(at).negated()])
-    solver.add_clause([answered(at).negated()] + others.map(ally))
-    for other in others { solver.add_clause([ally(at).negated(), answered(other)]) }
+    solver.add_clause([ally(at).negated(), answered(at, count).negated()])
+    solver.add_clause([answered(at, count).negated()] + others.map(ally))
+    for other in others {
+      solver.add_clause([ally(at).negated(), answered(other, count)])
+    }
   }
 
   solver
 }
 
-fn ally(at: Size) -> Literal { Literal.of(2 * at) }
+fn ally(at: Size) -> Literal { Literal.of(at) }
 
-fn answered(at: Size) -> Literal { Literal.of(2 * at + 1) }
+fn answered(at: Size, count: Size) -> Literal { Literal.of(count + at) }
 
 // No solution has all of the first one's allies and more, so that's only empty if they all are.
 fn find_allies(edit solver: Solver, count: Size, edit budget: Budget) -> List<Size> {

@@ -1,17 +1,16 @@
 // Finds the ways to settle one dispute, by writing the rules as clauses for the solver.
 
-import graph as graphs
-import ./agenda { Agenda, Turn }
 import ./alliance { alliances_of, find_alliances, threats_to }
 import ./attack_graph { AttackGraph }
 import ./budget { Budget, steps_to_encode }
+import ./hubs { agenda_for, small_dispute }
 import ./question { Goal, Question }
 import ./remainder { Dispute, Remainder }
 import ./rules { Label, is_consistent, is_maximal }
 import ./schedule
 import ./solver { Assignment, Literal, Solver }
 
-part hubs, maximal_ways, trials, witness
+part maximal_ways, trials, witness
 
 // A way to settle the dispute has a label for each of its members, which are numbered from 0.
 pub type DisputeSearch {

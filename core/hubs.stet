@@ -5,14 +5,16 @@
 // each group, and the search could need one for each combination. If it tries a group's attackers
 // before it guesses anything else there, each lesson is about that group alone, and lasts.
 
-part of dispute_search
+import graph as graphs
+import ./agenda { Agenda, Turn }
 
 // The most claims in a small dispute. None of them has more attackers, so none is taken for a hub.
-const small_dispute = 8
+pub const small_dispute = 8
 
-// Takes each member's attackers, and whether the search has to leave some member undecided. With no
-// hub, the agenda is empty.
-fn agenda_for(attackers: [List<Size>], leaves_one_open: Bool) -> Agenda {
+// Takes each member's attackers, and whether the search has to leave some member undecided. The
+// variables for being accepted come first, and then those for being defeated. With no hub, the
+// agenda is empty.
+pub fn agenda_for(attackers: [List<Size>], leaves_one_open: Bool) -> Agenda {
   if attackers.all(others => others.size <= small_dispute) { return Agenda.new() }
   (hubs, groups) = find_hubs(attackers)
 

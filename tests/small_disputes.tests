@@ -33,6 +33,14 @@ test "a plan stands always if no total settlement lets an attacker win" {
   expect_no_defeat(verdict, ids[0], :total)
 }
 
+// Ruling out that this plan is undecided takes a search for alliances, which has the same hub.
+test "for the maximal goal, ten times the disputes are still within the budget" {
+  var debate = thirty_of("be bi ca cd dc de dg ed ef eg fb fg fh fi ga gb gc gi hc hf ia ie")
+  debate.count = 300
+  (verdict, ids) = debate.evaluate(each(orders(1)))
+  expect possible(verdict, ids[0], :maximal) == [:accepted]
+}
+
 // A plan, and eight claims that have any attacks among them. Each that's never accepted attacks the
 // plan, so it takes a search of every dispute to show that the plan is never defeated.
 fn hard_to_rule_out(seed: u64, goal: Goal) -> Sketch {
