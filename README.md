@@ -102,14 +102,31 @@ What the default verdict already shows costs no steps, if the goal is `:consiste
 
 With anything undecided, the default verdict isn't `:total`, may not be `:maximal`, and fits no supposition about an undecided claim. So for those questions, even a claim that nothing attacks needs a search for its witness. `settle` pays for the default verdict as it does for any settlement.
 
-Beyond what's free, an outlook takes a search for each label, and a clash takes a few for each supposition that's in it, or a few dozen if it's among thousands. Each search settles all that's undecided, so it costs about as much as listing one settlement. The exception is undecided for `:maximal`, which may search again for each dispute that the claim hangs on. These were measured:
+Claims are *apart* if no chain of attacks joins them through claims that are undecided by default, whichever way each attack points. Disputes that are apart are searched separately, so a tangle, which is a dispute that's too hard for the budget, only holds up some questions:
+
+| Goal | Beside a tangle that's apart from the claim asked about, and from every supposed claim |
+|-|-|
+| `:consistent` | It costs an outlook or a clash no steps, and their witnesses leave it undecided. A list may still wait on it. |
+| `:maximal` | It costs no steps to name a clash, or to say that nothing fits. |
+| `:total` | The smallest disputes are searched first, so it can't hide that a smaller one has no total settlement. A clash that isn't empty waits on it, since the suppositions are only to blame if something fits without them. |
+
+**A `:maximal` or `:total` witness may still wait on a tangle anywhere in the debate,** since it has to settle that too. A label is only called possible with a witness, so it's then `:unknown`, as are any that were still to be searched for.
+
+Beyond what's free, an outlook takes a search for each label, which costs at most about as much as listing one settlement. The exception is undecided for `:maximal`, which may search again for each dispute that the claim hangs on. A clash takes a few cheaper searches for each supposition that's in it, or a few dozen if it's among thousands.
+
+Ten million steps are enough for the outlook or the clash of a plan that hangs on 30 small disputes, and attacks none of them, in any order of adding. A small dispute has at most eight claims, and only meets the others at the plan. Larger ones are promised no figure. Each of such a plan's `:maximal` settlements costs about the same to list, however many there are. These were measured:
 
 | Question | Steps |
 |-|-|
 | The outlook of a plan that hangs on 30 standoffs, or on 30 circles of four | Under 200,000 |
 | The same with 300, for `:maximal` | Up to about 10 million |
-| The outlook of any of 1,000 comments that each attack an earlier one, which may attack back | Under 400,000 |
+| The costliest outlook that a search among plans on 30 small disputes found | Under 3 million |
+| The costliest clash that it found, among 241 suppositions | About 2 million |
 | A clash of 31 suppositions, about a plan and 30 standoffs | Under 100,000 |
+| The outlook of any of 1,000 comments that each attack an earlier one at random, which may attack back | Under 400,000 |
+| The same for `:maximal`, if the comments are one long thread, or are standoffs against one plan | Up to about 20 million |
+| All 131,072 `:maximal` settlements of a plan on 17 standoffs | About 75 million |
+| All 262,144 with 18 standoffs | About 155 million |
 
 A truly tangled debate can still take exponential time. Say that eleven talks need ten slots. Each booking of a talk in a slot is a claim, which attacks every other booking of that talk or that slot. For each talk, the claim that it's left out attacks itself, and is attacked by its bookings. That's 121 claims, and 100 million steps don't show that they have no `:total` settlement. A plan that attacks back into many disputes that it hangs on ties them into one, and may also count as truly tangled. For `:maximal`, ruling out that it's undecided can then take exponential time. That was rare in generated debates, and the other two labels are searched first. For one that 100 million steps don't answer, repeat the claims c to j 30 times, with the attacks `ae ja cd dc cg gc ch ed ef eh hi if dj fj hj ij jc`, in which a is the plan, and `ae` means that a attacks e.
 
@@ -143,10 +160,11 @@ The proofs are checked for the types of claim that this project uses, such as Te
 Each settlement that a search finds is checked before it's listed or given as a witness, and one that failed would be a panic. It's proved that those that pass, and the default verdict when it's a free witness, obey the first rule under "What's proved", overturn nothing that the default verdict decided, give each supposed claim its label, and leave nothing undecided if the goal is `:total`. An outlook's witness also gives the claim the label that it's a witness for.
 
 ## What's only tested
-- That no settlement is listed twice, that those for `:maximal` are maximal, that `:more` means there's another, and the order that they come in. The settlements are compared with brute force on every debate of up to four claims, and on generated ones of seven and twelve. On debates of thirty, the goals are compared with each other. Suppositions, outlooks and clashes are compared with brute force on every debate of three claims, and on generated ones of seven.
+- That no settlement is listed twice, that those for `:maximal` are maximal, that `:more` means there's another, and the order that they come in. The settlements are compared with brute force on every debate of up to four claims, and on generated ones of seven, eleven and twelve. On debates of thirty, the goals are compared with each other. Suppositions, outlooks and clashes are compared with brute force on every debate of three claims, and on generated ones of seven and eleven.
 - That a clash is in the order given, that a larger budget keeps what a smaller one found, and that a budget of 0 answers everything when nothing is undecided, and finds a `:consistent` clash with a label that's decided by default.
 - That the search's work is in proportion to its budget. Each part of the search is proved to spend steps on what it does, such as visiting a clause or remembering a dead end, but no proof adds up all of its work.
-- That a fair budget is enough for an ordinary debate, and for one with many standoffs, which is tried in many orders and in generated shapes. It isn't enough for every small one, as Cost and REVIEWS.md show.
+- That a fair budget is enough for an ordinary debate, and for a plan on many standoffs or small disputes, which is tried in many orders and in generated shapes. So is the cost of a long `:maximal` list.
+- That a tangle holds up no more than Cost says, which is tried with generated debates beside one.
 - That the check on every call lets a right settlement through.
 - That the earliest round means the defense with the fewest levels, and that no step has the same child twice.
 - An explanation's order, roles, depths and outline, that a claim's words can't start a line of their own, and whether a step is circular or just repeated.

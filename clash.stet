@@ -10,7 +10,8 @@ pub type Fit = fits(Settlement) | clash(List<Supposition>) | out_of_steps
 // Beyond one pass over the debate and the suppositions, this takes time and memory in proportion to
 // `max_steps` at most. If a budget is enough, any larger one gives the same answer. For
 // `:consistent`, unless a supposition differs from the default verdict, that verdict is the
-// witness, and costs no steps.
+// witness, and costs no steps. A dispute that's apart from the supposed claims only costs steps for
+// `:total`, or for a `:maximal` witness.
 pub fn Verdict.find_clash(
   self,
   max_steps: Size,

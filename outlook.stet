@@ -19,7 +19,8 @@ pub type Summary = always_stands | sometimes_stands | never_stands | nothing_fit
 // Beyond one pass over the debate and the suppositions, this takes time and memory in proportion to
 // `max_steps` at most. A larger budget keeps all that a smaller one found, witnesses too. For
 // `:consistent`, unless a supposition differs from the default verdict, that verdict is the witness
-// for the claim's default label, and costs no steps.
+// for the claim's default label, and costs no steps. Nor does a dispute that's apart from this
+// claim and the supposed ones. For the other goals, a witness has to settle every dispute.
 pub fn Verdict.outlook(
   self,
   id: Id,

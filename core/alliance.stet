@@ -14,9 +14,10 @@ import ./solver { Literal, Solver }
 pub fn find_alliances(graph: AttackGraph, open: [Size], edit budget: Budget) -> List<List<Size>> {
   claim budget.spent_since(old budget) >= 0
 
+  budget.spend(steps_to_encode * graph.steps_to_check(open))
+
   // From here on, a claim is a position in `open`. Its attackers that aren't there are all
   // defeated.
-  budget.spend(steps_to_encode * graph.steps_to_check(open))
   (attackers, degrees) = attacks_among(graph, open)
   var solver = solver_for(attackers)
   var groups = split(find_allies(edit solver, open.size, edit budget), attackers, degrees)

@@ -56,7 +56,7 @@ pub fn DisputeSearch.new(
   goal = question.goal
   pins = question.pins_on(nodes)
   attackers =
-    List.filled_by(nodes.size, member => { attackers_within(graph, remainder, dispute, member) })
+    List.filled_by(nodes.size, member => attackers_within(graph, remainder, dispute, member))
 
   solver = Solver.new(2 * nodes.size, agenda_for(attackers, pins.has(:undecided)))
   var search = DisputeSearch { goal, dispute, size: nodes.size, solver }
