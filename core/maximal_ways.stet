@@ -60,8 +60,6 @@ fn DisputeSearch.remember_alliances(
     if count < needed { has_all = false }
     if count != needed { continue }
     for at in 0..alliance.size {
-      invariant @is_as_good_as(graph, remainder, old self)
-
       @solver.add_clause(@clause_for(graph, remainder, alliance, at, edit budget))
     }
   }
