@@ -103,6 +103,14 @@ fn bystander(take debate: Debate<Int>) {
   check(verdict.outlook(comment, 0).summary() is :always_stands, "it stands, with no search")
   :fits(witness) = verdict.find_clash(0, supposing: [:accepted(comment)]) else panic("it fits")
   check(witness.settled_as(:undecided).size == comment.index, "the rest is left undecided")
+
+  // Now it's one side of a standoff, which is all that has to be paid for.
+  rival = debate.object_to(comment, -2)
+  debate.add_attack(comment, rival)
+  contested = debate.evaluate()
+  check(contested.outlook(comment, 1000).summary() is :sometimes_stands, "either side can win")
+  both: List<Supposition> = [:accepted(comment), :accepted(rival)]
+  check(contested.find_clash(1000, :maximal, both) is :clash([_, _]), "they can't both win")
 }
 
 // Each objection to a plan is in a standoff, and attacks itself, so each is a dead end to learn
@@ -119,6 +127,8 @@ fn many_dead_ends() {
   check(count_settlements(debate, :maximal) == 1, "every reply wins")
   outlook = debate.evaluate().outlook(plan, 200 * size, :total)
   check(outlook.summary() is :always_stands, "so the plan stands")
+  fit = debate.evaluate().find_clash(200 * size, :maximal, [:defeated(plan), :accepted(plan)])
+  check(fit is :clash([:defeated(_)]), "supposing it defeated is a clash")
 }
 
 // README.md's tangled debate. There's one talk too many, so it has no total settlement.
