@@ -107,7 +107,7 @@ Claims are *apart* if no chain of attacks joins them through claims that are und
 | Goal | Beside a tangle that's apart from the claim asked about, and from every supposed claim |
 |-|-|
 | `:consistent` | It costs an outlook or a clash no steps, and their witnesses leave it undecided. A list may still wait on it. |
-| `:maximal` | It costs no steps to name a clash, or to say that nothing fits. |
+| `:maximal` | It doesn't hold up naming a clash, or saying that nothing fits. |
 | `:total` | The smallest disputes are searched first, so it can't hide that a smaller one has no total settlement. A clash that isn't empty waits on it, since the suppositions are only to blame if something fits without them. |
 
 **A `:maximal` or `:total` witness may still wait on a tangle anywhere in the debate,** since it has to settle that too. A label is only called possible with a witness, so it's then `:unknown`, as are any that were still to be searched for.
