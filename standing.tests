@@ -17,3 +17,21 @@ test "an attack has a direction, and counts once however often it's added" {
   debate.remove_attack(objection, plan)
   expect not debate.has_attack(objection, plan)
 }
+
+test "an id from another debate is taken for the claim at its position, if there is one" {
+  var debate = Debate<Text>.new(), other = Debate<Text>.new()
+  a = debate.add("a")
+  b = debate.object_to(a, "b")
+  _ = other.add("x")
+  y = other.add("y")
+  z = other.add("z")
+  expect not debate.has(z) and not debate.has_attack(z, a) and not debate.has_attack(a, z)
+
+  verdict = debate.evaluate()
+  :all([settlement]) = verdict.settle(1_000_000) else panic("there is one")
+  expect not verdict.has(z) and not settlement.has(z)
+
+  debate.remove_attack(z, a)
+  expect debate.ids() == [a, b] and debate.has_attack(b, a)
+  expect debate.has(y) and debate.get(y) == "b"
+}

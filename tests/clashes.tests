@@ -81,6 +81,17 @@ test "a claim of the ring clashes alone, unless the goal has no settlement at al
   expect verdict.find_clash(plenty, :total) is :clash([])
 }
 
+test "taking back a supposition of one clash may show a second" {
+  debate = Sketch.parse("ab ba cd dc").debate()
+  verdict = debate.evaluate()
+  [a, b, c, d] =
+    debate.ids().map(id => Supposition.accepted(id)) else panic("there are four claims")
+  goal = each(Goal.all)
+  expect clash_of(verdict.find_clash(1_000_000, goal, [a, c, b, d])) == [c, d]
+  expect clash_of(verdict.find_clash(1_000_000, goal, [a, c, b])) == [a, b]
+  expect text_of(debate.ids(), verdict.find_clash(1_000_000, goal, [a, c])) == "+-+-"
+}
+
 test "with nothing undecided, a clash is free" {
   debate = Sketch.parse("ba").debate()
   verdict = debate.evaluate()

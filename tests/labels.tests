@@ -46,6 +46,18 @@ test "a verdict lists claims by label, and isn't changed by a later objection" {
   expect debate.evaluate().labeled(:accepted) == [b, late]
 }
 
+test "an objection is withdrawn by removing its attack, and its claim stays" {
+  var debate = Sketch.parse("ba ab ca").debate()
+  [a, b, c] = debate.ids() else panic("there are three claims")
+  expect signs(labels_of(debate)) == "-++"
+
+  debate.remove_attack(c, a)
+  expect signs(labels_of(debate)) == "??+" and debate.get(c) == "c"
+
+  debate.remove_attack(b, a)
+  expect signs(labels_of(debate)) == "+-+"
+}
+
 test "a change to one claim leaves alone the claims that it has no path to" (
   attacks: List<(Node, Node)>,
   changed: Node,

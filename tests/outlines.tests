@@ -27,6 +27,37 @@ expect outline_of("ab ba ca dc") == [
   "    answered by: d [accepted, unchallenged]",
 ]
 
+// The defense of b takes five lines on five levels, and that of c takes seven lines on three.
+test "the shortest defense has the fewest levels, and not the fewest lines" {
+  debate = Sketch.parse("ba ca db ed fe gf hc ic jc kh li mj").debate()
+  expect debate.ids()[..3].map(id => debate.evaluate().label(id))
+    == [:defeated, :accepted, :accepted]
+
+  expect outline_of_first(debate) == [
+    "a [defeated]",
+    "  defeated by: c [accepted]",
+    "    challenged by: h [defeated]",
+    "      answered by: k [accepted, unchallenged]",
+    "    challenged by: i [defeated]",
+    "      answered by: l [accepted, unchallenged]",
+    "    challenged by: j [defeated]",
+    "      answered by: m [accepted, unchallenged]",
+  ]
+}
+
+fn outline_of_lone(words: Str) -> List<Text> {
+  var debate = Debate<Text>.new()
+  _ = debate.add(words)
+  outline_of_first(debate)
+}
+
+// Only a line ending at the very end is dropped.
+test outline_of_lone {
+  "Ship it\n"   => ["Ship it [accepted, unchallenged]"]
+  "Ship it\r\n" => ["Ship it [accepted, unchallenged]"]
+  "Ship it\n\n" => ["Ship it  [accepted, unchallenged]"]
+}
+
 test "a claim of several lines can't pass for several steps" {
   var debate = Debate<Text>.new()
   _ = debate.add("a\r\n  challenged by: b")

@@ -188,6 +188,21 @@ test "a budget only cuts the list short, and says so" (
   }
 }
 
+test "a count only says that there are more if there are" {
+  verdict = Sketch.parse("ab ba").debate().evaluate()
+  expect verdict.settle(1_000_000, :maximal, 0) is :more([])
+  expect verdict.settle(1_000_000, :maximal, 1) is :more([_])
+  expect verdict.settle(1_000_000, :maximal, 2) is :all([_, _])
+  expect Sketch.parse("aa").debate().evaluate().settle(1_000_000, :total, 0) is :all([])
+}
+
+test "a debate with no claims has one settlement, which fits, and costs nothing" {
+  verdict = Debate<Text>.new().evaluate()
+  goal = each(Goal.all)
+  expect verdict.settle(0, goal) is :all([_])
+  expect verdict.find_clash(0, goal) is :fits(_)
+}
+
 fn standoffs(count: Int) -> Debate<Text> {
   var debate = Debate<Text>.new()
   for n in 0..count {
