@@ -1,7 +1,8 @@
-import standing { Fit, Goal, Id, Supposition }
-import ./model {
-  Node, Ruling, Sketch, around_a_hub, contested, each_sketch, fitting, suppose, text_of,
-}
+import standing { Fit, Goal, Supposition }
+import ../test/support/sketch { Sketch }
+import ./generators { Node, Ruling, around_a_hub, contested, each_sketch, suppose }
+import ./model
+import ./notation { text_of }
 import ./patterns { contested_plan, objection, orders, reply, ring_b, with_ring }
 
 const plenty = 10_000_000
@@ -10,15 +11,15 @@ fn check_against_model(sketch: Sketch, rulings: [Ruling]) {
   debate = sketch.debate()
   supposing = suppose(debate.ids(), rulings)
   for goal in Goal.all {
-    all = sketch.settlements(goal)
+    all = model.settlements(sketch, goal)
     match debate.evaluate().find_clash(plenty, goal, supposing) {
       :fits(witness) =>
-        expect fitting(all, supposing).has(debate.ids().map(id => witness.label(id)))
+        expect model.fitting(all, supposing).has(debate.ids().map(id => witness.label(id)))
       :clash(clash) => {
         expect clash == Set.of(supposing).keys().filter(supposition => clash.has(supposition))
-        expect fitting(all, clash).is_empty()
+        expect model.fitting(all, clash).is_empty()
         for at in 0..clash.size {
-          expect not fitting(all, clash[..at] + clash[at + 1..]).is_empty()
+          expect not model.fitting(all, clash[..at] + clash[at + 1..]).is_empty()
         }
       }
       :out_of_steps => panic("the budget is ample")

@@ -2,7 +2,10 @@
 
 import random
 import standing { Goal, Id, Settlement }
-import ./model { Node, Sketch, signs }
+import ../test/support/sketch { Sketch }
+import ./generators { Node }
+import ./model
+import ./notation { signs }
 import ./patterns { Order, Pattern, orders }
 
 // Each settlement is written as signs, in the pattern's order whichever the claims were added in.
@@ -98,7 +101,7 @@ test "any small debate is answered rightly with thirty standoffs hung on it, in 
   for (from, to) in side_attacks { sketch.attacks.push((from, to)) }
 
   goal = each(Goal.all)
-  with_one = sketch.settlements(goal).map(labels => signs(labels))
+  with_one = model.settlements(sketch, goal).map(labels => signs(labels))
   has_choice = Set.of(with_one.map(way => copy way[..7])).size < with_one.size
   debate = Pattern { sketch, start: 7, end: 9, count: 30 }
   answer = debate.settle(order, goal, 3)

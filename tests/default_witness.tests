@@ -1,7 +1,10 @@
 // What outlooks and clashes take from the default verdict, with no search.
 
 import standing { Fit, Goal, Id, Label, Supposition, Verdict }
-import ./model { Node, Ruling, Sketch, contested, each_sketch, fitting, prospects, signs, suppose }
+import ../test/support/sketch { Sketch }
+import ./generators { Node, Ruling, contested, each_sketch, suppose }
+import ./model
+import ./notation { prospects, signs }
 import ./patterns { Order, contested_plan, orders }
 
 const plenty = 10_000_000
@@ -117,9 +120,9 @@ fn check_against_model(sketch: Sketch, rulings: [Ruling], steps: Size) {
   verdict = debate.evaluate()
   ids = debate.ids()
   supposing = suppose(ids, rulings)
-  by_default = sketch.default_labels()
+  by_default = model.default_labels(sketch)
   for goal in Goal.all {
-    wanted = fitting(sketch.settlements(goal), supposing).map(labels => signs(labels))
+    wanted = model.fitting(model.settlements(sketch, goal), supposing).map(labels => signs(labels))
     is_owed = goal is :consistent and wanted.has(signs(by_default))
     witness = witness_of(ids, verdict.find_clash(steps, goal, supposing))
     if witness is some(found) { expect wanted.has(found) }

@@ -1,5 +1,7 @@
 import standing { Debate, Id, Step }
-import ./model { Node, Sketch, each_sketch }
+import ../test/support/sketch { Sketch }
+import ./generators { Node, each_sketch, sketch_of }
+import ./model
 
 fn ancestors_of(steps: [Step], at: Int) -> List<Int> {
   var ancestors = List<Int>(), parent = steps[at].parent
@@ -12,7 +14,7 @@ fn ancestors_of(steps: [Step], at: Int) -> List<Int> {
 }
 
 fn check_tree(sketch: Sketch, steps: [Step]) {
-  labels = sketch.default_labels()
+  labels = model.default_labels(sketch)
   for at, step in steps {
     node = step.id.index
     ancestors = ancestors_of(steps, at)
@@ -27,7 +29,7 @@ fn check_tree(sketch: Sketch, steps: [Step]) {
 
     first = steps.find_where(other => other.id == step.id) else panic("this step is one")
     shown = step.children.map(child => Int(steps[child].id.index))
-    attackers = sketch.attackers(node)
+    attackers = model.attackers(sketch, node)
     if first != at {
       expect shown.is_empty()
       expect step.mention == if ancestors.has(first) { :circular(first) } else { :repeated(first) }
@@ -35,7 +37,7 @@ fn check_tree(sketch: Sketch, steps: [Step]) {
     } else if step.label is :defeated {
       expect step.mention is :first and shown.size == 1
       expect attackers.has(shown[0]) and labels[shown[0]] is :accepted
-      expect shown[0] == sketch.best_answer(node)
+      expect shown[0] == model.best_answer(sketch, node)
     } else {
       expect step.mention is :first and shown == attackers
     }
@@ -55,7 +57,7 @@ fn check_explanations(sketch: Sketch) {
 test "every debate of three claims is explained in full" { each_sketch(3, check_explanations) }
 
 test "larger debates are explained in full" (attacks: List<(Node, Node)>) {
-  check_explanations(Sketch.of(attacks))
+  check_explanations(sketch_of(attacks))
 }
 
 test "a claim isn't offered as its own defense, though it attacks its challenger" {

@@ -1,5 +1,8 @@
 import standing { Debate, Label }
-import ./model { Node, Sketch, each_sketch, signs }
+import ../test/support/sketch { Sketch }
+import ./generators { Node, each_sketch, sketch_of }
+import ./model
+import ./notation { signs }
 
 fn labels_of(debate: Debate<Text>) -> List<Label> {
   verdict = debate.evaluate()
@@ -25,13 +28,15 @@ test signs_of {
 test "every debate of up to four claims gets the model's labels" {
   set_time_limit(120s)
   for size in 0..=4 {
-    each_sketch(size, sketch => { expect labels_of(sketch.debate()) == sketch.default_labels() })
+    each_sketch(size, sketch => {
+      expect labels_of(sketch.debate()) == model.default_labels(sketch)
+    })
   }
 }
 
 test "larger debates get the model's labels" (attacks: List<(Node, Node)>) {
-  sketch = Sketch.of(attacks)
-  expect labels_of(sketch.debate()) == sketch.default_labels()
+  sketch = sketch_of(attacks)
+  expect labels_of(sketch.debate()) == model.default_labels(sketch)
 }
 
 test "a verdict lists claims by label, and isn't changed by a later objection" {
@@ -63,7 +68,7 @@ test "a change to one claim leaves alone the claims that it has no path to" (
   changed: Node,
   toggles: List<(Node, Bool)>,
 ) {
-  sketch = Sketch.of(attacks)
+  sketch = sketch_of(attacks)
   var debate = sketch.debate(), either = copy sketch
   ids = debate.ids()
   before = labels_of(debate)

@@ -2,7 +2,7 @@
 
 import random
 import standing { Goal, Id, Label, Prospect, Supposition }
-import ./model { Sketch }
+import ../test/support/sketch { Sketch }
 import ./patterns {
   Pattern, contested_plan, objection, orders, possible, reply, ring_b, thirty_of, with_ring,
 }

@@ -1,7 +1,9 @@
 // Long lists of maximal settlements, in which each mustn't cost more than those before it.
 
 import random
-import ./model { Sketch, signs }
+import ../test/support/sketch { Sketch }
+import ./model
+import ./notation { signs }
 import ./patterns { Order, Pattern }
 
 // Even a list of one has to pay for writing the rules, and for its dead ends.
@@ -39,7 +41,7 @@ test "a plan on any small disputes has its maximal settlements listed at a stead
     if rng.below(4) == 0 { sketch.attacks.push((target, 0)) }
   }
 
-  ways_of_one = sketch.settlements(:maximal).map(labels => signs(labels[1..]))
+  ways_of_one = model.settlements(sketch, :maximal).map(labels => signs(labels[1..]))
   var count = 1
   while count < 13 and ways_of_one.size.pow(count + 1) <= 8192 { count += 1 }
   pattern = Pattern { sketch, start: 1, end: sketch.size, count }

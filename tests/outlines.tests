@@ -1,5 +1,6 @@
 import standing { Debate }
-import ./model { Node, Sketch }
+import ../test/support/sketch { Sketch }
+import ./generators { Node, sketch_of }
 
 fn outline_of_first(debate: Debate<Text>) -> List<Text> {
   text = debate.evaluate().explain(debate.ids()[0]).outline(id => debate.get(id))
@@ -90,7 +91,7 @@ test "whatever the claims say, each step has one line, which ends with its own l
   attacks: List<(Node, Node)>,
   words: Text,
 ) {
-  debate = Sketch.of(attacks).debate()
+  debate = sketch_of(attacks).debate()
   explanation = debate.evaluate().explain(debate.ids()[0])
   lines = explanation.outline(_ => words).split('\n').map(line => "{line}")
   expect lines.size == explanation.steps.size + 1

@@ -1,8 +1,9 @@
 import random
 import standing { Goal, Label, Summary }
-import ./model {
-  Node, Ruling, Sketch, around_a_hub, contested, each_sketch, fitting, prospects, signs, suppose,
-}
+import ../test/support/sketch { Sketch }
+import ./generators { Node, Ruling, around_a_hub, contested, each_sketch, suppose }
+import ./model
+import ./notation { prospects, signs }
 
 const plenty = 10_000_000
 
@@ -53,7 +54,7 @@ fn check_outlooks(sketch: Sketch, goal: Goal, settlements: [List<Label>], ruling
   verdict = debate.evaluate()
   ids = debate.ids()
   supposing = suppose(ids, rulings)
-  wanted = fitting(settlements, supposing)
+  wanted = model.fitting(settlements, supposing)
   for id in ids {
     outlook = verdict.outlook(id, plenty, goal, supposing)
     found = prospects(ids, outlook)
@@ -67,7 +68,7 @@ fn check_outlooks(sketch: Sketch, goal: Goal, settlements: [List<Label>], ruling
 
 fn check_against_model(sketch: Sketch, rulings: [Ruling]) {
   for goal in Goal.all {
-    settlements = sketch.settlements(goal)
+    settlements = model.settlements(sketch, goal)
     for count in 0..=rulings.size { check_outlooks(sketch, goal, settlements, rulings[..count]) }
   }
 }

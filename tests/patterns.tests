@@ -2,7 +2,7 @@
 
 import random
 import standing { Debate, Goal, Id, Label, Supposition, Verdict }
-import ./model { Sketch }
+import ../test/support/sketch { Sketch }
 
 // A sketch in which the claims from `start` up to `end` come `count` times, with all their attacks.
 pub data Pattern { sketch: Sketch, start: Int, end: Int, count: Int }

@@ -1,6 +1,9 @@
 import random
-import standing { Debate, Goal, Id, Settlement, Settlements }
-import ./model { Node, Sketch, around_a_hub, contested, each_sketch, signs, takes_further }
+import standing { Debate, Goal, Id, Settlement }
+import ../test/support/sketch { Sketch }
+import ./generators { Node, around_a_hub, contested, each_sketch }
+import ./model
+import ./notation { signs, takes_further }
 
 const plenty = 10_000_000
 
@@ -34,8 +37,8 @@ test ways {
 fn check_against_model(sketch: Sketch) {
   for goal in Goal.all {
     found = all_of(sketch, goal)
-    expect found.sorted() == sketch.settlements(goal).map(labels => signs(labels)).sorted()
-    expect goal is not :consistent or found.last() == signs(sketch.default_labels())
+    expect found.sorted() == model.settlements(sketch, goal).map(labels => signs(labels)).sorted()
+    expect goal is not :consistent or found.last() == signs(model.default_labels(sketch))
     for at, later in found {
       expect not found[..at].any(earlier => takes_further(later, earlier))
     }
@@ -96,7 +99,7 @@ test "the goals agree on debates of thirty claims, whichever end they're added f
   }
 
   all = all_of(sketch, :consistent)
-  expect Set.of(all).size == all.size and all.last() == signs(sketch.default_labels())
+  expect Set.of(all).size == all.size and all.last() == signs(model.default_labels(sketch))
 
   mirrored = Sketch { size: 30, attacks: sketch.attacks.map(((from, to)) => (29 - from, 29 - to)) }
   for goal in Goal.all {

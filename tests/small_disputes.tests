@@ -2,7 +2,8 @@
 
 import random
 import standing { Goal, Id, Label, Supposition, Verdict }
-import ./model { Sketch }
+import ../test/support/sketch { Sketch }
+import ./model
 import ./patterns { Pattern, orders, possible, thirty_of }
 
 const promised = 10_000_000
@@ -47,7 +48,7 @@ fn hard_to_rule_out(seed: u64, goal: Goal) -> Sketch {
   var rng = random.new(seed), sketch = Sketch { size: 9, attacks: [] }
   for n in 0..12 + rng.below(12) { sketch.attacks.push((1 + rng.below(8), 1 + n % 8)) }
 
-  settlements = sketch.settlements(goal)
+  settlements = model.settlements(sketch, goal)
   for node in 1..sketch.size {
     if settlements.all(labels => labels[node] is not :accepted) { sketch.attacks.push((node, 0)) }
   }
@@ -63,7 +64,7 @@ test "a plan on thirty of any small dispute has the outlook that one gives it, i
   seed = u64(each(0..200))
   goal = each(Goal.all)
   sketch = hard_to_rule_out(seed, goal)
-  settlements = sketch.settlements(goal)
+  settlements = model.settlements(sketch, goal)
   wanted = Label.all.filter(label => settlements.any(labels => labels[0] == label))
   for order in orders(1) {
     (verdict, ids) = Pattern { sketch, start: 1, end: 9, count: 30 }.evaluate(order)

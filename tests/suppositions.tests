@@ -1,7 +1,8 @@
-import standing { Debate, Goal, Id, Settlement, Settlements, Supposition }
-import ./model {
-  Node, Ruling, Sketch, contested, each_sketch, fitting, signs, suppose, takes_further,
-}
+import standing { Goal, Id, Settlement }
+import ../test/support/sketch { Sketch }
+import ./generators { Node, Ruling, contested, each_sketch, suppose }
+import ./model
+import ./notation { signs, takes_further }
 
 const plenty = 10_000_000
 
@@ -16,7 +17,7 @@ fn check_against_model(sketch: Sketch, rulings: [Ruling]) {
     :all(listed) =
       debate.evaluate().settle(plenty, goal, supposing: supposing) else panic("the budget is ample")
     found = signs_of(debate.ids(), listed)
-    wanted = fitting(sketch.settlements(goal), supposing)
+    wanted = model.fitting(model.settlements(sketch, goal), supposing)
     expect found.sorted() == wanted.map(labels => signs(labels)).sorted()
     for at, later in found {
       expect not found[..at].any(earlier => takes_further(later, earlier))

@@ -2,7 +2,10 @@
 
 import random
 import standing { Debate, Goal, Id, Supposition, Verdict }
-import ./model { Node, Ruling, Sketch, contested, fitting, prospects, suppose, text_of }
+import ../test/support/sketch { Sketch }
+import ./generators { Node, Ruling, contested, sketch_of, suppose }
+import ./model
+import ./notation { prospects, text_of }
 
 const promised = 1_000_000
 
@@ -107,10 +110,10 @@ test "for the maximal goal, any clash that's apart from a tangle is named, and i
   placement: Placement,
 ) {
   sketch = contested(one_way, mutual)
-  all = sketch.settlements(:maximal)
+  all = model.settlements(sketch, :maximal)
   own_ids = sketch.debate().ids()
   rulings = drawn.first_items(each(2, 40))
-  if not fitting(all, suppose(own_ids, rulings)).is_empty() { return }
+  if not model.fitting(all, suppose(own_ids, rulings)).is_empty() { return }
 
   (verdict, ids) = beside(tangle(), sketch, placement)
   supposing = suppose(ids, rulings)
@@ -118,9 +121,9 @@ test "for the maximal goal, any clash that's apart from a tangle is named, and i
 
   :clash(found) = verdict.find_clash(promised, :maximal, supposing) else panic("none was named")
   clash = suppose(own_ids, found.map(one => rulings[supposing.find(one) else panic("not given")]))
-  expect fitting(all, clash).is_empty()
+  expect model.fitting(all, clash).is_empty()
   for at in 0..clash.size {
-    expect not fitting(all, clash[..at] + clash[at + 1..]).is_empty()
+    expect not model.fitting(all, clash[..at] + clash[at + 1..]).is_empty()
   }
 }
 
@@ -148,9 +151,9 @@ test "any small dispute with no total settlement shows that there's none, wherev
   more_attacks: List<(Node, Node)>,
   placement: Placement,
 ) {
-  var sketch = Sketch.of(more_attacks)
+  var sketch = sketch_of(more_attacks)
   for target, attacker in attackers { sketch.attacks.push((attacker, target)) }
-  if not sketch.settlements(:total).is_empty() { return }
+  if not model.settlements(sketch, :total).is_empty() { return }
 
   // Claims 7 and 8 are in the tangle.
   (verdict, ids) = beside(eleven_talks(), sketch, placement)
