@@ -2,12 +2,9 @@
 // take quadratic time or run out of stack.
 
 import standing { Debate, Goal, Id, Supposition }
+import ./support/script { check }
 
 const size = 1_000_000
-
-fn check(holds: Bool, what: Str) {
-  if not holds { panic("wrong answer: {what}") }
-}
 
 // Each claim attacks the one before it.
 fn chain(length: Int) -> Debate<Int> {

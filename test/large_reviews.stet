@@ -2,10 +2,7 @@
 
 import random
 import standing { Debate, Goal, Id, Label, Summary, Supposition }
-
-fn check(holds: Bool, what: Str) {
-  if not holds { panic("wrong answer: {what}") }
-}
+import ./support/script { check }
 
 // Each comment but the first attacks an earlier one, which attacks it back half of the time.
 fn drawn_review(seed: u64) -> Debate<Int> {

@@ -2,12 +2,9 @@
 
 import random
 import standing { Debate, Id, Label }
+import ./support/script { check }
 
 const standoffs = 17
-
-fn check(holds: Bool, what: Str) {
-  if not holds { panic("wrong answer: {what}") }
-}
 
 type Order = as_named | reversed | by_role | shuffled
 

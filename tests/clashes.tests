@@ -1,11 +1,10 @@
 import standing { Fit, Goal, Supposition }
 import ../test/support/sketch { Sketch }
+import ./expectations { expect_minimal_clash, plenty }
 import ./generators { Node, Ruling, around_a_hub, contested, each_sketch, suppose }
 import ./model
 import ./notation { text_of }
 import ./patterns { contested_plan, objection, orders, reply, ring_b, with_ring }
-
-const plenty = 10_000_000
 
 fn check_against_model(sketch: Sketch, rulings: [Ruling]) {
   debate = sketch.debate()
@@ -17,10 +16,7 @@ fn check_against_model(sketch: Sketch, rulings: [Ruling]) {
         expect model.fitting(all, supposing).has(debate.ids().map(id => witness.label(id)))
       :clash(clash) => {
         expect clash == Set.of(supposing).keys().filter(supposition => clash.has(supposition))
-        expect model.fitting(all, clash).is_empty()
-        for at in 0..clash.size {
-          expect not model.fitting(all, clash[..at] + clash[at + 1..]).is_empty()
-        }
+        expect_minimal_clash(all, clash)
       }
       :out_of_steps => panic("the budget is ample")
     }

@@ -1,11 +1,11 @@
 // Debates with many standoffs, which mustn't multiply the work of getting past a dead end.
 
 import random
-import standing { Goal, Id, Settlement }
+import standing { Goal }
 import ../test/support/sketch { Sketch }
 import ./generators { Node }
 import ./model
-import ./notation { signs }
+import ./notation { signs, signs_of_each }
 import ./patterns { Order, Pattern, orders }
 
 // Each settlement is written as signs, in the pattern's order whichever the claims were added in.
@@ -15,14 +15,10 @@ fn Pattern.settle(self, order: Order, goal: Goal, max_count: Size? = none) -> An
   (verdict, ids) = @evaluate(order)
   max_steps = if @count <= 30 { 1_000_000 } else { 100_000_000 }
   match verdict.settle(max_steps, goal, max_count) {
-    :all(found) => :all(signs_of(ids, found))
-    :more(found) => :more(signs_of(ids, found))
+    :all(found) => :all(signs_of_each(ids, found))
+    :more(found) => :more(signs_of_each(ids, found))
     :out_of_steps(_) => :out_of_steps
   }
-}
-
-fn signs_of(ids: [Id], found: [Settlement]) -> List<Text> {
-  found.map(settlement => signs(ids.map(id => settlement.label(id))))
 }
 
 // The claim at `objection` and the next attack each other, and are repeated.
@@ -124,7 +120,7 @@ test "thirty threads that only meet at the plan have one maximal settlement" {
 }
 
 // A thread is a standoff and a few more claims, with any attacks among them and a few shared ones.
-fn threads(seed: u64) -> Pattern {
+fn threads_with_standoffs(seed: u64) -> Pattern {
   var rng = random.new(seed)
   start = 1 + rng.below(3)
   size = start + 4 + rng.below(5)
@@ -139,7 +135,7 @@ fn threads(seed: u64) -> Pattern {
 
 test "thirty threads of any one shape get the same answer in every order" {
   set_time_limit(120s)
-  debate = threads(u64(each(0..300)))
+  debate = threads_with_standoffs(u64(each(0..300)))
   goal = each(Goal.all)
   as_named = debate.settle(:as_named, goal, 3)
   for order in orders(1) {

@@ -2,16 +2,15 @@
 
 import standing { Fit, Goal, Id, Label, Supposition, Verdict }
 import ../test/support/sketch { Sketch }
+import ./expectations { plenty }
 import ./generators { Node, Ruling, contested, each_sketch, suppose }
 import ./model
-import ./notation { prospects, signs }
+import ./notation { prospects, signs, signs_of }
 import ./patterns { Order, contested_plan, orders }
-
-const plenty = 10_000_000
 
 fn witness_of(ids: [Id], fit: Fit) -> Text? {
   :fits(witness) = fit else return none
-  signs(ids.map(id => witness.label(id)))
+  signs_of(ids, witness)
 }
 
 const plan = 0
@@ -19,7 +18,7 @@ const complaint = 61
 const note = 62
 
 // The contested plan, and beside it a complaint and a note that attacks it.
-fn review(order: Order) -> (Verdict, List<Id>) {
+fn plan_beside_a_note(order: Order) -> (Verdict, List<Id>) {
   var pattern = contested_plan()
   pattern.sketch = Sketch.parse("ba bc cb ed")
   pattern.evaluate(order)
@@ -28,7 +27,7 @@ fn review(order: Order) -> (Verdict, List<Id>) {
 fn plain_witness() -> Text { "?".repeat(61) + "-+" }
 
 test "the note stands always and the complaint never, whatever the budget" {
-  (verdict, ids) = review(each(orders(3)))
+  (verdict, ids) = plan_beside_a_note(each(orders(3)))
   steps = each(0, plenty)
   of_note = verdict.outlook(ids[note], steps)
   expect prospects(ids, of_note) == [plain_witness(), "no", "no"]
@@ -40,7 +39,7 @@ test "the note stands always and the complaint never, whatever the budget" {
 }
 
 test "the plan can stay undecided for free, but its other labels take a search" {
-  (verdict, ids) = review(each(orders(3)))
+  (verdict, ids) = plan_beside_a_note(each(orders(3)))
   unpaid = verdict.outlook(ids[plan], 0)
   expect prospects(ids, unpaid) == ["unknown", "unknown", plain_witness()]
   expect unpaid.summary() is :unknown
@@ -51,7 +50,7 @@ test "the plan can stay undecided for free, but its other labels take a search" 
 }
 
 test "suppositions that agree with the default verdict fit for free" {
-  (verdict, ids) = review(each(orders(3)))
+  (verdict, ids) = plan_beside_a_note(each(orders(3)))
   supposing: List<Supposition> = [:accepted(ids[note]), :defeated(ids[complaint])]
   steps = each(0, plenty)
   expect witness_of(ids, verdict.find_clash(steps, supposing: supposing)) == plain_witness()
@@ -63,7 +62,7 @@ test "suppositions that agree with the default verdict fit for free" {
 }
 
 test "a supposition that goes against the default verdict clashes for free" {
-  (verdict, ids) = review(:as_named)
+  (verdict, ids) = plan_beside_a_note(:as_named)
   supposing: List<Supposition> = [:accepted(ids[plan]), :defeated(ids[note])]
   goal = each(Goal.consistent, Goal.maximal)
   :clash(clash) = verdict.find_clash(0, goal, supposing) else panic("there's a clash")
@@ -72,7 +71,7 @@ test "a supposition that goes against the default verdict clashes for free" {
 }
 
 test "the plain witness settles nothing, and lists what's undecided in order" {
-  (verdict, ids) = review(each(orders(3)))
+  (verdict, ids) = plan_beside_a_note(each(orders(3)))
   :fits(witness) = verdict.find_clash(0) else panic("the default verdict fits")
   expect witness.settled_as(:accepted).is_empty() and witness.settled_as(:defeated).is_empty()
   expect witness.settled_as(:undecided) == ids[..61].sorted()
@@ -90,7 +89,7 @@ test "a plan under a ring of three is undecided for free, and never stands after
 }
 
 test "a list of settlements still has to be paid for" {
-  (verdict, _) = review(:as_named)
+  (verdict, _) = plan_beside_a_note(:as_named)
   expect verdict.settle(0) is :out_of_steps([])
 }
 
@@ -102,7 +101,7 @@ test "with nothing undecided, an objection stands always and its plan never, for
 }
 
 test "the plain witness isn't offered for a goal or a supposition that it doesn't fit" {
-  (verdict, ids) = review(:as_named)
+  (verdict, ids) = plan_beside_a_note(:as_named)
   (goal, count) = each((Goal.maximal, 0), (Goal.total, 0), (Goal.consistent, 1))
   supposing = List.filled(count, Supposition.accepted(ids[plan]))
   unpaid = verdict.outlook(ids[note], 0, goal, supposing)

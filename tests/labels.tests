@@ -9,9 +9,9 @@ fn labels_of(debate: Debate<Text>) -> List<Label> {
   debate.ids().map(id => verdict.label(id))
 }
 
-fn signs_of(attacks: Str) -> Text { signs(labels_of(Sketch.parse(attacks).debate())) }
+fn default_signs(attacks: Str) -> Text { signs(labels_of(Sketch.parse(attacks).debate())) }
 
-test signs_of {
+test default_signs {
   ""               => ""
   "a"              => "+"
   "ba"             => "-+"

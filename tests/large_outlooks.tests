@@ -88,7 +88,7 @@ test "nothing fits if a claim of the ring is supposed accepted" {
 
 // Claim 0 is a plan that attacks nothing. A few shared claims may attack any others. Each thread
 // has any attacks within it, and its last claim attacks the plan.
-fn threads(seed: u64, count: Int) -> Pattern {
+fn plan_on_threads(seed: u64, count: Int) -> Pattern {
   var rng = random.new(seed)
   start = 1 + rng.below(4)
   size = start + 3 + rng.below(5)
@@ -115,11 +115,11 @@ test "a plan that hangs on thirty threads of any one shape has the outlook that 
   set_time_limit(120s)
   seed = u64(each(0..150))
   goal = each(Goal.all)
-  (small, small_ids) = threads(seed, 1).evaluate(:as_named)
+  (small, small_ids) = plan_on_threads(seed, 1).evaluate(:as_named)
   :all(listed) = small.settle(1_000_000, goal) else panic("the budget is ample")
   wanted = Label.all.filter(label => listed.any(way => way.label(small_ids[0]) == label))
   for order in orders(1) {
-    (verdict, ids) = threads(seed, 30).evaluate(order)
+    (verdict, ids) = plan_on_threads(seed, 30).evaluate(order)
     expect possible(verdict, ids[0], goal) == wanted
   }
 }

@@ -3,7 +3,7 @@
 import random
 import ../test/support/sketch { Sketch }
 import ./model
-import ./notation { signs }
+import ./notation { signs, signs_of_each }
 import ./patterns { Order, Pattern }
 
 // Even a list of one has to pay for writing the rules, and for its dead ends.
@@ -19,7 +19,7 @@ fn check_list(pattern: Pattern, order: Order, ways_of_one: [Text], length: Int) 
 
   max_steps = steps_to_start + length * 12 * (ids.size + attacks)
   :all(found) = verdict.settle(max_steps, :maximal) else panic("the budget ran out")
-  ways = found.map(settlement => signs(ids.map(id => settlement.label(id))))
+  ways = signs_of_each(ids, found)
   expect ways.size == length and Set.of(ways).size == length
 
   size = pattern.end - pattern.start

@@ -1,11 +1,10 @@
 import random
 import standing { Goal, Label, Summary }
 import ../test/support/sketch { Sketch }
+import ./expectations { plenty }
 import ./generators { Node, Ruling, around_a_hub, contested, each_sketch, suppose }
 import ./model
 import ./notation { prospects, signs }
-
-const plenty = 10_000_000
 
 fn outlook_of_a(attacks: Str, goal: Goal, steps: Size) -> Text {
   debate = Sketch.parse(attacks).debate()

@@ -1,20 +1,15 @@
 import random
-import standing { Debate, Goal, Id, Settlement }
+import standing { Debate, Goal, Id }
 import ../test/support/sketch { Sketch }
+import ./expectations { expect_list_of, expect_start_of, plenty }
 import ./generators { Node, around_a_hub, contested, each_sketch }
 import ./model
-import ./notation { signs, takes_further }
-
-const plenty = 10_000_000
-
-fn signs_of(debate: Debate<Text>, found: [Settlement]) -> List<Text> {
-  found.map(settlement => signs(debate.ids().map(id => settlement.label(id))))
-}
+import ./notation { signs, signs_of_each, takes_further }
 
 fn all_of(sketch: Sketch, goal: Goal) -> List<Text> {
   debate = sketch.debate()
   :all(found) = debate.evaluate().settle(plenty, goal) else panic("the budget is ample")
-  signs_of(debate, found)
+  signs_of_each(debate.ids(), found)
 }
 
 fn ways(attacks: Str, goal: Goal) -> Text { all_of(Sketch.parse(attacks), goal).join(" ") }
@@ -37,11 +32,8 @@ test ways {
 fn check_against_model(sketch: Sketch) {
   for goal in Goal.all {
     found = all_of(sketch, goal)
-    expect found.sorted() == model.settlements(sketch, goal).map(labels => signs(labels)).sorted()
+    expect_list_of(model.settlements(sketch, goal), found)
     expect goal is not :consistent or found.last() == signs(model.default_labels(sketch))
-    for at, later in found {
-      expect not found[..at].any(earlier => takes_further(later, earlier))
-    }
   }
 }
 
@@ -125,7 +117,7 @@ test "a ring of 24 claims that attack both neighbors has 853 maximal settlements
 }
 
 // Each comment objects to an earlier one, which often objects back. Some also object to a second.
-fn review(size: Int, seed: u64) -> Debate<Int> {
+fn review_with_cross_attacks(size: Int, seed: u64) -> Debate<Int> {
   var rng = random.new(seed), debate = Debate<Int>.new(), ids: List<Id> = [debate.add(0)]
   for n in 1..size {
     target = ids[rng.below(n)]
@@ -139,7 +131,7 @@ fn review(size: Int, seed: u64) -> Debate<Int> {
 }
 
 test "a million steps are enough to list twenty settlements of a review with a thousand comments" {
-  verdict = review(1000, u64(each(0..10))).evaluate()
+  verdict = review_with_cross_attacks(1000, u64(each(0..10))).evaluate()
   expect verdict.settle(1_000_000, each(Goal.all), max_count: 20) is :more(_)
 }
 
@@ -164,7 +156,7 @@ test "one more step never takes back a settlement" {
   goal = each(Goal.all)
   var steps: Size = 0, before = List<Text>()
   while verdict.settle(steps, goal) is :out_of_steps(found) {
-    listed = signs_of(debate, found)
+    listed = signs_of_each(debate.ids(), found)
     expect listed.first_items(before.size) == before and steps < 1000
     before = listed
     steps += 1
@@ -182,13 +174,8 @@ test "a budget only cuts the list short, and says so" (
 ) {
   sketch = contested(one_way, mutual)
   debate = sketch.debate()
-  all = all_of(sketch, goal)
-  match debate.evaluate().settle(8 * Int(steps), goal, max_count: count) {
-    :all(found) => expect signs_of(debate, found) == all and found.size <= count
-    :more(found) => expect signs_of(debate, found) == all[..count] and all.size > count
-    :out_of_steps(found) =>
-      expect signs_of(debate, found) == all[..found.size] and found.size <= count
-  }
+  answer = debate.evaluate().settle(8 * Int(steps), goal, max_count: count)
+  expect_start_of(all_of(sketch, goal), debate.ids(), answer, count)
 }
 
 test "a count only says that there are more if there are" {

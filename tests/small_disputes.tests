@@ -6,9 +6,9 @@ import ../test/support/sketch { Sketch }
 import ./model
 import ./patterns { Pattern, orders, possible, thirty_of }
 
-const promised = 10_000_000
+const plan_budget = 10_000_000
 
-fn expect_no_defeat(verdict: Verdict, plan: Id, goal: Goal, steps: Size = promised) {
+fn expect_no_defeat(verdict: Verdict, plan: Id, goal: Goal, steps: Size = plan_budget) {
   supposing = [Supposition.defeated(plan)]
   expect verdict.find_clash(steps, goal, supposing) is :clash(clash) and clash == supposing
   expect verdict.settle(steps, goal, none, supposing) is :all([])
@@ -91,10 +91,10 @@ test "a clash is named among 241 suppositions, most of which are needed" {
     """)
 
   (verdict, ids) = debate.evaluate(each(orders(1)))
-  :clash(clash) =
-    verdict.find_clash(promised, :total, rule_on_all(ids).reversed()) else panic("none was named")
-  expect verdict.settle(promised, :total, none, clash) is :all([])
-  expect verdict.find_clash(promised, :total, clash[1..]) is :fits(_)
+  :clash(clash) = verdict.find_clash(plan_budget, :total, rule_on_all(ids).reversed())
+    else panic("none was named")
+  expect verdict.settle(plan_budget, :total, none, clash) is :all([])
+  expect verdict.find_clash(plan_budget, :total, clash[1..]) is :fits(_)
 }
 
 // Eight rivals all attack one another, but for the attacks that are `left_out`. All but the last
@@ -123,9 +123,9 @@ test "a clash is named when all the claims of any thirty crowded disputes are ru
   if each(false, true) { rng.shuffle(edit supposing) }
 
   goal = each(Goal.all)
-  :clash(clash) = verdict.find_clash(promised / 2, goal, supposing) else panic("none was named")
-  expect verdict.settle(promised, goal, none, clash) is :all([])
+  :clash(clash) = verdict.find_clash(plan_budget / 2, goal, supposing) else panic("none was named")
+  expect verdict.settle(plan_budget, goal, none, clash) is :all([])
   if clash.is_empty() { return }
   at = rng.below(clash.size)
-  expect verdict.find_clash(promised, goal, clash[..at] + clash[at + 1..]) is :fits(_)
+  expect verdict.find_clash(plan_budget, goal, clash[..at] + clash[at + 1..]) is :fits(_)
 }

@@ -1,14 +1,9 @@
-import standing { Goal, Id, Settlement }
+import standing { Goal }
 import ../test/support/sketch { Sketch }
+import ./expectations { expect_list_of, expect_start_of, plenty }
 import ./generators { Node, Ruling, contested, each_sketch, suppose }
 import ./model
-import ./notation { signs, takes_further }
-
-const plenty = 10_000_000
-
-fn signs_of(ids: [Id], found: [Settlement]) -> List<Text> {
-  found.map(settlement => signs(ids.map(id => settlement.label(id))))
-}
+import ./notation { signs_of_each }
 
 fn check_against_model(sketch: Sketch, rulings: [Ruling]) {
   debate = sketch.debate()
@@ -16,12 +11,8 @@ fn check_against_model(sketch: Sketch, rulings: [Ruling]) {
   for goal in Goal.all {
     :all(listed) =
       debate.evaluate().settle(plenty, goal, supposing: supposing) else panic("the budget is ample")
-    found = signs_of(debate.ids(), listed)
     wanted = model.fitting(model.settlements(sketch, goal), supposing)
-    expect found.sorted() == wanted.map(labels => signs(labels)).sorted()
-    for at, later in found {
-      expect not found[..at].any(earlier => takes_further(later, earlier))
-    }
+    expect_list_of(wanted, signs_of_each(debate.ids(), listed))
   }
 }
 
@@ -51,12 +42,8 @@ test "with suppositions, a budget or a count only cuts the list short, and says 
   ids = debate.ids()
   supposing = suppose(ids, [ruling])
   :all(listed) = debate.evaluate().settle(plenty, goal, none, supposing) else panic("it's ample")
-  all = signs_of(ids, listed)
-  match debate.evaluate().settle(8 * Int(steps), goal, count, supposing) {
-    :all(found) => expect signs_of(ids, found) == all and found.size <= count
-    :more(found) => expect signs_of(ids, found) == all[..count] and all.size > count
-    :out_of_steps(found) => expect signs_of(ids, found) == all[..found.size] and found.size <= count
-  }
+  answer = debate.evaluate().settle(8 * Int(steps), goal, count, supposing)
+  expect_start_of(signs_of_each(ids, listed), ids, answer, count)
 }
 
 test "supposing what's plainly false leaves nothing, at no cost" {

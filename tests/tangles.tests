@@ -3,11 +3,12 @@
 import random
 import standing { Debate, Goal, Id, Supposition, Verdict }
 import ../test/support/sketch { Sketch }
+import ./expectations { expect_minimal_clash }
 import ./generators { Node, Ruling, contested, sketch_of, suppose }
 import ./model
 import ./notation { prospects, text_of }
 
-const promised = 1_000_000
+const tangle_budget = 1_000_000
 
 fn tangle() -> Sketch {
   attacks = List.filled_by(307, i => i).flat_map(i => {
@@ -61,14 +62,14 @@ fn beside(tangled: Sketch, sketch: Sketch, placement: Placement) -> (Verdict, Li
 // Here a is a note that nothing attacks, and b and c are a standoff.
 test "a standoff beside a tangle has its outlook, and its witnesses settle the whole debate" {
   (verdict, ids) = beside(tangle(), Sketch.parse("a bc cb"), each(placements))
-  outlook = verdict.outlook(ids[1], promised)
+  outlook = verdict.outlook(ids[1], tangle_budget)
   expect prospects(ids, outlook) == ["++-", "+-+", "+??"].map(way => way + "?".repeat(307))
   expect outlook.summary() is :sometimes_stands
 
   supposing = [Supposition.accepted(ids[1])]
-  expect verdict.outlook(ids[0], promised, :consistent, supposing).summary() is :always_stands
-  expect verdict.outlook(ids[2], promised, :consistent, supposing).summary() is :never_stands
-  expect verdict.find_clash(promised, :consistent, supposing) is :fits(_)
+  expect verdict.outlook(ids[0], tangle_budget, :consistent, supposing).summary() is :always_stands
+  expect verdict.outlook(ids[2], tangle_budget, :consistent, supposing).summary() is :never_stands
+  expect verdict.find_clash(tangle_budget, :consistent, supposing) is :fits(_)
 }
 
 test "for the default goal, a tangle that's apart changes no answer, whatever the budget" (
@@ -78,7 +79,7 @@ test "for the default goal, a tangle that's apart changes no answer, whatever th
   steps: u8,
 ) {
   placement = each(Placement.first, Placement.last)
-  max_steps = each(8 * Int(steps), promised)
+  max_steps = each(8 * Int(steps), tangle_budget)
   answers = [Sketch.parse(""), tangle()].map(rest => {
     (verdict, all_ids) = beside(rest, contested(one_way, mutual), placement)
     ids = all_ids[..7]
@@ -100,7 +101,7 @@ test "suppositions that clash beside a tangle are named" {
   (attacks, rulings, clash) = each(cases)
   (verdict, ids) = beside(tangle(), Sketch.parse(attacks), each(placements))
   goal = each(Goal.consistent, Goal.maximal)
-  expect text_of(ids, verdict.find_clash(promised, goal, suppose(ids, rulings))) == clash
+  expect text_of(ids, verdict.find_clash(tangle_budget, goal, suppose(ids, rulings))) == clash
 }
 
 test "for the maximal goal, any clash that's apart from a tangle is named, and is all needed" (
@@ -117,21 +118,19 @@ test "for the maximal goal, any clash that's apart from a tangle is named, and i
 
   (verdict, ids) = beside(tangle(), sketch, placement)
   supposing = suppose(ids, rulings)
-  expect verdict.outlook(ids[0], promised, :maximal, supposing).summary() is :nothing_fits
+  expect verdict.outlook(ids[0], tangle_budget, :maximal, supposing).summary() is :nothing_fits
 
-  :clash(found) = verdict.find_clash(promised, :maximal, supposing) else panic("none was named")
+  :clash(found) =
+    verdict.find_clash(tangle_budget, :maximal, supposing) else panic("none was named")
   clash = suppose(own_ids, found.map(one => rulings[supposing.find(one) else panic("not given")]))
-  expect model.fitting(all, clash).is_empty()
-  for at in 0..clash.size {
-    expect not model.fitting(all, clash[..at] + clash[at + 1..]).is_empty()
-  }
+  expect_minimal_clash(all, clash)
 }
 
 fn expect_nothing_total(verdict: Verdict, ids: [Id], supposing: [Supposition]) {
-  expect verdict.settle(promised, :total, none, supposing) is :all([])
-  expect verdict.find_clash(promised, :total, supposing) is :clash([])
+  expect verdict.settle(tangle_budget, :total, none, supposing) is :all([])
+  expect verdict.find_clash(tangle_budget, :total, supposing) is :clash([])
   for id in ids {
-    expect verdict.outlook(id, promised, :total, supposing).summary() is :nothing_fits
+    expect verdict.outlook(id, tangle_budget, :total, supposing).summary() is :nothing_fits
   }
 }
 
@@ -142,7 +141,7 @@ test "beside the eleven talks, a claim that attacks itself or a circle of three 
 
 test "beside the eleven talks, suppositions aren't blamed when nothing would fit without them" {
   (verdict, ids) = beside(eleven_talks(), Sketch.parse("ab ba"), each(placements))
-  found = verdict.find_clash(promised, :total, [:accepted(ids[0]), :defeated(ids[0])])
+  found = verdict.find_clash(tangle_budget, :total, [:accepted(ids[0]), :defeated(ids[0])])
   expect found is :out_of_steps | :clash([])
 }
 
