@@ -2,7 +2,9 @@
 // take quadratic time or run out of stack.
 
 import standing { Debate, Goal, Id, Supposition }
+import ./support/patterns { Pattern }
 import ./support/script { check }
+import ./support/sketch { timetable }
 
 const size = 1_000_000
 
@@ -128,32 +130,14 @@ fn many_dead_ends() {
   check(fit is :clash([:defeated(_)]), "supposing it defeated is a clash")
 }
 
-// README.md's tangled debate. There's one talk too many, so it has no total settlement.
-fn timetable(slots: Int) -> Debate<Int> {
-  var debate = Debate<Int>.new(), bookings = List<(Int, Int, Id)>()
-  for talk in 0..=slots {
-    left_out = debate.add(talk)
-    debate.add_attack(left_out, left_out)
-    for slot in 0..slots {
-      bookings.push((talk, slot, debate.object_to(left_out, slot)))
-    }
-  }
-
-  for (talk, slot, id) in bookings {
-    for (other_talk, other_slot, other) in bookings {
-      if id != other and (talk == other_talk or slot == other_slot) { debate.add_attack(id, other) }
-    }
-  }
-
-  debate
-}
+fn talks_in(slots: Int) -> Debate<Int> { Pattern.once(timetable(slots)).build(:as_named).0 }
 
 fn tangle() {
-  check(count_settlements(timetable(5), :total) == 0, "six talks don't fit in five slots")
-  found = timetable(10).evaluate().settle(100_000_000, :total)
+  check(count_settlements(talks_in(5), :total) == 0, "six talks don't fit in five slots")
+  found = talks_in(10).evaluate().settle(100_000_000, :total)
   check(found is :out_of_steps([]), "README.md's example runs out of steps")
-  check(timetable(10).evaluate().find_clash(size, :total) is :out_of_steps, "so does its clash")
-  bystander(timetable(17))
+  check(talks_in(10).evaluate().find_clash(size, :total) is :out_of_steps, "so does its clash")
+  bystander(talks_in(17))
 }
 
 fn main() {

@@ -1,10 +1,10 @@
 import standing { Fit, Goal, Supposition }
+import ../test/support/patterns { contested_plan, objection, orders, reply, ring_b, with_ring }
 import ../test/support/sketch { Sketch }
 import ./expectations { expect_minimal_clash, plenty }
 import ./generators { Node, Ruling, around_a_hub, contested, each_sketch, suppose }
 import ./model
 import ./notation { text_of }
-import ./patterns { contested_plan, objection, orders, reply, ring_b, with_ring }
 
 fn check_against_model(sketch: Sketch, rulings: [Ruling]) {
   debate = sketch.debate()

@@ -2,11 +2,11 @@
 
 import random
 import standing { Goal }
+import ../test/support/patterns { Order, Pattern, orders }
 import ../test/support/sketch { Sketch }
 import ./generators { Node }
 import ./model
 import ./notation { signs, signs_of_each }
-import ./patterns { Order, Pattern, orders }
 
 // Each settlement is written as signs, in the pattern's order whichever the claims were added in.
 type Answer = all(List<Text>) | more(List<Text>) | out_of_steps

@@ -1,12 +1,12 @@
 // What outlooks and clashes take from the default verdict, with no search.
 
 import standing { Fit, Goal, Id, Label, Supposition, Verdict }
+import ../test/support/patterns { Order, contested_plan, orders }
 import ../test/support/sketch { Sketch }
 import ./expectations { plenty }
 import ./generators { Node, Ruling, contested, each_sketch, suppose }
 import ./model
 import ./notation { prospects, signs, signs_of }
-import ./patterns { Order, contested_plan, orders }
 
 fn witness_of(ids: [Id], fit: Fit) -> Text? {
   :fits(witness) = fit else return none

@@ -1,6 +1,6 @@
 // What several files of tests expect of an answer.
 
-import standing { Id, Label, Settlements, Supposition }
+import standing { Goal, Id, Label, Settlements, Supposition, Verdict }
 import ./model
 import ./notation { signs, signs_of_each, takes_further }
 
@@ -32,4 +32,19 @@ pub fn expect_list_of(settlements: [List<Label>], found: [Text]) {
   for at, later in found {
     expect not found[..at].any(earlier => takes_further(later, earlier))
   }
+}
+
+// The labels that are possible. The others have to be ruled out within ten million steps.
+pub fn possible(
+  verdict: Verdict,
+  id: Id,
+  goal: Goal,
+  supposing: [Supposition] = [],
+) -> List<Label> {
+  outlook = verdict.outlook(id, 10_000_000, goal, supposing)
+  Label.all.filter(label => match outlook.of(label) {
+    :possible(_) => true
+    :ruled_out => false
+    :unknown => panic("the budget ran out")
+  })
 }

@@ -2,10 +2,11 @@
 
 import random
 import standing { Goal, Id, Label, Prospect, Supposition }
-import ../test/support/sketch { Sketch }
-import ./patterns {
-  Pattern, contested_plan, objection, orders, possible, reply, ring_b, thirty_of, with_ring,
+import ../test/support/patterns {
+  Pattern, contested_plan, objection, orders, reply, ring_b, thirty_of, with_ring,
 }
+import ../test/support/sketch { Sketch }
+import ./expectations { possible }
 
 fn accepts_every_reply(prospect: Prospect, ids: [Id]) -> Bool {
   :possible(witness) = prospect else return false

@@ -1,10 +1,10 @@
 // Long lists of maximal settlements, in which each mustn't cost more than those before it.
 
 import random
+import ../test/support/patterns { Order, Pattern }
 import ../test/support/sketch { Sketch }
 import ./model
 import ./notation { signs, signs_of_each }
-import ./patterns { Order, Pattern }
 
 // Even a list of one has to pay for writing the rules, and for its dead ends.
 const steps_to_start = 100_000

@@ -2,9 +2,10 @@
 
 import random
 import standing { Goal, Id, Label, Supposition, Verdict }
+import ../test/support/patterns { Pattern, orders, thirty_of }
 import ../test/support/sketch { Sketch }
+import ./expectations { possible }
 import ./model
-import ./patterns { Pattern, orders, possible, thirty_of }
 
 const plan_budget = 10_000_000
 

@@ -1,8 +1,8 @@
 // Questions beside a tangle, which is a dispute that no fair budget can search.
 
-import random
-import standing { Debate, Goal, Id, Supposition, Verdict }
-import ../test/support/sketch { Sketch }
+import standing { Goal, Id, Supposition, Verdict }
+import ../test/support/patterns { Order, side_by_side }
+import ../test/support/sketch { Sketch, timetable }
 import ./expectations { expect_minimal_clash }
 import ./generators { Node, Ruling, contested, sketch_of, suppose }
 import ./model
@@ -18,50 +18,12 @@ fn tangle() -> Sketch {
   Sketch { size: 307, attacks }
 }
 
-// README.md's eleven talks in ten slots. Each talk's first claim is that it's left out, and its
-// other ten are its bookings.
-fn eleven_talks() -> Sketch {
-  var sketch = Sketch { size: 121, attacks: [] }
-  for from in 0..121 {
-    for to in 0..121 {
-      is_rival = from != to and (from / 11 == to / 11 or from % 11 == to % 11)
-      attacks = if from % 11 == 0 { from == to } else { is_rival }
-      if attacks { sketch.attacks.push((from, to)) }
-    }
-  }
-
-  sketch
-}
-
-type Placement = first | last | shuffled(u64)
-
-const placements: List<Placement> = [:first, :last, :shuffled(0), :shuffled(1)]
-
-// Adds the sketch's claims among the tangle's, with no attack between them. The sketch's ids come
-// first in the result.
-fn beside(tangled: Sketch, sketch: Sketch, placement: Placement) -> (Verdict, List<Id>) {
-  var nodes = List.filled_by(sketch.size + tangled.size, node => node)
-  match placement {
-    :first => {}
-    :last => nodes = nodes[sketch.size..] + nodes[..sketch.size]
-    :shuffled(seed) => {
-      var rng = random.new(seed)
-      rng.shuffle(edit nodes)
-    }
-  }
-
-  var debate = Debate<Int>.new()
-  for node in nodes { _ = debate.add(node) }
-  ids = debate.ids().sorted_by(id => debate.get(id))
-  for (from, to) in sketch.attacks { debate.add_attack(ids[from], ids[to]) }
-  rest = ids[sketch.size..]
-  for (from, to) in tangled.attacks { debate.add_attack(rest[from], rest[to]) }
-  (debate.evaluate(), ids)
-}
+// The small debate is added before the tangle, after it, or in among its claims.
+const placements: List<Order> = [:as_named, :repeats_first, :shuffled(0), :shuffled(1)]
 
 // Here a is a note that nothing attacks, and b and c are a standoff.
 test "a standoff beside a tangle has its outlook, and its witnesses settle the whole debate" {
-  (verdict, ids) = beside(tangle(), Sketch.parse("a bc cb"), each(placements))
+  (verdict, ids) = side_by_side(Sketch.parse("a bc cb"), tangle()).evaluate(each(placements))
   outlook = verdict.outlook(ids[1], tangle_budget)
   expect prospects(ids, outlook) == ["++-", "+-+", "+??"].map(way => way + "?".repeat(307))
   expect outlook.summary() is :sometimes_stands
@@ -78,10 +40,10 @@ test "for the default goal, a tangle that's apart changes no answer, whatever th
   rulings: List<Ruling>,
   steps: u8,
 ) {
-  placement = each(Placement.first, Placement.last)
+  placement = each(Order.as_named, Order.repeats_first)
   max_steps = each(8 * Int(steps), tangle_budget)
   answers = [Sketch.parse(""), tangle()].map(rest => {
-    (verdict, all_ids) = beside(rest, contested(one_way, mutual), placement)
+    (verdict, all_ids) = side_by_side(contested(one_way, mutual), rest).evaluate(placement)
     ids = all_ids[..7]
     supposing = suppose(ids, rulings.first_items(3))
     outlooks = ids.map(id => prospects(ids, verdict.outlook(id, max_steps, :consistent, supposing)))
@@ -99,7 +61,7 @@ test "suppositions that clash beside a tangle are named" {
   ]
 
   (attacks, rulings, clash) = each(cases)
-  (verdict, ids) = beside(tangle(), Sketch.parse(attacks), each(placements))
+  (verdict, ids) = side_by_side(Sketch.parse(attacks), tangle()).evaluate(each(placements))
   goal = each(Goal.consistent, Goal.maximal)
   expect text_of(ids, verdict.find_clash(tangle_budget, goal, suppose(ids, rulings))) == clash
 }
@@ -108,15 +70,16 @@ test "for the maximal goal, any clash that's apart from a tangle is named, and i
   one_way: List<(Node, Node)>,
   mutual: List<(Node, Node)>,
   drawn: List<Ruling>,
-  placement: Placement,
+  seed: u64,
 ) {
+  placement = each(Order.as_named, Order.repeats_first, Order.shuffled(seed))
   sketch = contested(one_way, mutual)
   all = model.settlements(sketch, :maximal)
   own_ids = sketch.debate().ids()
   rulings = drawn.first_items(each(2, 40))
   if not model.fitting(all, suppose(own_ids, rulings)).is_empty() { return }
 
-  (verdict, ids) = beside(tangle(), sketch, placement)
+  (verdict, ids) = side_by_side(sketch, tangle()).evaluate(placement)
   supposing = suppose(ids, rulings)
   expect verdict.outlook(ids[0], tangle_budget, :maximal, supposing).summary() is :nothing_fits
 
@@ -135,12 +98,13 @@ fn expect_nothing_total(verdict: Verdict, ids: [Id], supposing: [Supposition]) {
 }
 
 test "beside the eleven talks, a claim that attacks itself or a circle of three leaves none total" {
-  (verdict, ids) = beside(eleven_talks(), Sketch.parse(each("aa", "ab bc ca")), each(placements))
+  (verdict, ids) =
+    side_by_side(Sketch.parse(each("aa", "ab bc ca")), timetable(10)).evaluate(each(placements))
   expect_nothing_total(verdict, ids, [])
 }
 
 test "beside the eleven talks, suppositions aren't blamed when nothing would fit without them" {
-  (verdict, ids) = beside(eleven_talks(), Sketch.parse("ab ba"), each(placements))
+  (verdict, ids) = side_by_side(Sketch.parse("ab ba"), timetable(10)).evaluate(each(placements))
   found = verdict.find_clash(tangle_budget, :total, [:accepted(ids[0]), :defeated(ids[0])])
   expect found is :out_of_steps | :clash([])
 }
@@ -148,14 +112,15 @@ test "beside the eleven talks, suppositions aren't blamed when nothing would fit
 test "any small dispute with no total settlement shows that there's none, wherever it's added" (
   attackers: [Node; 7],  // Each claim has one, so that none is decided by default.
   more_attacks: List<(Node, Node)>,
-  placement: Placement,
+  seed: u64,
 ) {
+  placement = each(Order.as_named, Order.repeats_first, Order.shuffled(seed))
   var sketch = sketch_of(more_attacks)
   for target, attacker in attackers { sketch.attacks.push((attacker, target)) }
   if not model.settlements(sketch, :total).is_empty() { return }
 
   // Claims 7 and 8 are in the tangle.
-  (verdict, ids) = beside(eleven_talks(), sketch, placement)
+  (verdict, ids) = side_by_side(sketch, timetable(10)).evaluate(placement)
   expect_nothing_total(verdict, ids[..9], [])
   expect_nothing_total(verdict, ids[..9], [:accepted(ids[0]), :defeated(ids[8])])
 }

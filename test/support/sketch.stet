@@ -24,3 +24,19 @@ pub fn Sketch.debate(self) -> Debate<Text> {
   for (attacker, target) in @attacks { debate.add_attack(ids[attacker], ids[target]) }
   debate
 }
+
+// README.md's tangled debate, which has one talk too many, and so no total settlement. Each talk's
+// first claim is that it's left out, and its others are its bookings.
+pub fn timetable(slots: Int) -> Sketch {
+  talks = slots + 1
+  var sketch = Sketch { size: talks * talks, attacks: [] }
+  for from in 0..sketch.size {
+    for to in 0..sketch.size {
+      is_rival = from != to and (from / talks == to / talks or from % talks == to % talks)
+      attacks = if from % talks == 0 { from == to } else { is_rival }
+      if attacks { sketch.attacks.push((from, to)) }
+    }
+  }
+
+  sketch
+}
