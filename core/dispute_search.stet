@@ -21,7 +21,7 @@ pub type DisputeSearch {
   pub readonly ways: List<List<Label>> = [],
   sightings: Map<List<Size>, Int> = Map(),  // How often each alliance has been seen in a way.
 }
-  claim @size == @dispute.end - @dispute.start and @solver.variable_count() == 2 * @size
+  claim @size == @dispute.size() and @solver.variable_count() == 2 * @size
   claim every way in @ways { way.size == @size }
 
 pub fn DisputeSearch.new(
@@ -46,9 +46,9 @@ pub fn DisputeSearch.new(
 
   // Each claim and each attack is paid for.
   claim budget.spent_since(old budget)
-    >= if succeeds { graph.weight(remainder.nodes[dispute.start..dispute.end]) } else { 0 }
+    >= if succeeds { graph.weight(remainder.nodes_of(dispute)) } else { 0 }
 
-  nodes = remainder.nodes[dispute.start..dispute.end]
+  nodes = remainder.nodes_of(dispute)
   for node in nodes {
     budget.spend(steps_to_encode * (1 + graph.attackers[node].size))
   }
@@ -89,7 +89,7 @@ fn attackers_within(
   member: Size,
 ) -> List<Size> {
   proved require remainder.is_of(graph) and remainder.disputes.has(dispute)
-  proved require member < dispute.end - dispute.start
+  proved require member < dispute.size()
 
   claim every labels: List<Label> {
     if remainder.allows(graph, labels) {
@@ -100,7 +100,7 @@ fn attackers_within(
   node = remainder.nodes[dispute.start + member]
   members = graph.attackers[node]
     .filter(attacker => remainder.default_labels[attacker] is :undecided)
-    .map(attacker => Size(remainder.slots[attacker] - dispute.start))
+    .map(attacker => remainder.member_of(dispute, attacker))
 
   prove every other in members {
     dispute.start + other < dispute.end
@@ -239,7 +239,7 @@ pub spec fn is_wanted_way(
   goal: Goal,
   way: [Label],
 ) -> Bool {
-  way.size == dispute.end - dispute.start
+  way.size == dispute.size()
     and (goal is not :maximal or any labels: List<Label> {
       remainder.allows(graph, labels)
         and is_maximal(graph, labels)

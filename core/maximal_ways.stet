@@ -30,7 +30,7 @@ fn DisputeSearch.exclude_lesser_ways(
 
   // While the list is short, its long clauses cost less than a split. But one would tie together
   // the groups that an agenda keeps apart.
-  nodes = remainder.nodes[@dispute.start..@dispute.end]
+  nodes = remainder.nodes_of(@dispute)
   should_split = @ways.size > graph.steps_to_check(nodes) or @solver.has_agenda()
   has_clauses = should_split and @remember_alliances(graph, remainder, edit budget)
   @solver.exclude_subsets(@size, edit budget, has_clauses)
@@ -47,7 +47,7 @@ fn DisputeSearch.remember_alliances(
 
   claim @is_as_good_as(graph, remainder, old self) and budget.spent_since(old budget) >= 0
 
-  nodes = remainder.nodes[@dispute.start..@dispute.end]
+  nodes = remainder.nodes_of(@dispute)
   var has_all = true
   for alliance in alliances_of(graph, nodes, @ways[@ways.size - 1], edit budget) {
     invariant @is_as_good_as(graph, remainder, old self)

@@ -24,8 +24,10 @@ pub type Remainder {
   }
   claim end_of(@disputes, @disputes.size) == @nodes.size
 
-// A range of the remainder's nodes.
+// A range of the remainder's slots. Its members are the nodes in them, numbered from 0.
 pub data Dispute { start: Size, end: Size }
+
+pub fn Dispute.size(self) -> Int { @end - @start }
 
 pub fn Remainder.new(graph: AttackGraph, take default_labels: List<Label>) -> Remainder {
   proved require default_labels.size == graph.size()
@@ -112,6 +114,24 @@ pub fn Remainder.dispute_of(self, node: Size) -> Size {
   @disputes.partition_point(dispute => dispute.end <= @slots[node])
 }
 
+// The node of each of the dispute's members.
+pub fn Remainder.nodes_of(self, dispute: Dispute) -> [Size] { @nodes[dispute.start..dispute.end] }
+
+pub fn Remainder.member_of(self, dispute: Dispute, node: Size) -> Size {
+  require @default_labels[node] is :undecided
+  require dispute.start <= @slots[node] < dispute.end
+
+  @slots[node] - dispute.start
+}
+
+pub fn Remainder.members_of(self, dispute: Dispute, nodes: [Size]) -> List<Size> {
+  claim result.size == nodes.size and every at, member in result {
+    dispute.start + member < dispute.end and @nodes.get(dispute.start + member) == nodes[at]
+  }
+
+  nodes.map(node => @member_of(dispute, node))
+}
+
 // Checks both rules for each of the remainder's nodes. It trusts nothing about the search.
 pub fn Remainder.is_settled_by(self, graph: AttackGraph, outcomes: [Label]) -> Bool {
   proved require is_consistent(graph, @default_labels)
@@ -139,7 +159,7 @@ pub fn Remainder.replace_way(
   claim every label in outcomes { way.has(label) or (old outcomes).has(label) }
 
   outcomes[dispute.start..dispute.end].copy_from(way)
-  if not @nodes[dispute.start..dispute.end].all(node => @obeys_rules(graph, node, outcomes)) {
+  if not @nodes_of(dispute).all(node => @obeys_rules(graph, node, outcomes)) {
     panic("the search broke the rules")
   }
 
@@ -147,11 +167,9 @@ pub fn Remainder.replace_way(
     @is_in(dispute, node) or @labels(outcomes)[node] == @labels(old outcomes)[node]
   }
 
-  prove every node in @nodes[dispute.start..dispute.end] { obeys(graph, @labels(outcomes), node) }
+  prove every node in @nodes_of(dispute) { obeys(graph, @labels(outcomes), node) }
   prove every node in 0..graph.size() {
-    if @is_in(dispute, node) {
-      @nodes[dispute.start..dispute.end][@slots[node] - dispute.start] == node
-    }
+    if @is_in(dispute, node) { @nodes_of(dispute)[@slots[node] - dispute.start] == node }
   }
 
   proof others_still_obey(self, graph, dispute, @labels(old outcomes), @labels(outcomes))
@@ -187,9 +205,7 @@ pub spec fn Remainder.is_of(self, graph: AttackGraph) -> Bool {
 
 // No attack runs between two disputes.
 pub spec fn Remainder.is_split_well(self, graph: AttackGraph) -> Bool {
-  every dispute in @disputes {
-    is_closed(graph, @default_labels, @nodes[dispute.start..dispute.end])
-  }
+  every dispute in @disputes { is_closed(graph, @default_labels, @nodes_of(dispute)) }
 }
 
 spec fn Remainder.is_in(self, dispute: Dispute, node: Int) -> Bool {

@@ -26,6 +26,6 @@ pub fn all_disputes(remainder: Remainder, question: Question) -> List<Size> {
 
 // A small dispute can't be a tangle, so it holds up nothing that comes after it.
 fn smallest_first(remainder: Remainder, take disputes: List<Size>) -> List<Size> {
-  disputes.sort_by_int(at => remainder.disputes[at].end - remainder.disputes[at].start)
+  disputes.sort_by_int(at => remainder.disputes[at].size())
   disputes
 }

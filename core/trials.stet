@@ -36,7 +36,7 @@ pub fn Trials.meet(
 
     dispute = remainder.disputes[at]
     way = @try_dispute(graph, remainder, at, question, edit budget) else return false
-    budget.spend(graph.steps_to_check(remainder.nodes[dispute.start..dispute.end]))
+    budget.spend(graph.steps_to_check(remainder.nodes_of(dispute)))
     question.goal.check(way)
     remainder.replace_way(graph, dispute, way, edit @outcomes)
   }
@@ -65,7 +65,7 @@ fn Trials.try_dispute(
   dispute = remainder.disputes[at]
   var search = @searches.swap_remove(at)
     else DisputeSearch.new(graph, remainder, dispute, Question { goal: question.goal }, edit budget)
-  way = search.find_with(question.pins_on(remainder.nodes[dispute.start..dispute.end]), edit budget)
+  way = search.find_with(question.pins_on(remainder.nodes_of(dispute)), edit budget)
   @searches[at] = search
   way
 }

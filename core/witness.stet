@@ -54,7 +54,7 @@ fn find_way(
   claim budget.spent_since(old budget) >= 0
 
   var search = DisputeSearch.new(graph, remainder, dispute, question, edit budget)
-  nodes = remainder.nodes[dispute.start..dispute.end]
+  nodes = remainder.nodes_of(dispute)
   may_fall_short =
     question.goal is :maximal and nodes.any(node => question.pins.get(node) == :undecided)
   var known = Set<List<Size>>()
@@ -73,7 +73,7 @@ fn find_way(
     budget.spend(search.size)
     way = List.filled_by(search.size, member => search.label(member))
     if not may_fall_short { return way }
-    open = nodes.filter(node => way[member_of(remainder, dispute, node)] is :undecided)
+    open = nodes.filter(node => way[remainder.member_of(dispute, node)] is :undecided)
     alliances = find_alliances(graph, open, edit budget)
     if alliances.is_empty() { return way }
 
@@ -118,8 +118,8 @@ fn DisputeSearch.clause_for(
 
   threats = threats_to(graph, alliance, edit budget)
     .filter(node => remainder.default_labels[node] is not :defeated)
-  allies = members_of(remainder, @dispute, alliance)
-  rivals = members_of(remainder, @dispute, threats)
+  allies = remainder.members_of(@dispute, alliance)
+  rivals = remainder.members_of(@dispute, threats)
   prove every labels: List<Label> {
     if remainder.allows(graph, labels) and is_maximal(graph, labels) {
       way = remainder.way_in(labels, @dispute)
@@ -144,22 +144,6 @@ fn DisputeSearch.clause_for(
   }
 
   clause
-}
-
-fn members_of(remainder: Remainder, dispute: Dispute, nodes: [Size]) -> List<Size> {
-  claim result.size == nodes.size and every at, member in result {
-    dispute.start + member < dispute.end
-      and remainder.nodes.get(dispute.start + member) == nodes[at]
-  }
-
-  nodes.map(node => member_of(remainder, dispute, node))
-}
-
-fn member_of(remainder: Remainder, dispute: Dispute, node: Size) -> Size {
-  require remainder.default_labels[node] is :undecided
-  require dispute.start <= remainder.slots[node] < dispute.end
-
-  remainder.slots[node] - dispute.start
 }
 
 // The proofs above are written in these terms.
