@@ -3,8 +3,8 @@
 
 import ./attack_graph { AttackGraph }
 import ./budget { Budget }
-import ./dispute_search { DisputeSearch, is_sought, is_wanted_way }
-import ./question { Goal, Question }
+import ./dispute_search { DisputeSearch, is_wanted_way }
+import ./question { Goal, Question, is_sought }
 import ./remainder { Dispute, Remainder, end_of }
 import ./rules { Label }
 import ./schedule

@@ -4,13 +4,13 @@ import ./alliance { alliances_of, find_alliances, threats_to }
 import ./attack_graph { AttackGraph }
 import ./budget { Budget, steps_to_encode }
 import ./hubs { agenda_for, small_dispute }
-import ./question { Goal, Question }
+import ./question { Goal, Question, is_sought }
 import ./remainder { Dispute, Remainder }
 import ./rules { Label, is_consistent, is_maximal }
 import ./schedule
 import ./solver { Assignment, Literal, Solver }
 
-part maximal_ways, trials, witness
+part alliance_clause, maximal_ways, trials, witness
 
 // A way to settle the dispute has a label for each of its members, which are numbered from 0.
 pub type DisputeSearch {
@@ -215,13 +215,24 @@ pub fn DisputeSearch.reach(
 
     decreases budget.steps_left
 
-    if not @solver.find_next(edit budget) { return false }
-    budget.spend(@size)
-    @ways.push(List.filled_by(@size, member => @label(member)))
+    way = @next_way(edit budget) else return false
+    @ways.push(way)
     if @goal is :maximal { @exclude_lesser_ways(graph, remainder, edit budget) }
   }
 
   true
+}
+
+// Moves the solver to its next solution, and pays to read that as a way.
+fn DisputeSearch.next_way(edit self, edit budget: Budget) -> List<Label>? {
+  if not @solver.find_next(edit budget) { return none }
+  budget.spend(@size)
+  @current_way()
+}
+
+// The way that the solver is at.
+fn DisputeSearch.current_way(self) -> List<Label> {
+  List.filled_by(@size, member => @label(member))
 }
 
 fn DisputeSearch.label(self, member: Size) -> Label {

@@ -1,7 +1,8 @@
 // Says which settlements a search is for.
 
+import ./attack_graph { AttackGraph }
 import ./remainder { Remainder }
-import ./rules { Label }
+import ./rules { Label, is_maximal }
 
 pub type Goal = consistent | maximal | total
 
@@ -49,6 +50,18 @@ pub fn Goal.check(self, outcomes: [Label]) {
 }
 
 // The proofs are written in these terms.
+
+// These labels are a settlement that answers the question.
+pub spec fn is_sought(
+  graph: AttackGraph,
+  remainder: Remainder,
+  question: Question,
+  labels: [Label],
+) -> Bool {
+  remainder.allows(graph, labels)
+    and question.is_met_by(labels)
+    and (question.goal is not :maximal or is_maximal(graph, labels))
+}
 
 // These labels keep to the pins, and leave nothing undecided if the goal is `:total`.
 pub spec fn Question.is_met_by(self, labels: [Label]) -> Bool {

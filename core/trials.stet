@@ -93,7 +93,7 @@ fn DisputeSearch.find_with(edit self, pins: [Label?], edit budget: Budget) -> Li
   }
 
   if not @solver.find_with(wanted, edit budget) { return none }
-  List.filled_by(@size, member => @label(member))
+  @current_way()
 }
 
 // The proofs above are written in these terms.

@@ -2,8 +2,7 @@
 //
 // With a claim pinned as undecided, the solver's way is only maximal among those that leave it so.
 // If some alliances would take it further, the search starts over with a clause for each, which has
-// it accepted wherever it holds its own. The clause names only the alliance and its attackers, so
-// it rules out the same fault whichever way the rest is settled.
+// it accepted wherever it holds its own.
 
 part of dispute_search
 
@@ -69,9 +68,7 @@ fn find_way(
     decreases budget.steps_left
 
     spec at_start = budget
-    if not search.solver.find_next(edit budget) { return none }
-    budget.spend(search.size)
-    way = List.filled_by(search.size, member => search.label(member))
+    way = try search.next_way(edit budget)
     if not may_fall_short { return way }
     open = nodes.filter(node => way[remainder.member_of(dispute, node)] is :undecided)
     alliances = find_alliances(graph, open, edit budget)
@@ -92,70 +89,4 @@ fn find_way(
       search.solver.add_clause(clause)
     }
   }
-}
-
-// The alliance's claim at `at` is accepted, unless one of its claims is defeated, or a threat
-// isn't.
-fn DisputeSearch.clause_for(
-  self,
-  graph: AttackGraph,
-  remainder: Remainder,
-  alliance: [Size],
-  at: Size,
-  edit budget: Budget,
-) -> List<Literal> {
-  require at < alliance.size
-  proved require remainder.is_of(graph)
-
-  // It rules out no maximal settlement.
-  claim every labels: List<Label> {
-    if succeeds and remainder.allows(graph, labels) and is_maximal(graph, labels) {
-      encoded(remainder.way_in(labels, @dispute)).satisfies(result)
-    }
-  }
-
-  claim budget.spent_since(old budget) >= 0
-
-  threats = threats_to(graph, alliance, edit budget)
-    .filter(node => remainder.default_labels[node] is not :defeated)
-  allies = remainder.members_of(@dispute, alliance)
-  rivals = remainder.members_of(@dispute, threats)
-  prove every labels: List<Label> {
-    if remainder.allows(graph, labels) and is_maximal(graph, labels) {
-      way = remainder.way_in(labels, @dispute)
-      way.get(allies[at]) == :accepted
-        or (any ally in allies { way[ally] is :defeated })
-        or any rival in rivals { way[rival] is not :defeated }
-    }
-  }
-
-  clause = [accepted(allies[at])]
-    + allies.map(ally => @defeated(ally))
-    + rivals.map(rival => @defeated(rival).negated())
-
-  prove every ally in allies { ally < @size and clause.has(@defeated(ally)) }
-  prove every rival in rivals { rival < @size and clause.has(@defeated(rival).negated()) }
-  prove every way: List<Label> {
-    if way.size == @size and not encoded(way).satisfies(clause) {
-      way[allies[at]] is not :accepted
-        and (every ally in allies { way[ally] is not :defeated })
-        and every rival in rivals { way[rival] is :defeated }
-    }
-  }
-
-  clause
-}
-
-// The proofs above are written in these terms.
-
-// These labels are a settlement that answers the question.
-pub spec fn is_sought(
-  graph: AttackGraph,
-  remainder: Remainder,
-  question: Question,
-  labels: [Label],
-) -> Bool {
-  remainder.allows(graph, labels)
-    and question.is_met_by(labels)
-    and (question.goal is not :maximal or is_maximal(graph, labels))
 }
