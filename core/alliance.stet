@@ -6,8 +6,9 @@ import graph as graphs
 import ./attack_graph { AttackGraph }
 import ./budget { Budget, steps_to_encode, steps_to_split }
 import ./hubs { agenda_for }
+import ./layout { Layout }
 import ./rules { Label, is_consistent, is_maximal }
-import ./solver { Literal, Solver }
+import ./solver { Solver }
 
 // Takes the nodes that a way to settle a dispute leaves undecided, and returns alliances that could
 // take it further. At least one already holds its own. There are none just if the way is maximal.
@@ -19,16 +20,17 @@ pub fn find_alliances(graph: AttackGraph, open: [Size], edit budget: Budget) -> 
   // From here on, a claim is a position in `open`. Its attackers that aren't there are all
   // defeated.
   (attackers, degrees) = attacks_among(graph, open)
-  var solver = solver_for(attackers)
-  var groups = split(find_allies(edit solver, open.size, edit budget), attackers, degrees)
+  layout = Layout { member_count: open.size }
+  var solver = solver_for(layout, attackers)
+  var groups = split(find_allies(edit solver, layout, edit budget), attackers, degrees)
 
   // An alliance with a hub in it, such as a plan, may take in a part of each dispute around the
   // hub, and be one of exponentially many. Those that do without it may rule out far more.
   partners = groups.filter(group => group.size > 1).join([])
   if partners.max_by(at => degrees[at]) is some(hub) {
     solver.start_over(edit budget)
-    solver.assume(ally(hub).negated())
-    groups += split(find_allies(edit solver, open.size, edit budget), attackers, degrees)
+    solver.assume(layout.accepted(hub).negated())
+    groups += split(find_allies(edit solver, layout, edit budget), attackers, degrees)
   }
 
   groups.map(group => group.map(at => open[at]))
@@ -110,29 +112,29 @@ pub fn threats_to(graph: AttackGraph, alliance: [Size], edit budget: Budget) -> 
   threats
 }
 
-// Its solutions are the alliances that answer all their attackers, including the empty one.
-fn solver_for(attackers: [List<Size>]) -> Solver {
-  count = attackers.size
-  var solver = Solver.new(2 * count, agenda_for(attackers, false))
+// Its solutions are the alliances that answer all their attackers, including the empty one. An ally
+// counts as accepted, and a claim can only count as defeated if an ally answers it.
+fn solver_for(layout: Layout, attackers: [List<Size>]) -> Solver {
+  var solver = Solver.new(layout.variable_count(), agenda_for(layout, attackers, false))
   for at, others in attackers {
-    solver.add_clause([ally(at).negated(), answered(at, count).negated()])
-    solver.add_clause([answered(at, count).negated()] + others.map(ally))
+    is_ally = layout.accepted(at)
+    is_answered = layout.defeated(at)
+    solver.add_clause([is_ally.negated(), is_answered.negated()])
+    solver.add_clause([is_answered.negated()] + others.map(other => layout.accepted(other)))
     for other in others {
-      solver.add_clause([ally(at).negated(), answered(other, count)])
+      solver.add_clause([is_ally.negated(), layout.defeated(other)])
     }
   }
 
   solver
 }
 
-fn ally(at: Size) -> Literal { Literal.of(at) }
-
-fn answered(at: Size, count: Size) -> Literal { Literal.of(count + at) }
-
 // No solution has all of the first one's allies and more, so that's only empty if they all are.
-fn find_allies(edit solver: Solver, count: Size, edit budget: Budget) -> List<Size> {
+fn find_allies(edit solver: Solver, layout: Layout, edit budget: Budget) -> List<Size> {
   if not solver.find_next(edit budget) { panic("the empty alliance was missed") }
-  List.filled_by(count, at => Size(at)).filter(at => solver.is_true(ally(at)))
+  List
+    .filled_by(layout.member_count, at => Size(at))
+    .filter(at => solver.is_true(layout.accepted(at)))
 }
 
 // Each ally relies on one other to answer each of its attackers, and on a hub only if it must.

@@ -41,12 +41,16 @@ fn DisputeSearch.clause_for(
     }
   }
 
-  clause = [accepted(allies[at])]
-    + allies.map(ally => @defeated(ally))
-    + rivals.map(rival => @defeated(rival).negated())
+  layout = @layout()
+  clause = [layout.accepted(allies[at])]
+    + allies.map(ally => layout.defeated(ally))
+    + rivals.map(rival => layout.defeated(rival).negated())
 
-  prove every ally in allies { ally < @size and clause.has(@defeated(ally)) }
-  prove every rival in rivals { rival < @size and clause.has(@defeated(rival).negated()) }
+  prove every ally in allies { ally < @size and clause.has(layout.defeated(ally)) }
+  prove every rival in rivals {
+    rival < @size and clause.has(layout.defeated(rival).negated())
+  }
+
   prove every way: List<Label> {
     if way.size == @size and not encoded(way).satisfies(clause) {
       way[allies[at]] is not :accepted

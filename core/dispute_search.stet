@@ -4,11 +4,12 @@ import ./alliance { alliances_of, find_alliances, threats_to }
 import ./attack_graph { AttackGraph }
 import ./budget { Budget, steps_to_encode }
 import ./hubs { agenda_for, small_dispute }
+import ./layout { Layout, encoded }
 import ./question { Goal, Question, is_sought }
 import ./remainder { Dispute, Remainder }
 import ./rules { Label, is_consistent, is_maximal }
 import ./schedule
-import ./solver { Assignment, Literal, Solver }
+import ./solver { Literal, Solver }
 
 part alliance_clause, maximal_ways, trials, witness
 
@@ -58,7 +59,8 @@ pub fn DisputeSearch.new(
   attackers =
     List.filled_by(nodes.size, member => attackers_within(graph, remainder, dispute, member))
 
-  solver = Solver.new(2 * nodes.size, agenda_for(attackers, pins.has(:undecided)))
+  layout = Layout { member_count: nodes.size }
+  solver = Solver.new(layout.variable_count(), agenda_for(layout, attackers, pins.has(:undecided)))
   var search = DisputeSearch { goal, dispute, size: nodes.size, solver }
   for member in 0..nodes.size {
     // Each labeling that's wanted meets all the clauses so far.
@@ -115,10 +117,7 @@ fn attackers_within(
   members
 }
 
-// Each member has two variables. Those for being accepted come first, and decide the others.
-fn accepted(member: Size) -> Literal { Literal.of(member) }
-
-fn DisputeSearch.defeated(self, member: Size) -> Literal { Literal.of(@size + member) }
+fn DisputeSearch.layout(self) -> Layout { Layout { member_count: @size } }
 
 fn DisputeSearch.add_rules(edit self, member: Size, attackers: [Size]) {
   claim every way: List<Label> {
@@ -127,29 +126,30 @@ fn DisputeSearch.add_rules(edit self, member: Size, attackers: [Size]) {
 
   claim if (old @solver).is_fresh() { @solver.is_fresh() }
 
-  is_accepted = accepted(member)
-  is_defeated = @defeated(member)
+  layout = @layout()
+  is_accepted = layout.accepted(member)
+  is_defeated = layout.defeated(member)
   @solver.add_clause([is_accepted.negated(), is_defeated.negated()])
   if @goal is :total { @solver.add_clause([is_accepted, is_defeated]) }
 
   // It's accepted exactly when all its attackers are defeated.
-  @solver.add_clause([is_accepted] + attackers.map(attacker => @defeated(attacker).negated()))
+  @solver.add_clause([is_accepted] + attackers.map(attacker => layout.defeated(attacker).negated()))
   for attacker in attackers {
     invariant every way: List<Label> {
       if (old self).should_keep(way, member, attackers) { @solver.is_solved_by(encoded(way)) }
     }
 
-    @solver.add_clause([is_accepted.negated(), @defeated(attacker)])
+    @solver.add_clause([is_accepted.negated(), layout.defeated(attacker)])
   }
 
   // It's defeated exactly when one of its attackers is accepted.
-  @solver.add_clause([is_defeated.negated()] + attackers.map(accepted))
+  @solver.add_clause([is_defeated.negated()] + attackers.map(attacker => layout.accepted(attacker)))
   for attacker in attackers {
     invariant every way: List<Label> {
       if (old self).should_keep(way, member, attackers) { @solver.is_solved_by(encoded(way)) }
     }
 
-    @solver.add_clause([is_defeated, accepted(attacker).negated()])
+    @solver.add_clause([is_defeated, layout.accepted(attacker).negated()])
   }
 }
 
@@ -160,22 +160,7 @@ fn DisputeSearch.pin(edit self, member: Size, label: Label) {
     }
   }
 
-  for literal in @literals_for(member, label) { @solver.assume(literal) }
-}
-
-// What's true when the member has this label.
-fn DisputeSearch.literals_for(self, member: Size, label: Label) -> List<Literal> {
-  claim every way: List<Label> {
-    if way.size == @size and way.get(member) == label {
-      every literal in result { encoded(way).makes_true(literal) }
-    }
-  }
-
-  match label {
-    :accepted => [accepted(member)]
-    :defeated => [@defeated(member)]
-    :undecided => [accepted(member).negated(), @defeated(member).negated()]
-  }
+  for literal in @layout().literals_for(member, label) { @solver.assume(literal) }
 }
 
 // Says whether `ways` has an item at `index`, searching until it does or there are no more.
@@ -232,12 +217,7 @@ fn DisputeSearch.next_way(edit self, edit budget: Budget) -> List<Label>? {
 
 // The way that the solver is at.
 fn DisputeSearch.current_way(self) -> List<Label> {
-  List.filled_by(@size, member => @label(member))
-}
-
-fn DisputeSearch.label(self, member: Size) -> Label {
-  if @solver.is_true(accepted(member)) { return :accepted }
-  if @solver.is_true(@defeated(member)) { :defeated } else { :undecided }
+  List.filled_by(@size, member => @layout().label(@solver, member))
 }
 
 // The proofs above are written in these terms.
@@ -270,15 +250,6 @@ spec fn DisputeSearch.should_keep(self, way: [Label], member: Size, attackers: [
     and obeys_rules(way, member, attackers)
     and @goal.allows(way)
     and @solver.is_solved_by(encoded(way))
-}
-
-spec fn encoded(way: [Label]) -> Assignment {
-  claim every member, label in way {
-    result.value(member) == (label is :accepted)
-      and result.value(way.size + member) == (label is :defeated)
-  }
-
-  Assignment { values: way.map(label => label is :accepted) + way.map(label => label is :defeated) }
 }
 
 spec fn obeys_rules(way: [Label], member: Size, attackers: [Size]) -> Bool {

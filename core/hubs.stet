@@ -7,14 +7,14 @@
 
 import graph as graphs
 import ./agenda { Agenda, Turn }
+import ./layout { Layout }
 
 // The most claims in a small dispute. None of them has more attackers, so none is taken for a hub.
 pub const small_dispute = 8
 
-// Takes each member's attackers, and whether the search has to leave some member undecided. The
-// variables for being accepted come first, and then those for being defeated. With no hub, the
-// agenda is empty.
-pub fn agenda_for(attackers: [List<Size>], leaves_one_open: Bool) -> Agenda {
+// Takes each member's attackers, and whether the search has to leave some member undecided. With no
+// hub, the agenda is empty.
+pub fn agenda_for(layout: Layout, attackers: [List<Size>], leaves_one_open: Bool) -> Agenda {
   if attackers.all(others => others.size <= small_dispute) { return Agenda.new() }
   (hubs, groups) = find_hubs(attackers)
 
@@ -40,7 +40,7 @@ pub fn agenda_for(attackers: [List<Size>], leaves_one_open: Bool) -> Agenda {
     defeating[hub] = accepting[hub]
   }
 
-  Agenda.new(accepting + defeating)
+  Agenda.new(layout.by_variable(accepting, defeating))
 }
 
 // Returns the hubs, and each member's group. A group is what attacks join once the hubs are taken

@@ -33,7 +33,7 @@ fn DisputeSearch.exclude_lesser_ways(
   nodes = remainder.nodes_of(@dispute)
   should_split = @ways.size > graph.steps_to_check(nodes) or @solver.has_agenda()
   has_clauses = should_split and @remember_alliances(graph, remainder, edit budget)
-  @solver.exclude_subsets(@size, edit budget, has_clauses)
+  @solver.exclude_subsets(@layout().accepted_count(), edit budget, has_clauses)
 }
 
 // Returns whether each alliance of the latest way now has its clauses.

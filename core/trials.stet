@@ -89,7 +89,7 @@ fn DisputeSearch.find_with(edit self, pins: [Label?], edit budget: Budget) -> Li
       }
     }
 
-    if pin is some(label) { wanted.extend(@literals_for(member, label)) }
+    if pin is some(label) { wanted.extend(@layout().literals_for(member, label)) }
   }
 
   if not @solver.find_with(wanted, edit budget) { return none }
