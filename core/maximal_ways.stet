@@ -9,6 +9,11 @@
 
 part of dispute_search
 
+// An alliance takes a clause for each of its claims, so a large one waits until it has come up
+// enough to pay for them. Each sighting pays for as many as a small dispute has claims, so that an
+// alliance within one never waits, and a plan on small disputes needs few long clauses.
+const clauses_per_sighting = small_dispute
+
 // Rules out the ways that accept less than the latest, which the solver is at.
 fn DisputeSearch.exclude_lesser_ways(
   edit self,
@@ -32,8 +37,11 @@ fn DisputeSearch.exclude_lesser_ways(
   // the groups that an agenda keeps apart.
   nodes = remainder.nodes_of(@dispute)
   should_split = @ways.size > graph.steps_to_check(nodes) or @solver.has_agenda()
-  has_clauses = should_split and @remember_alliances(graph, remainder, edit budget)
-  @solver.exclude_subsets(@layout().accepted_count(), edit budget, has_clauses)
+  if should_split and @remember_alliances(graph, remainder, edit budget) {
+    @solver.skip_subsets(@layout().accepted_count(), edit budget)
+  } else {
+    @solver.exclude_subsets(@layout().accepted_count(), edit budget)
+  }
 }
 
 // Returns whether each alliance of the latest way now has its clauses.
@@ -52,9 +60,7 @@ fn DisputeSearch.remember_alliances(
   for alliance in alliances_of(graph, nodes, @ways[@ways.size - 1], edit budget) {
     invariant @is_as_good_as(graph, remainder, old self)
 
-    // It takes a clause for each of its claims, so a large one waits until it has come up enough
-    // to pay for them.
-    needed = alliance.size.ceil_div(small_dispute)
+    needed = alliance.size.ceil_div(clauses_per_sighting)
     @sightings.increment(alliance)
     count = @sightings.get(alliance) else panic("it was just counted")
     if count < needed { has_all = false }

@@ -250,30 +250,52 @@ pub fn Solver.find_with(edit self, wanted: [Literal], edit budget: Budget) -> Bo
   false
 }
 
-// Rules out each later solution in which none of the first `variable_count` variables is true that
-// is false in the current one. The next call of `find_next` goes on from here. With `has_clauses`,
-// the caller's clauses rule them out already, so it only skips the guesses that lead to no others.
-pub fn Solver.exclude_subsets(
-  edit self,
-  variable_count: Size,
-  edit budget: Budget,
-  has_clauses: Bool = false,
-) {
+// Rules out the current solution's subsets, which are those in which none of the first
+// `variable_count` variables is true that is false in this one. The next call of `find_next` goes
+// on from here.
+pub fn Solver.exclude_subsets(edit self, variable_count: Size, edit budget: Budget) {
   require @phase is :at_solution
 
-  claim every values: Assignment {
-    if succeeds
-        and (old self).will_list(values)
-        and (old self).is_exceeded_by(values, variable_count) {
-      @will_list(values)
-    }
-  }
-
+  claim if succeeds { @keeps_all_but_subsets(old self, variable_count) }
   claim @variable_count() == (old self).variable_count()
   claim budget.spent_since(old budget) >= if succeeds { old @trail.size } else { 0 }
   claim 2 * budget.spent_since(old budget) >= @stored_size() - (old self).stored_size()
 
-  // The clause watches the literals that became false last, as they're the first to be undone.
+  literals = @clause_against_subsets(variable_count, edit budget)
+  level = @highest_level(literals)
+  proof meeting_it_parts_from_a_guess(self, literals, level)
+  if not literals.is_empty() { @remember(literals) }
+  @backtrack(level, edit budget)
+}
+
+// Skips the guesses that can only lead to the current solution's subsets. It adds no clause, so
+// it's for a caller whose own clauses rule out the rest of them.
+pub fn Solver.skip_subsets(edit self, variable_count: Size, edit budget: Budget) {
+  require @phase is :at_solution
+
+  claim if succeeds { @keeps_all_but_subsets(old self, variable_count) }
+  claim @variable_count() == (old self).variable_count()
+  claim budget.spent_since(old budget) >= if succeeds { old @trail.size } else { 0 }
+  claim @stored_size() == (old self).stored_size()
+
+  literals = @clause_against_subsets(variable_count, edit budget)
+  level = @highest_level(literals)
+  proof meeting_it_parts_from_a_guess(self, literals, level)
+  @backtrack(level, edit budget)
+}
+
+// One of the first `variable_count` variables that are false here is true. Those that became false
+// last come first, so that the clause watches the first to be undone.
+fn Solver.clause_against_subsets(self, variable_count: Size, edit budget: Budget) -> List<Literal> {
+  proved require @phase is :at_solution
+
+  claim every values: Assignment {
+    if succeeds and @is_exceeded_by(values, variable_count) { values.satisfies(result) }
+  }
+
+  claim if succeeds { result.size <= @trail.size }
+  claim budget.spent_since(old budget) == if succeeds { @trail.size } else { 0 }
+
   budget.spend(@trail.size)
   var literals = List<Literal>()
   for _at, literal in reverse @trail {
@@ -289,14 +311,7 @@ pub fn Solver.exclude_subsets(
     }
   }
 
-  prove every values: Assignment {
-    if @is_exceeded_by(values, variable_count) { values.satisfies(literals) }
-  }
-
-  level = @highest_level(literals)
-  proof meeting_it_parts_from_a_guess(self, literals, level)
-  if not has_clauses and not literals.is_empty() { @remember(literals) }
-  @backtrack(level, edit budget)
+  literals
 }
 
 // Takes back every guess, and keeps what was learned, so that more clauses can be added. It's for
@@ -630,6 +645,13 @@ pub spec fn Solver.is_showing(self, values: Assignment) -> Bool {
 pub spec fn Solver.is_exceeded_by(self, values: Assignment, count: Int) -> Bool {
   any variable in 0..min(count, @variable_count()) {
     values.value(variable) and not @value(variable)
+  }
+}
+
+// Each solution that was still to come still is, unless it's a subset of the one that it was at.
+pub spec fn Solver.keeps_all_but_subsets(self, before: Solver, count: Int) -> Bool {
+  every values: Assignment {
+    if before.will_list(values) and before.is_exceeded_by(values, count) { @will_list(values) }
   }
 }
 

@@ -41,6 +41,10 @@ fn solutions_of(formula: Formula) -> List<List<Bool>> {
 
 fn is_subset(a: [Bool], b: [Bool]) -> Bool { List.filled_by(a.size, at => a[at] and b[at]) == a }
 
+fn largest_of(all: [List<Bool>]) -> List<List<Bool>> {
+  all.filter(a => all.all(b => a == b or not is_subset(a, b)))
+}
+
 test "it lists each solution once, and before its subsets" (
   formula: Formula,
   stages: [Variable; variable_count],
@@ -63,8 +67,17 @@ test "excluding subsets leaves just the largest solutions" (formula: Formula) {
     solver.exclude_subsets(variable_count, edit budget)
   }
 
-  all = solutions_of(formula)
-  expect found.sorted() == all.filter(a => all.all(b => a == b or not is_subset(a, b)))
+  expect found.sorted() == largest_of(solutions_of(formula))
+}
+
+test "skipping subsets loses none of the largest solutions" (formula: Formula) {
+  var solver = solver_for(formula), budget = Budget.new(1_000_000), found = List<List<Bool>>()
+  while solver.find_next(edit budget) {
+    found.push(solver.values())
+    solver.skip_subsets(variable_count, edit budget)
+  }
+
+  expect largest_of(found).sorted() == largest_of(solutions_of(formula))
 }
 
 test "it stops when its budget is spent" {
