@@ -1,4 +1,4 @@
-// An order for the solver's guesses, in stages. Until it's started, it leaves that to the solver.
+// An order for the solver's guesses, in stages.
 
 // When a variable is guessed, and which value is tried first.
 pub data Turn { stage: Int, first_value: Bool = true }
@@ -8,10 +8,9 @@ pub type Agenda {
   order: List<Size>,      // The variables, one stage after another.
   positions: List<Size>,  // For each variable, where it is in `order`.
   done: Size = 0,         // All the variables before this position have values.
-  has_started: Bool = false,
 }
 
-pub fn Agenda.new(take turns: List<Turn> = []) -> Agenda {
+pub fn Agenda.new(take turns: List<Turn>) -> Agenda {
   var order = List.filled_by(turns.size, variable => Size(variable))
   order.sort_by_int(variable => turns[variable].stage)
   var positions = List<Size>.filled(turns.size, 0)
@@ -19,17 +18,9 @@ pub fn Agenda.new(take turns: List<Turn> = []) -> Agenda {
   Agenda { turns, order, positions }
 }
 
-pub fn Agenda.is_empty(self) -> Bool { @order.is_empty() }
-
-pub fn Agenda.is_waiting(self) -> Bool { not @has_started and not @is_empty() }
-
-// An empty agenda never starts.
-pub fn Agenda.start(edit self) { @has_started = not @is_empty() }
-
 // Returns the variable to guess, which must then have a value until it's reopened. That's the
 // suspect, unless its stage is still to come.
 pub fn Agenda.next(edit self, suspect: Size?) -> Size? {
-  if not @has_started { return suspect }
   due = @order.get(@done) else return suspect
   if suspect is some(variable) and @turns[variable].stage <= @turns[due].stage { return variable }
   @done += 1
@@ -37,10 +28,6 @@ pub fn Agenda.next(edit self, suspect: Size?) -> Size? {
 }
 
 // Notes that the variable has lost its value.
-pub fn Agenda.reopen(edit self, variable: Size) {
-  if @has_started { @done = min(@done, @positions[variable]) }
-}
+pub fn Agenda.reopen(edit self, variable: Size) { @done = min(@done, @positions[variable]) }
 
-pub fn Agenda.first_value(self, variable: Size) -> Bool {
-  not @has_started or @turns[variable].first_value
-}
+pub fn Agenda.first_value(self, variable: Size) -> Bool { @turns[variable].first_value }

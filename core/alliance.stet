@@ -115,7 +115,8 @@ pub fn threats_to(graph: AttackGraph, alliance: [Size], edit budget: Budget) -> 
 // Its solutions are the alliances that answer all their attackers, including the empty one. An ally
 // counts as accepted, and a claim can only count as defeated if an ally answers it.
 fn solver_for(layout: Layout, attackers: [List<Size>]) -> Solver {
-  var solver = Solver.new(layout.variable_count(), agenda_for(layout, attackers, false))
+  agenda = agenda_for(layout, attackers, has_undecided_pin: false)
+  var solver = Solver.new(layout.variable_count(), agenda)
   for at, others in attackers {
     is_ally = layout.accepted(at)
     is_answered = layout.defeated(at)

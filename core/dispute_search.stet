@@ -60,7 +60,8 @@ pub fn DisputeSearch.new(
     List.filled_by(nodes.size, member => attackers_within(graph, remainder, dispute, member))
 
   layout = Layout { member_count: nodes.size }
-  solver = Solver.new(layout.variable_count(), agenda_for(layout, attackers, pins.has(:undecided)))
+  agenda = agenda_for(layout, attackers, has_undecided_pin: pins.has(:undecided))
+  solver = Solver.new(layout.variable_count(), agenda)
   var search = DisputeSearch { goal, dispute, size: nodes.size, solver }
   for member in 0..nodes.size {
     // Each labeling that's wanted meets all the clauses so far.

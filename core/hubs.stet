@@ -12,16 +12,16 @@ import ./layout { Layout }
 // The most claims in a small dispute. None of them has more attackers, so none is taken for a hub.
 pub const small_dispute = 8
 
-// Takes each member's attackers, and whether the search has to leave some member undecided. With no
-// hub, the agenda is empty.
-pub fn agenda_for(layout: Layout, attackers: [List<Size>], leaves_one_open: Bool) -> Agenda {
-  if attackers.all(others => others.size <= small_dispute) { return Agenda.new() }
+// Takes each member's attackers, and whether the search has to leave some member undecided. Returns
+// none if there's no hub, or none of its attackers is worth trying first.
+pub fn agenda_for(layout: Layout, attackers: [List<Size>], has_undecided_pin: Bool) -> Agenda? {
+  if attackers.all(others => others.size <= small_dispute) { return none }
   (hubs, groups) = find_hubs(attackers)
 
   // If a group has many attackers, guessing them all would keep the search from its dead ends.
   by_group = Set.of(hubs.flat_map(hub => attackers[hub])).keys().group_by(member => groups[member])
   to_try_first = by_group.values().filter(members => members.size <= small_dispute).join([])
-  if to_try_first.is_empty() { return Agenda.new() }
+  if to_try_first.is_empty() { return none }
 
   // Each group has an odd stage, and what's to be tried first there has the even one before it.
   var accepting = groups.map(group => Turn { stage: 2 * group + 1 })
@@ -31,7 +31,7 @@ pub fn agenda_for(layout: Layout, attackers: [List<Size>], leaves_one_open: Bool
     accepting[attacker] = Turn { stage }
 
     // Another long clause says that if the hub is undecided, one of its attackers isn't defeated.
-    if leaves_one_open { defeating[attacker] = Turn { stage, first_value: false } }
+    if has_undecided_pin { defeating[attacker] = Turn { stage, first_value: false } }
   }
 
   // The hubs come last, when their attackers have decided them.

@@ -1,11 +1,15 @@
-// Lists every way to give some variables truth values so that each clause has a true literal.
+// Finds ways to give some variables truth values so that each clause has a true literal. It knows
+// nothing of claims, and a caller uses each solver in one of two ways:
+// - `find_next` lists every solution, one for each call.
+// - `find_with` looks for any one solution that has some given literals, and may be asked again
+//   with others.
 //
 // After each guess it assigns whatever the clauses force, and it learns from each dead end. It
 // guesses the variables of its latest dead ends first, and the rest in order. A guess tries true
-// first, so no solution comes twice, or after one whose true variables are a subset of its own.
+// first, so no solution is listed twice, or after one whose true variables are a subset of its own.
 //
-// If it has an agenda, it starts on that at its first dead end, and then finishes each stage before
-// it guesses in the next. Where the agenda tries false first, a solution may follow its subsets.
+// If it has an agenda, then once it starts on that, it finishes each stage before it guesses in the
+// next. Where the agenda tries false first, a solution may follow its subsets.
 
 import ./agenda { Agenda }
 import ./budget { Budget }
@@ -40,6 +44,16 @@ type Cause { level: Size, clause: Size? = none }
 
 type Phase = searching | at_solution | exhausted
 
+// Only an agenda that's started has a say in the guesses.
+type AgendaState = absent | waiting(Agenda) | started(Agenda)
+
+fn AgendaState.start(edit self) {
+  self = match take replace(edit self, :absent) {
+    :absent => :absent
+    :waiting(agenda) | :started(agenda) => :started(agenda)
+  }
+}
+
 pub type Solver {
   clauses: List<Clause> = [],
   watchers: List<List<Size>>,  // For each literal, the clauses that watch it.
@@ -51,7 +65,7 @@ pub type Solver {
   fruitful: Size = 0,          // How many of the guesses, from the first, have led to a solution.
   suspects: List<Size> = [],   // Variables from dead ends. The last is the next to be guessed.
   next_variable: Size = 0,     // All the variables before this one have values.
-  agenda: Agenda,
+  agenda: AgendaState,
   phase: Phase = :searching,
 }
   claim @truths.size == 2 * @causes.size
@@ -84,7 +98,7 @@ pub type Solver {
     }
   }
 
-pub fn Solver.new(variable_count: Size, take agenda: Agenda = Agenda.new()) -> Solver {
+pub fn Solver.new(variable_count: Size, take agenda: Agenda? = none) -> Solver {
   claim result.variable_count() == variable_count and result.is_fresh()
   claim every values: Assignment { result.is_solved_by(values) }
 
@@ -92,7 +106,7 @@ pub fn Solver.new(variable_count: Size, take agenda: Agenda = Agenda.new()) -> S
     watchers: List.filled(2 * variable_count, List<Size>()),
     truths: List.filled(2 * variable_count, false),
     causes: List.filled(variable_count, Cause { level: 0 }),
-    agenda,
+    agenda: if take agenda is some(given) { :waiting(given) } else { :absent },
   }
 }
 
@@ -135,7 +149,7 @@ pub fn Solver.assume(edit self, literal: Literal) {
   }
 }
 
-pub fn Solver.has_agenda(self) -> Bool { not @agenda.is_empty() }
+pub fn Solver.has_agenda(self) -> Bool { @agenda is not :absent }
 
 pub fn Solver.is_true(self, literal: Literal) -> Bool { @truths[literal.code] }
 
@@ -187,7 +201,9 @@ pub fn Solver.find_next(edit self, edit budget: Budget) -> Bool {
 
     budget.spend(1)
     if @propagate(edit budget) is some(broken) {
-      if @agenda.is_waiting() {
+      // An agenda is only needed to get past dead ends. It waits for the first, so that a search
+      // with none favors the earliest variables, which callers see in the order of its solutions.
+      if @agenda is :waiting(_) {
         @start_agenda(edit budget)
       } else {
         @leave_dead_end(broken, edit budget)
@@ -217,6 +233,9 @@ pub fn Solver.find_with(edit self, wanted: [Literal], edit budget: Budget) -> Bo
   claim budget.spent_since(old budget) >= @stored_size() - (old self).stored_size()
 
   if not @guesses.is_empty() { @undo(1, edit budget) }
+
+  // Any solution will do here, so the agenda has no reason to wait. And to start it at a dead end
+  // would take back the guesses of the wanted literals.
   @agenda.start()
   var placed: Size = 0, depth: Size = 0
   while @phase is :searching {
@@ -367,9 +386,15 @@ fn Solver.guess_next_variable(edit self) {
   claim @loses_nothing_from(old self) and @stored_size() <= (old self).stored_size()
   claim (old @guesses).is_prefix_of(@guesses)
 
-  variable = @agenda.next(@suspects.pop()) else @next_variable
+  suspect = @suspects.pop()
+  var variable = suspect else @next_variable, value = true
+  if edit @agenda is :started(agenda) {
+    variable = agenda.next(suspect) else @next_variable
+    value = agenda.first_value(variable)
+  }
+
   literal = Literal.of(variable)
-  @guess(if @agenda.first_value(variable) { literal } else { literal.negated() })
+  @guess(if value { literal } else { literal.negated() })
   if variable == @next_variable { @next_variable += 1 }
 }
 
@@ -459,7 +484,7 @@ fn Solver.undo(edit self, level: Size, edit budget: Budget) {
     if @causes[literal.variable()].level < level { continue }
     @truths[literal.code] = false
     @next_variable = min(@next_variable, literal.variable())
-    @agenda.reopen(literal.variable())
+    if edit @agenda is :started(agenda) { agenda.reopen(literal.variable()) }
   }
 
   @trail.truncate(start)

@@ -11,8 +11,10 @@ fn literal_of(term: Term) -> Literal {
   if term.1 { Literal.of(term.0) } else { Literal.of(term.0).negated() }
 }
 
-fn solver_for(formula: Formula, stages: [Variable] = []) -> Solver {
-  var solver = Solver.new(variable_count, Agenda.new(stages.map(stage => Turn { stage })))
+fn agenda_of(stages: [Variable]) -> Agenda { Agenda.new(stages.map(stage => Turn { stage })) }
+
+fn solver_for(formula: Formula, take agenda: Agenda? = none) -> Solver {
+  var solver = Solver.new(variable_count, agenda)
   for (first, second, rest) in formula {
     solver.add_clause(([first, second] + rest).map(literal_of))
   }
@@ -49,7 +51,7 @@ test "it lists each solution once, and before its subsets" (
   formula: Formula,
   stages: [Variable; variable_count],
 ) {
-  var solver = solver_for(formula, stages[..each(0, variable_count)])
+  var solver = solver_for(formula, if each(false, true) { agenda_of(stages) } else { none })
   var budget = Budget.new(1_000_000), found = List<List<Bool>>()
   while solver.find_next(edit budget) { found.push(solver.values()) }
   expect found.sorted() == solutions_of(formula)
@@ -145,7 +147,7 @@ test "each search with wanted literals finds a solution just if one has them" (
   stages: [Variable; variable_count],
   searches: List<List<Term>>,
 ) {
-  var solver = solver_for(formula, stages[..each(0, variable_count)])
+  var solver = solver_for(formula, if each(false, true) { agenda_of(stages) } else { none })
   var budget = Budget.new(1_000_000)
   for terms in searches {
     wanted = terms.first_items(3)
