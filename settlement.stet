@@ -144,7 +144,7 @@ fn Verdict.check(self, remainder: Remainder, question: Question, outcomes: [Labe
   claim remainder.allows(@graph, remainder.labels(outcomes))
   claim question.is_met_by(remainder.labels(outcomes))
 
-  if not remainder.is_settled_by(@graph, outcomes) { panic("the search broke the rules") }
+  if not check.is_settled_by(remainder, @graph, outcomes) { panic("the search broke the rules") }
   question.goal.check(outcomes)
   question.check_pins(remainder, outcomes)
 }

@@ -6,11 +6,13 @@ part clash, explanation, outlook, settlement, supposition
 
 import ./core/attack_graph { AttackGraph }
 import ./core/budget { Budget }
+import ./core/check
 import ./core/combinations { Combinations }
 import ./core/dispute_search { Trials, find_outcomes }
 import ./core/grounded
+import ./core/lists { has_no_repeats }
 import ./core/question as questions { Question }
-import ./core/remainder { Remainder, has_no_repeats }
+import ./core/remainder { Remainder }
 import ./core/rules
 
 // One of `:accepted`, `:defeated` and `:undecided`.

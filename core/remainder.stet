@@ -1,8 +1,9 @@
 // The nodes that the default labeling leaves undecided, grouped into disputes. No attack runs
 // between two disputes, so each can be settled without regard to the others.
 
-import graph as graphs
 import ./attack_graph { AttackGraph }
+import ./disputes { group_undecided, is_closed }
+import ./lists { has_no_repeats }
 import ./rules { Label, extends, is_consistent }
 
 pub type Remainder {
@@ -63,47 +64,6 @@ pub fn Remainder.new(graph: AttackGraph, take default_labels: List<Label>) -> Re
   Remainder { default_labels, nodes, disputes, slots }
 }
 
-// Puts each undecided node in one group, with the others that attacks link it to.
-fn group_undecided(graph: AttackGraph, labels: [Label]) -> List<List<Size>> {
-  proved require labels.size == graph.size()
-
-  claim every node, label in labels {
-    if label is :undecided {
-      any group in result { group.has(node) }
-    }
-  }
-
-  claim every group in result {
-    has_no_repeats(group) and every node in group { labels.get(node) == :undecided }
-  }
-
-  claim every group in result { not group.is_empty() and is_closed(graph, labels, group) }
-
-  claim every later in 0..result.size {
-    every earlier in 0..later {
-      every node in result[earlier] { not result[later].has(node) }
-    }
-  }
-
-  var undecided = List<Size>(), linked = graphs.UnionFind.new()
-  for node, label in labels {
-    invariant every other in 0..node { labels[other] is not :undecided or undecided.has(other) }
-    invariant has_no_repeats(undecided) and every other in undecided { other < node }
-    invariant every other in 0..node {
-      is_linked(graph, labels, linked, other, graph.attackers[other].size)
-    }
-
-    if label is not :undecided { continue }
-    undecided.push(node)
-    for attacker in graph.attackers[node] {
-      if labels[attacker] is :undecided { _ = linked.union(attacker, node) }
-    }
-  }
-
-  roots = linked.labels(labels.size)
-  undecided.group_by(node => roots[node]).values()
-}
-
 // A node's label, if each of the remainder's nodes gets the outcome in its slot.
 pub fn Remainder.label(self, node: Size, outcomes: [Label]) -> Label {
   if @default_labels[node] is :undecided { outcomes[@slots[node]] } else { @default_labels[node] }
@@ -132,57 +92,9 @@ pub fn Remainder.members_of(self, dispute: Dispute, nodes: [Size]) -> List<Size>
   nodes.map(node => @member_of(dispute, node))
 }
 
-// Checks both rules for each of the remainder's nodes. It trusts nothing about the search.
-pub fn Remainder.is_settled_by(self, graph: AttackGraph, outcomes: [Label]) -> Bool {
-  proved require is_consistent(graph, @default_labels)
+// The proofs are written in these terms.
 
-  claim if result {
-    outcomes.size == @nodes.size and is_consistent(graph, @labels(outcomes))
-  }
-
-  outcomes.size == @nodes.size and @nodes.all(node => @obeys_rules(graph, node, outcomes))
-}
-
-// Settles one dispute in another way, and panics if that breaks the rules. No other dispute is
-// affected, so none is checked again.
-pub fn Remainder.replace_way(
-  self,
-  graph: AttackGraph,
-  dispute: Dispute,
-  way: [Label],
-  edit outcomes: [Label],
-) {
-  proved require @is_of(graph) and @disputes.has(dispute)
-  proved require outcomes.size == @nodes.size and is_consistent(graph, @labels(outcomes))
-
-  claim is_consistent(graph, @labels(outcomes))
-  claim every label in outcomes { way.has(label) or (old outcomes).has(label) }
-
-  outcomes[dispute.start..dispute.end].copy_from(way)
-  if not @nodes_of(dispute).all(node => @obeys_rules(graph, node, outcomes)) {
-    panic("the search broke the rules")
-  }
-
-  prove every node in 0..graph.size() {
-    @is_in(dispute, node) or @labels(outcomes)[node] == @labels(old outcomes)[node]
-  }
-
-  prove every node in @nodes_of(dispute) { obeys(graph, @labels(outcomes), node) }
-  prove every node in 0..graph.size() {
-    if @is_in(dispute, node) { @nodes_of(dispute)[@slots[node] - dispute.start] == node }
-  }
-
-  proof others_still_obey(self, graph, dispute, @labels(old outcomes), @labels(outcomes))
-}
-
-fn Remainder.obeys_rules(self, graph: AttackGraph, node: Size, outcomes: [Label]) -> Bool {
-  attackers = graph.attackers[node]
-  all_defeated = attackers.all(attacker => @label(attacker, outcomes) is :defeated)
-  any_accepted = attackers.any(attacker => @label(attacker, outcomes) is :accepted)
-  label = @label(node, outcomes)
-  (label is :accepted) == all_defeated and (label is :defeated) == any_accepted
-}
-
+// Every node's label, if each of the remainder's nodes gets the outcome in its slot.
 pub spec fn Remainder.labels(self, outcomes: [Label]) -> [Label] {
   range_list(0, @default_labels.size).map(node => {
     if @default_labels[node] is :undecided {
@@ -193,12 +105,7 @@ pub spec fn Remainder.labels(self, outcomes: [Label]) -> [Label] {
   })
 }
 
-pub spec fn has_no_repeats<T: Exact + Equal>(items: [T]) -> Bool {
-  every later in 0..items.size {
-    every earlier in 0..later { items[earlier] != items[later] }
-  }
-}
-
+// The default labels obey both rules in this graph, and none of its attacks joins two disputes.
 pub spec fn Remainder.is_of(self, graph: AttackGraph) -> Bool {
   is_consistent(graph, @default_labels) and @is_split_well(graph)
 }
@@ -206,103 +113,6 @@ pub spec fn Remainder.is_of(self, graph: AttackGraph) -> Bool {
 // No attack runs between two disputes.
 pub spec fn Remainder.is_split_well(self, graph: AttackGraph) -> Bool {
   every dispute in @disputes { is_closed(graph, @default_labels, @nodes_of(dispute)) }
-}
-
-spec fn Remainder.is_in(self, dispute: Dispute, node: Int) -> Bool {
-  @default_labels.get(node) == :undecided and dispute.start <= @slots[node] < dispute.end
-}
-
-// No node in this range of the remainder has an undecided attacker outside it.
-spec fn Remainder.encloses(self, graph: AttackGraph, start: Int, end: Int) -> Bool {
-  @default_labels.size == graph.size() and every slot, node in @nodes {
-    every attacker in graph.attackers[node] {
-      if start <= slot < end and @default_labels[attacker] is :undecided {
-        start <= @slots[attacker] < end
-      }
-    }
-  }
-}
-
-spec fn obeys(graph: AttackGraph, labels: [Label], node: Int) -> Bool {
-  labels.size == graph.size() and labels.get(node) == rules.ruling(graph, labels, node)
-}
-
-// A change within one dispute can't break the rules anywhere else.
-proof fn others_still_obey(
-  remainder: Remainder,
-  graph: AttackGraph,
-  dispute: Dispute,
-  before: [Label],
-  after: [Label],
-) {
-  require remainder.is_of(graph), remainder.disputes.has(dispute), remainder.allows(graph, before)
-  require after.size == before.size and every node, label in after {
-    if remainder.is_in(dispute, node) { obeys(graph, after, node) } else { label == before[node] }
-  }
-
-  claim is_consistent(graph, after)
-
-  attacks_no_other(remainder, graph, dispute)
-}
-
-proof fn attacks_no_other(remainder: Remainder, graph: AttackGraph, dispute: Dispute) {
-  require remainder.is_of(graph), remainder.disputes.has(dispute)
-
-  claim every node in 0..graph.size() {
-    every attacker in graph.attackers[node] {
-      if remainder.is_in(dispute, attacker) {
-        remainder.is_in(dispute, node) or remainder.default_labels[node] is not :undecided
-      }
-    }
-  }
-
-  at = remainder.disputes.find(dispute) else 0
-  run_is_enclosed(remainder, graph, 0, at)
-  run_is_enclosed(remainder, graph, at + 1, remainder.disputes.size)
-}
-
-// What holds for each dispute holds for those from `first` up to `last`, taken together.
-proof fn run_is_enclosed(remainder: Remainder, graph: AttackGraph, first: Int, last: Int) {
-  require remainder.is_of(graph), 0 <= first <= last <= remainder.disputes.size
-  decreases last
-
-  claim remainder.encloses(
-    graph,
-    end_of(remainder.disputes, first),
-    end_of(remainder.disputes, last),
-  )
-
-  if first < last {
-    run_is_enclosed(remainder, graph, first, last - 1)
-    dispute = remainder.disputes[last - 1]
-    prove remainder.encloses(graph, dispute.start, dispute.end)
-  }
-}
-
-// The group has all the undecided attackers of its members.
-spec fn is_closed(graph: AttackGraph, labels: [Label], group: [Size]) -> Bool {
-  labels.size == graph.size() and every node in group {
-    node < graph.size() and every attacker in graph.attackers[node] {
-      labels[attacker] is not :undecided or group.has(attacker)
-    }
-  }
-}
-
-// If the node is undecided, it's in one set with those of its first `count` attackers that are too.
-spec fn is_linked(
-  graph: AttackGraph,
-  labels: [Label],
-  sets: graphs.UnionFind,
-  node: Size,
-  count: Int,
-) -> Bool {
-  labels.size == graph.size()
-    and node < graph.size()
-    and every at, attacker in graph.attackers[node] {
-      if at < count and labels[node] is :undecided and labels[attacker] is :undecided {
-        sets.smallest_in_set(attacker) == sets.smallest_in_set(node)
-      }
-    }
 }
 
 // Where the first `count` disputes end.

@@ -38,7 +38,7 @@ pub fn Trials.meet(
     way = @try_dispute(graph, remainder, at, question, edit budget) else return false
     budget.spend(graph.steps_to_check(remainder.nodes_of(dispute)))
     question.goal.check(way)
-    remainder.replace_way(graph, dispute, way, edit @outcomes)
+    check.replace_way(remainder, graph, dispute, way, edit @outcomes)
   }
 
   question.check_pins(remainder, @outcomes)

@@ -1,0 +1,75 @@
+// Works out which of the undecided nodes are in a dispute together.
+
+import graph as graphs
+import ./attack_graph { AttackGraph }
+import ./lists { has_no_repeats }
+import ./rules { Label }
+
+// Puts each undecided node in one group, with the others that attacks link it to.
+pub fn group_undecided(graph: AttackGraph, labels: [Label]) -> List<List<Size>> {
+  proved require labels.size == graph.size()
+
+  claim every node, label in labels {
+    if label is :undecided {
+      any group in result { group.has(node) }
+    }
+  }
+
+  claim every group in result {
+    has_no_repeats(group) and every node in group { labels.get(node) == :undecided }
+  }
+
+  claim every group in result { not group.is_empty() and is_closed(graph, labels, group) }
+
+  claim every later in 0..result.size {
+    every earlier in 0..later {
+      every node in result[earlier] { not result[later].has(node) }
+    }
+  }
+
+  var undecided = List<Size>(), linked = graphs.UnionFind.new()
+  for node, label in labels {
+    invariant every other in 0..node { labels[other] is not :undecided or undecided.has(other) }
+    invariant has_no_repeats(undecided) and every other in undecided { other < node }
+    invariant every other in 0..node {
+      is_linked(graph, labels, linked, other, graph.attackers[other].size)
+    }
+
+    if label is not :undecided { continue }
+    undecided.push(node)
+    for attacker in graph.attackers[node] {
+      if labels[attacker] is :undecided { _ = linked.union(attacker, node) }
+    }
+  }
+
+  roots = linked.labels(labels.size)
+  undecided.group_by(node => roots[node]).values()
+}
+
+// The proofs are written in these terms.
+
+// The group has all the undecided attackers of its members.
+pub spec fn is_closed(graph: AttackGraph, labels: [Label], group: [Size]) -> Bool {
+  labels.size == graph.size() and every node in group {
+    node < graph.size() and every attacker in graph.attackers[node] {
+      labels[attacker] is not :undecided or group.has(attacker)
+    }
+  }
+}
+
+// If the node is undecided, it's in one set with those of its first `count` attackers that are too.
+spec fn is_linked(
+  graph: AttackGraph,
+  labels: [Label],
+  sets: graphs.UnionFind,
+  node: Size,
+  count: Int,
+) -> Bool {
+  labels.size == graph.size()
+    and node < graph.size()
+    and every at, attacker in graph.attackers[node] {
+      if at < count and labels[node] is :undecided and labels[attacker] is :undecided {
+        sets.smallest_in_set(attacker) == sets.smallest_in_set(node)
+      }
+    }
+}
