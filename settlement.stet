@@ -81,7 +81,7 @@ pub fn Verdict.settle(
     if max_count == found.size { return :more(found) }
 
     budget.spend(steps_to_check) catch _ { return :out_of_steps(found) }
-    @check(remainder, question, outcomes)
+    check_outcomes(@graph, remainder, question, outcomes)
     prove every labels: List<Label> {
       if @is_wanted(labels, goal)
           and goal.covers(outcomes, remainder.way_in(labels, remainder.whole())) {
@@ -132,21 +132,8 @@ fn Verdict.find_witness(
   outcomes = try find_outcomes(@graph, remainder, question, edit budget)
 
   // This pass costs no steps, so a call may only ask for a few witnesses.
-  @check(remainder, question, outcomes)
+  check_outcomes(@graph, remainder, question, outcomes)
   Settlement { remainder, outcomes }
-}
-
-// Panics unless these outcomes answer the question. It trusts nothing about the search.
-fn Verdict.check(self, remainder: Remainder, question: Question, outcomes: [Label]) {
-  proved require @leaves(remainder)
-
-  claim outcomes.size == remainder.nodes.size
-  claim remainder.allows(@graph, remainder.labels(outcomes))
-  claim question.is_met_by(remainder.labels(outcomes))
-
-  if not check.is_settled_by(remainder, @graph, outcomes) { panic("the search broke the rules") }
-  question.goal.check(outcomes)
-  question.check_pins(remainder, outcomes)
 }
 
 pub fn Settlement.has(self, id: Id) -> Bool { id.index < @remainder.default_labels.size }

@@ -6,7 +6,7 @@ part clash, explanation, outlook, settlement, supposition
 
 import ./core/attack_graph { AttackGraph }
 import ./core/budget { Budget }
-import ./core/check
+import ./core/check { check_outcomes }
 import ./core/combinations { Combinations }
 import ./core/dispute_search { Trials, find_outcomes }
 import ./core/grounded

@@ -1,27 +1,37 @@
-// Checks a search's answer. It trusts nothing about the search.
+// The check on every call, which panics unless a search has done as it was asked. It trusts nothing
+// about the search.
+//
+// It has two halves: `check_way` for the rules and the goal, and `check_pins`. New outcomes get
+// both from `check_outcomes`. A clash's trials change those a dispute at a time, so they get the
+// first from `replace_way` at each change, and call the second once they're done.
 
 import ./attack_graph { AttackGraph }
 import ./independence { is_in, obeys, others_still_obey }
+import ./question { Goal, Question }
 import ./remainder { Dispute, Remainder }
 import ./rules { Label, is_consistent }
 
-// Checks both rules for each of the remainder's nodes.
-pub fn is_settled_by(remainder: Remainder, graph: AttackGraph, outcomes: [Label]) -> Bool {
-  proved require is_consistent(graph, remainder.default_labels)
+pub fn check_outcomes(
+  graph: AttackGraph,
+  remainder: Remainder,
+  question: Question,
+  outcomes: [Label],
+) {
+  proved require remainder.is_of(graph)
 
-  claim if result {
-    outcomes.size == remainder.nodes.size and is_consistent(graph, remainder.labels(outcomes))
-  }
+  claim outcomes.size == remainder.nodes.size
+  claim remainder.allows(graph, remainder.labels(outcomes))
+  claim question.is_met_by(remainder.labels(outcomes))
 
-  outcomes.size == remainder.nodes.size
-    and remainder.nodes.all(node => obeys_rules(remainder, graph, node, outcomes))
+  check_way(graph, remainder, question.goal, remainder.whole(), outcomes)
+  check_pins(remainder, question, outcomes)
 }
 
-// Settles one dispute in another way, and panics if that breaks the rules. No other dispute is
-// affected, so none is checked again.
+// Settles one dispute in another way. No other dispute is affected, so none is checked again.
 pub fn replace_way(
-  remainder: Remainder,
   graph: AttackGraph,
+  remainder: Remainder,
+  goal: Goal,
   dispute: Dispute,
   way: [Label],
   edit outcomes: [Label],
@@ -32,34 +42,55 @@ pub fn replace_way(
 
   claim is_consistent(graph, remainder.labels(outcomes))
   claim every label in outcomes { way.has(label) or (old outcomes).has(label) }
+  claim goal.allows(way)
 
   outcomes[dispute.start..dispute.end].copy_from(way)
-  if not remainder.nodes_of(dispute).all(node => obeys_rules(remainder, graph, node, outcomes)) {
-    panic("the search broke the rules")
-  }
+  check_way(graph, remainder, goal, dispute, outcomes)
+
+  spec before = remainder.labels(old outcomes)
+  spec after = remainder.labels(outcomes)
 
   prove every node in 0..graph.size() {
-    is_in(remainder, dispute, node)
-      or remainder.labels(outcomes)[node] == remainder.labels(old outcomes)[node]
+    is_in(remainder, dispute, node) or after[node] == before[node]
   }
 
-  prove every node in remainder.nodes_of(dispute) { obeys(graph, remainder.labels(outcomes), node) }
+  prove every node in remainder.nodes_of(dispute) { obeys(graph, after, node) }
   prove every node in 0..graph.size() {
     if is_in(remainder, dispute, node) {
       remainder.nodes_of(dispute)[remainder.slots[node] - dispute.start] == node
     }
   }
 
-  proof others_still_obey(
-    remainder,
-    graph,
-    dispute,
-    remainder.labels(old outcomes),
-    remainder.labels(outcomes),
-  )
+  proof others_still_obey(remainder, graph, dispute, before, after)
 }
 
-fn obeys_rules(remainder: Remainder, graph: AttackGraph, node: Size, outcomes: [Label]) -> Bool {
+// The dispute's outcomes have to obey both rules, and leave nothing undecided if the goal is
+// `:total`.
+fn check_way(
+  graph: AttackGraph,
+  remainder: Remainder,
+  goal: Goal,
+  dispute: Dispute,
+  outcomes: [Label],
+) {
+  is_settled = outcomes.size == remainder.nodes.size
+    and remainder.nodes_of(dispute).all(node => obeys_rules(graph, remainder, node, outcomes))
+
+  if not is_settled { panic("the search broke the rules") }
+  if goal is :total and outcomes[dispute.start..dispute.end].has(:undecided) {
+    panic("the search left a claim undecided")
+  }
+}
+
+pub fn check_pins(remainder: Remainder, question: Question, outcomes: [Label]) {
+  claim question.is_pinned_in(remainder.labels(outcomes))
+
+  if not question.pins.all((node, label) => remainder.label(node, outcomes) == label) {
+    panic("the search ignored a supposition")
+  }
+}
+
+fn obeys_rules(graph: AttackGraph, remainder: Remainder, node: Size, outcomes: [Label]) -> Bool {
   attackers = graph.attackers[node]
   all_defeated = attackers.all(attacker => remainder.label(attacker, outcomes) is :defeated)
   any_accepted = attackers.any(attacker => remainder.label(attacker, outcomes) is :accepted)

@@ -3,7 +3,7 @@
 import ./alliance { alliances_of, find_alliances, threats_to }
 import ./attack_graph { AttackGraph }
 import ./budget { Budget, steps_to_encode }
-import ./check
+import ./check { check_pins, replace_way }
 import ./hubs { agenda_for, small_dispute }
 import ./layout { Layout, encoded }
 import ./question { Goal, Question, is_sought }

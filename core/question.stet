@@ -34,21 +34,6 @@ pub fn Question.is_met_by_default(self, default_labels: [Label]) -> Bool {
   @goal is :consistent and @pins.all((node, label) => default_labels[node] == label)
 }
 
-// This and the next panic unless a search has done as it was asked.
-pub fn Question.check_pins(self, remainder: Remainder, outcomes: [Label]) {
-  claim @is_pinned_in(remainder.labels(outcomes))
-
-  if not @pins.all((node, label) => remainder.label(node, outcomes) == label) {
-    panic("the search ignored a supposition")
-  }
-}
-
-pub fn Goal.check(self, outcomes: [Label]) {
-  claim @allows(outcomes)
-
-  if self is :total and outcomes.has(:undecided) { panic("the search left a claim undecided") }
-}
-
 // The proofs are written in these terms.
 
 // These labels are a settlement that answers the question.

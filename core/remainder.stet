@@ -74,6 +74,9 @@ pub fn Remainder.dispute_of(self, node: Size) -> Size {
   @disputes.partition_point(dispute => dispute.end <= @slots[node])
 }
 
+// All the disputes, taken as one.
+pub fn Remainder.whole(self) -> Dispute { Dispute { start: 0, end: @nodes.size } }
+
 // The node of each of the dispute's members.
 pub fn Remainder.nodes_of(self, dispute: Dispute) -> [Size] { @nodes[dispute.start..dispute.end] }
 
@@ -139,5 +142,3 @@ pub spec fn Remainder.way_in(self, labels: [Label], dispute: Dispute) -> [Label]
 pub spec fn Remainder.ways_in(self, labels: [Label]) -> [List<Label>] {
   @disputes.map(dispute => @way_in(labels, dispute))
 }
-
-pub spec fn Remainder.whole(self) -> Dispute { Dispute { start: 0, end: @nodes.size } }

@@ -37,11 +37,10 @@ pub fn Trials.meet(
     dispute = remainder.disputes[at]
     way = @try_dispute(graph, remainder, at, question, edit budget) else return false
     budget.spend(graph.steps_to_check(remainder.nodes_of(dispute)))
-    question.goal.check(way)
-    check.replace_way(remainder, graph, dispute, way, edit @outcomes)
+    replace_way(graph, remainder, question.goal, dispute, way, edit @outcomes)
   }
 
-  question.check_pins(remainder, @outcomes)
+  check_pins(remainder, question, @outcomes)
   true
 }
 
