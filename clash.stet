@@ -34,7 +34,7 @@ pub fn Verdict.find_clash(
 
   claim terminates
 
-  remainder = Frozen.of(Remainder.new(@graph, @labeling.labels))
+  remainder = @remainder()
   var budget = Budget.new(max_steps)
   found = @find_fit(remainder, goal, supposing, edit budget) catch _ { return :out_of_steps }
   if found is some(witness) { return :fits(witness) }
@@ -59,12 +59,6 @@ fn Verdict.find_fit(
   claim if succeeds and result is some(witness) { @is_witness(witness, goal, supposing) }
   claim if goal is :consistent and are_true_of(supposing, @labeling.labels) {
     succeeds and result is some(witness) and witness.labels() == @labeling.labels
-  }
-
-  prove every labels: List<Label> {
-    if @is_wanted(labels, goal) { rules.extends(labels, @labeling.labels) }
-  } by {
-    rules.founded_decisions_stand(@graph, @labeling.labels, @labeling.rounds, labels)
   }
 
   witness = try @find_witness(remainder, try @question(goal, supposing), edit budget)
@@ -150,12 +144,6 @@ fn Verdict.can_fit(
 
   claim if succeeds { result == @has_fit(goal, supposing) }
   claim if succeeds { trials.is_for(@graph, remainder, goal) }
-
-  prove every labels: List<Label> {
-    if @is_wanted(labels, goal) { rules.extends(labels, @labeling.labels) }
-  } by {
-    rules.founded_decisions_stand(@graph, @labeling.labels, @labeling.rounds, labels)
-  }
 
   question = @question(goal, supposing) else return false
   is_met = trials.meet(@graph, remainder, question, edit budget)

@@ -53,16 +53,10 @@ pub fn Verdict.outlook(
 
   claim terminates
 
-  prove every labels: List<Label> {
-    if @is_wanted(labels, goal) { rules.extends(labels, @labeling.labels) }
-  } by {
-    rules.founded_decisions_stand(@graph, @labeling.labels, @labeling.rounds, labels)
-  }
-
   question = @question(goal, supposing)
     else return Outlook { accepted: :ruled_out, defeated: :ruled_out, undecided: :ruled_out }
 
-  remainder = Frozen.of(Remainder.new(@graph, @labeling.labels))
+  remainder = @remainder()
   var budget = Budget.new(max_steps)
   accepted = @prospect(remainder, question, id, :accepted, edit budget)
   defeated = @prospect(remainder, question, id, :defeated, edit budget)

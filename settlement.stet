@@ -52,15 +52,10 @@ pub fn Verdict.settle(
     }
   }
 
-  remainder = Frozen.of(Remainder.new(@graph, @labeling.labels))
+  remainder = @remainder()
   steps_to_check = @graph.steps_to_check(remainder.nodes)
   var budget = Budget.new(max_steps)
   var found = List<Settlement>()
-  prove every labels: List<Label> {
-    if @is_wanted(labels, goal) { remainder.allows(@graph, labels) }
-  } by {
-    rules.founded_decisions_stand(@graph, @labeling.labels, @labeling.rounds, labels)
-  }
 
   question = @question(goal, supposing) else return :all(found)
   var combinations = Combinations.new(question)
@@ -93,47 +88,6 @@ pub fn Verdict.settle(
 
     found.push(Settlement { remainder, outcomes })
   }
-}
-
-// Returns a settlement that answers the question, or none if there isn't one. If the default
-// verdict plainly does, that's the one, and it costs no steps.
-fn Verdict.find_witness(
-  self,
-  remainder: Frozen<Remainder>,
-  question: Question,
-  edit budget: Budget,
-) -> Settlement? {
-  proved require @leaves(remainder)
-
-  claim if succeeds and result is some(witness) {
-    @is_settled_by(witness) and question.is_met_by(witness.labels())
-  }
-
-  claim every labels: List<Label> {
-    if succeeds and @is_wanted(labels, question.goal) and question.is_met_by(labels) {
-      result is not none
-    }
-  }
-
-  claim if @plainly_answers(question) {
-    succeeds and result is some(witness) and witness.labels() == @labeling.labels
-  }
-
-  prove every labels: List<Label> {
-    if @is_wanted(labels, question.goal) { remainder.allows(@graph, labels) }
-  } by {
-    rules.founded_decisions_stand(@graph, @labeling.labels, @labeling.rounds, labels)
-  }
-
-  if question.is_met_by_default(@labeling.labels) {
-    return Settlement { remainder, outcomes: List.filled(remainder.nodes.size, Label.undecided) }
-  }
-
-  outcomes = try find_outcomes(@graph, remainder, question, edit budget)
-
-  // This pass costs no steps, so a call may only ask for a few witnesses.
-  check_outcomes(@graph, remainder, question, outcomes)
-  Settlement { remainder, outcomes }
 }
 
 pub fn Settlement.has(self, id: Id) -> Bool { id.index < @remainder.default_labels.size }
@@ -183,18 +137,13 @@ pub spec fn Settlement.stored_size(self) -> Int { @outcomes.size }
 // Each claim's label, in the order that the claims were added.
 pub spec fn Settlement.labels(self) -> [Label] { @remainder.labels(@outcomes) }
 
-// This is the remainder that the verdict leaves undecided.
-spec fn Verdict.leaves(self, remainder: Remainder) -> Bool {
-  remainder.default_labels == @labeling.labels and remainder.is_of(@graph)
-}
-
-// The default verdict answers the question, and it takes no search to tell.
-spec fn Verdict.plainly_answers(self, question: Question) -> Bool {
-  question.goal is :consistent and question.is_met_by(@labeling.labels)
-}
-
 // These labels obey both rules, and are what the goal asks for.
 pub spec fn Verdict.is_wanted(self, labels: [Label], goal: Goal) -> Bool {
+  // They keep all that this verdict decided, so a search only has to settle the remainder.
+  claim if result { rules.extends(labels, @labeling.labels) } by {
+    rules.founded_decisions_stand(@graph, @labeling.labels, @labeling.rounds, labels)
+  }
+
   rules.is_consistent(@graph, labels) and match goal {
     :consistent => true
     :maximal => rules.is_maximal(@graph, labels)

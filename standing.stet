@@ -2,7 +2,7 @@
 
 pub module
 
-part clash, explanation, outlook, settlement, supposition
+part clash, explanation, groundwork, outlook, settlement, supposition
 
 import ./core/attack_graph { AttackGraph }
 import ./core/budget { Budget }
