@@ -137,7 +137,7 @@ pub spec fn Settlement.stored_size(self) -> Int { @outcomes.size }
 // Each claim's label, in the order that the claims were added.
 pub spec fn Settlement.labels(self) -> [Label] { @remainder.labels(@outcomes) }
 
-// These labels obey both rules, and are what the goal asks for.
+// These labels obey both rules, and are what the goal asks for. `fits` adds the suppositions.
 pub spec fn Verdict.is_wanted(self, labels: [Label], goal: Goal) -> Bool {
   // They keep all that this verdict decided, so a search only has to settle the remainder.
   claim if result { rules.extends(labels, @labeling.labels) } by {

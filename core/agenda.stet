@@ -19,10 +19,10 @@ pub fn Agenda.new(take turns: List<Turn>) -> Agenda {
 }
 
 // Returns the variable to guess, which must then have a value until it's reopened. That's the
-// suspect, unless its stage is still to come.
-pub fn Agenda.next(edit self, suspect: Size?) -> Size? {
-  due = @order.get(@done) else return suspect
-  if suspect is some(variable) and @turns[variable].stage <= @turns[due].stage { return variable }
+// urgent one, from a dead end, unless its stage is still to come.
+pub fn Agenda.next(edit self, urgent: Size?) -> Size? {
+  due = @order.get(@done) else return urgent
+  if urgent is some(variable) and @turns[variable].stage <= @turns[due].stage { return variable }
   @done += 1
   due
 }

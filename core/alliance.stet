@@ -22,18 +22,19 @@ pub fn find_alliances(graph: AttackGraph, open: [Size], edit budget: Budget) -> 
   (attackers, degrees) = attacks_among(graph, open)
   layout = Layout { member_count: open.size }
   var solver = solver_for(layout, attackers)
-  var groups = split(find_allies(edit solver, layout, edit budget), attackers, degrees)
+  var alliances = split(find_allies(edit solver, layout, edit budget), attackers, degrees)
 
-  // An alliance with a hub in it, such as a plan, may take in a part of each dispute around the
-  // hub, and be one of exponentially many. Those that do without it may rule out far more.
-  partners = groups.filter(group => group.size > 1).join([])
-  if partners.max_by(at => degrees[at]) is some(hub) {
+  // The busiest ally has a part in the most attacks. If it's a plan, its alliance may take in some
+  // of each dispute around it, and be one of exponentially many. Those that do without it may rule
+  // out far more.
+  partners = alliances.filter(alliance => alliance.size > 1).join([])
+  if partners.max_by(at => degrees[at]) is some(busiest) {
     solver.start_over(edit budget)
-    solver.assume(layout.accepted(hub).negated())
-    groups += split(find_allies(edit solver, layout, edit budget), attackers, degrees)
+    solver.assume(layout.accepted(busiest).negated())
+    alliances += split(find_allies(edit solver, layout, edit budget), attackers, degrees)
   }
 
-  groups.map(group => group.map(at => open[at]))
+  alliances.map(alliance => alliance.map(at => open[at]))
 }
 
 // Takes a dispute's nodes and a way to settle them, and splits those that it accepts into
@@ -50,7 +51,7 @@ pub fn alliances_of(
   budget.spend(steps_to_split * graph.steps_to_check(nodes))
   (attackers, degrees) = attacks_among(graph, nodes)
   allies = List.filled_by(nodes.size, at => Size(at)).filter(at => way[at] is :accepted)
-  split(allies, attackers, degrees).map(group => group.map(at => nodes[at]))
+  split(allies, attackers, degrees).map(alliance => alliance.map(at => nodes[at]))
 }
 
 // Returns the positions of each node's attackers among these, and how many attacks it has a part
@@ -138,8 +139,8 @@ fn find_allies(edit solver: Solver, layout: Layout, edit budget: Budget) -> List
     .filter(at => solver.is_true(layout.accepted(at)))
 }
 
-// Each ally relies on one other to answer each of its attackers, and on a hub only if it must.
-// Returns the groups that rely on each other.
+// Each ally relies on one other to answer each of its attackers, and picks the least busy. Returns
+// alliances, in each of which the allies rely on each other.
 fn split(allies: [Size], attackers: [List<Size>], degrees: [Int]) -> List<List<Int>> {
   var is_ally = List.filled(attackers.size, false)
   for at in allies { is_ally[at] = true }
@@ -150,6 +151,6 @@ fn split(allies: [Size], attackers: [List<Size>], degrees: [Int]) -> List<List<I
     relies_on[at] = attackers[at].map(other => Int(answers[other] else panic("it has no answer")))
   }
 
-  groups = graphs.Graph.of_lists(relies_on).strongly_connected_components().to_lists()
-  groups.filter(group => is_ally[group[0]]).map(group => group.sorted())
+  alliances = graphs.Graph.of_lists(relies_on).strongly_connected_components().to_lists()
+  alliances.filter(alliance => is_ally[alliance[0]]).map(alliance => alliance.sorted())
 }

@@ -27,7 +27,7 @@ test "the attackers that a way defeats need no answer" {
 }
 
 // Two circles of four, 0 1 2 3 and 0 4 5 6, meet at 0.
-test "the alliances that do without a hub are found too" {
+test "the alliances that do without the busiest ally are found too" {
   found = alliances_in([[1, 4], [2], [3], [0], [5], [6], [0]], [0, 1, 2, 3, 4, 5, 6])
   expect found.has([0, 2, 5]) and found.any(alliance => not alliance.has(0) and alliance.size == 2)
 }

@@ -3,8 +3,8 @@
 
 import ./attack_graph { AttackGraph }
 import ./budget { Budget }
-import ./dispute_search { DisputeSearch, is_wanted_way }
-import ./question { Goal, Question, is_sought }
+import ./dispute_search { DisputeSearch, is_way_for_goal }
+import ./question { Goal, Question, fits_question }
 import ./remainder { Dispute, Remainder, end_of }
 import ./rules { Label }
 import ./schedule
@@ -84,7 +84,7 @@ fn Combinations.start(
   proved require remainder.is_of(graph) and @digits.is_empty()
 
   claim every labels: List<Label> {
-    if succeeds and is_sought(graph, remainder, @question, labels) {
+    if succeeds and fits_question(graph, remainder, @question, labels) {
       result and @can_reach(remainder.ways_in(labels))
     }
   }
@@ -133,7 +133,7 @@ fn Combinations.advance(
 
   claim every ways: List<List<Label>> {
     if succeeds
-        and (old self).wants(graph, remainder, ways)
+        and (old self).are_ways_for_goal(graph, remainder, ways)
         and (old self).can_reach(ways)
         and (old self).offers_later(ways) {
       result and @can_reach(ways)
@@ -149,7 +149,7 @@ fn Combinations.advance(
     invariant every at in 0.._at { identical(@digits[at], (old @digits)[at]) }
     invariant every at in _at..@digits.size { @digits[at].choice == 0 }
     invariant every ways: List<List<Label>> {
-      if (old self).wants(graph, remainder, ways) and (old self).can_reach(ways) {
+      if (old self).are_ways_for_goal(graph, remainder, ways) and (old self).can_reach(ways) {
         every at in _at..@digits.size {
           @digits[at].search.will_offer(ways[at], 0)
             and not (old @digits)[at].offers_later(ways[at])
@@ -186,7 +186,7 @@ spec fn Digit.is_at_start(
   question: Question,
 ) -> Bool {
   @choice == 0 and @is_for(dispute, question.goal) and every labels: List<Label> {
-    if is_sought(graph, remainder, question, labels) {
+    if fits_question(graph, remainder, question, labels) {
       @search.will_offer(remainder.way_in(labels, dispute), 0)
     }
   }
@@ -208,20 +208,21 @@ pub spec fn Combinations.will_list(
   remainder: Remainder,
   labels: [Label],
 ) -> Bool {
-  if not is_sought(graph, remainder, @question, labels) { return false }
+  if not fits_question(graph, remainder, @question, labels) { return false }
   if not @has_started { return true }
 
   @can_reach(remainder.ways_in(labels)) and @offers_later(remainder.ways_in(labels))
 }
 
-spec fn Combinations.wants(
+// A list for the goal mustn't lose any of these ways.
+spec fn Combinations.are_ways_for_goal(
   self,
   graph: AttackGraph,
   remainder: Remainder,
   ways: [List<Label>],
 ) -> Bool {
   ways.size == @digits.size and every at, digit in @digits {
-    is_wanted_way(graph, remainder, digit.search.dispute, digit.search.goal, ways[at])
+    is_way_for_goal(graph, remainder, digit.search.dispute, digit.search.goal, ways[at])
   }
 }
 

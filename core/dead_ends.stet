@@ -29,7 +29,7 @@ fn Solver.leave_dead_end(edit self, broken: Size, edit budget: Budget) {
 
   // Guessing these next keeps the search at the trouble. If it went on in order, its lessons would
   // name the guesses on the way there, and be of no use once any of those changed.
-  for literal in literals { @suspects.push(literal.variable()) }
+  for literal in literals { @urgent.push(literal.variable()) }
 
   // If a fruitful guess were only undone, it could be made again, and its solutions listed twice.
   if level <= @fruitful {

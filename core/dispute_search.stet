@@ -6,7 +6,7 @@ import ./budget { Budget, steps_to_encode }
 import ./check { check_pins, replace_way }
 import ./hubs { agenda_for, small_dispute }
 import ./layout { Layout, encoded }
-import ./question { Goal, Question, is_sought }
+import ./question { Goal, Question, fits_question }
 import ./remainder { Dispute, Remainder }
 import ./rules { Label, is_consistent, is_maximal }
 import ./schedule
@@ -65,7 +65,7 @@ pub fn DisputeSearch.new(
   solver = Solver.new(layout.variable_count(), agenda)
   var search = DisputeSearch { goal, dispute, size: nodes.size, solver }
   for member in 0..nodes.size {
-    // Each labeling that's wanted meets all the clauses so far.
+    // Each labeling that the rules and the goal allow meets all the clauses so far.
     invariant every labels: List<Label> {
       if remainder.allows(graph, labels) and goal.allows(labels) {
         search.solver.is_solved_by(encoded(remainder.way_in(labels, dispute)))
@@ -178,7 +178,7 @@ pub fn DisputeSearch.reach(
   // No way is lost, and none that's still to come is denied.
   claim every way: List<Label>, start: Size {
     if succeeds
-        and is_wanted_way(graph, remainder, @dispute, @goal, way)
+        and is_way_for_goal(graph, remainder, @dispute, @goal, way)
         and start <= old @ways.size
         and (old self).will_offer(way, start) {
       @will_offer(way, start) and (result or start < index)
@@ -193,7 +193,7 @@ pub fn DisputeSearch.reach(
 
   while @ways.size <= index {
     invariant every way: List<Label>, start: Size {
-      if is_wanted_way(graph, remainder, @dispute, @goal, way)
+      if is_way_for_goal(graph, remainder, @dispute, @goal, way)
           and start <= old @ways.size
           and (old self).will_offer(way, start) {
         @will_offer(way, start)
@@ -224,8 +224,9 @@ fn DisputeSearch.current_way(self) -> List<Label> {
 
 // The proofs above are written in these terms.
 
-// It has a label for each member. For `:maximal`, it's also part of a maximal settlement.
-pub spec fn is_wanted_way(
+// A list for this goal mustn't lose the way. It has a label for each member, and for `:maximal`,
+// it's also part of a maximal settlement.
+pub spec fn is_way_for_goal(
   graph: AttackGraph,
   remainder: Remainder,
   dispute: Dispute,

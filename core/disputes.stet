@@ -5,21 +5,22 @@ import ./attack_graph { AttackGraph }
 import ./lists { has_no_repeats }
 import ./rules { Label }
 
-// Puts each undecided node in one group, with the others that attacks link it to.
-pub fn group_undecided(graph: AttackGraph, labels: [Label]) -> List<List<Size>> {
+// Returns each dispute's nodes. Each undecided node is in one, with the others that attacks link it
+// to.
+pub fn find_disputes(graph: AttackGraph, labels: [Label]) -> List<List<Size>> {
   proved require labels.size == graph.size()
 
   claim every node, label in labels {
     if label is :undecided {
-      any group in result { group.has(node) }
+      any dispute in result { dispute.has(node) }
     }
   }
 
-  claim every group in result {
-    has_no_repeats(group) and every node in group { labels.get(node) == :undecided }
+  claim every dispute in result {
+    has_no_repeats(dispute) and every node in dispute { labels.get(node) == :undecided }
   }
 
-  claim every group in result { not group.is_empty() and is_closed(graph, labels, group) }
+  claim every dispute in result { not dispute.is_empty() and is_closed(graph, labels, dispute) }
 
   claim every later in 0..result.size {
     every earlier in 0..later {
@@ -48,11 +49,11 @@ pub fn group_undecided(graph: AttackGraph, labels: [Label]) -> List<List<Size>> 
 
 // The proofs are written in these terms.
 
-// The group has all the undecided attackers of its members.
-pub spec fn is_closed(graph: AttackGraph, labels: [Label], group: [Size]) -> Bool {
-  labels.size == graph.size() and every node in group {
+// The dispute has all the undecided attackers of its nodes.
+pub spec fn is_closed(graph: AttackGraph, labels: [Label], dispute: [Size]) -> Bool {
+  labels.size == graph.size() and every node in dispute {
     node < graph.size() and every attacker in graph.attackers[node] {
-      labels[attacker] is not :undecided or group.has(attacker)
+      labels[attacker] is not :undecided or dispute.has(attacker)
     }
   }
 }

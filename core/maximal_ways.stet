@@ -34,7 +34,7 @@ fn DisputeSearch.exclude_lesser_ways(
   claim budget.spent_since(old budget) >= 0
 
   // While the list is short, its long clauses cost less than a split. But one would tie together
-  // the groups that an agenda keeps apart.
+  // the pieces that an agenda keeps apart.
   nodes = remainder.nodes_of(@dispute)
   should_split = @ways.size > graph.steps_to_check(nodes) or @solver.has_agenda()
   if should_split and @remember_alliances(graph, remainder, edit budget) {
@@ -82,7 +82,7 @@ spec fn DisputeSearch.owes_maximal(
   remainder: Remainder,
   way: [Label],
 ) -> Bool {
-  is_wanted_way(graph, remainder, @dispute, :maximal, way) and @solver.will_list(encoded(way))
+  is_way_for_goal(graph, remainder, @dispute, :maximal, way) and @solver.will_list(encoded(way))
 }
 
 // The solver is at the same solution as before, and has lost no maximal way.

@@ -36,8 +36,9 @@ pub fn Question.is_met_by_default(self, default_labels: [Label]) -> Bool {
 
 // The proofs are written in these terms.
 
-// These labels are a settlement that answers the question.
-pub spec fn is_sought(
+// These labels are a settlement that the goal asks for, and keep to the pins. It's `Verdict.fits`,
+// in the search's terms.
+pub spec fn fits_question(
   graph: AttackGraph,
   remainder: Remainder,
   question: Question,
@@ -61,9 +62,9 @@ pub spec fn Goal.allows(self, labels: [Label]) -> Bool {
   self is not :total or every label in labels { label is not :undecided }
 }
 
-// `found` is `wanted`, or for `:maximal`, accepts every claim that `wanted` accepts.
-pub spec fn Goal.covers(self, found: [Label], wanted: [Label]) -> Bool {
-  found.size == wanted.size and every at, label in wanted {
+// The two are the same, or for `:maximal`, `found` accepts every claim that `other` accepts.
+pub spec fn Goal.covers(self, found: [Label], other: [Label]) -> Bool {
+  found.size == other.size and every at, label in other {
     found[at] == label or (self is :maximal and label is not :accepted)
   }
 }

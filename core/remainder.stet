@@ -1,8 +1,8 @@
-// The nodes that the default labeling leaves undecided, grouped into disputes. No attack runs
+// The nodes that the default labeling leaves undecided, split into disputes. No attack runs
 // between two disputes, so each can be settled without regard to the others.
 
 import ./attack_graph { AttackGraph }
-import ./disputes { group_undecided, is_closed }
+import ./disputes { find_disputes, is_closed }
 import ./lists { has_no_repeats }
 import ./rules { Label, extends, is_consistent }
 
@@ -36,22 +36,22 @@ pub fn Remainder.new(graph: AttackGraph, take default_labels: List<Label>) -> Re
   claim result.default_labels == old default_labels
   claim result.is_split_well(graph)
 
-  groups = group_undecided(graph, default_labels)
+  node_lists = find_disputes(graph, default_labels)
   var nodes = List<Size>(), disputes = List<Dispute>()
-  for at, members in groups {
+  for at, dispute_nodes in node_lists {
     invariant every done, dispute in disputes {
       dispute.start == end_of(disputes, done)
         and dispute.start < dispute.end <= nodes.size
-        and nodes[dispute.start..dispute.end] == groups[done]
+        and nodes[dispute.start..dispute.end] == node_lists[done]
     }
 
     invariant has_no_repeats(nodes)
     invariant every node in nodes {
-      any done in 0..at { groups[done].has(node) }
+      any done in 0..at { node_lists[done].has(node) }
     }
 
-    disputes.push(Dispute { start: nodes.size, end: nodes.size + members.size })
-    nodes.extend(members)
+    disputes.push(Dispute { start: nodes.size, end: nodes.size + dispute_nodes.size })
+    nodes.extend(dispute_nodes)
   }
 
   var slots = List<Size>.filled(default_labels.size, 0)

@@ -63,7 +63,7 @@ pub type Solver {
   propagated: Size = 0,        // How much of the trail has been followed up.
   guesses: List<Guess> = [],   // The guesses whose other value is still to be tried.
   fruitful: Size = 0,          // How many of the guesses, from the first, have led to a solution.
-  suspects: List<Size> = [],   // Variables from dead ends. The last is the next to be guessed.
+  urgent: List<Size> = [],     // Variables from dead ends. The last is the next to be guessed.
   next_variable: Size = 0,     // All the variables before this one have values.
   agenda: AgendaState,
   phase: Phase = :searching,
@@ -220,12 +220,12 @@ pub fn Solver.find_next(edit self, edit budget: Budget) -> Bool {
 
 // Looks for a solution that makes these literals true, which `is_true` then reads. They're only
 // guessed, so all that it learns holds for the next call too, whichever literals that has.
-pub fn Solver.find_with(edit self, wanted: [Literal], edit budget: Budget) -> Bool {
+pub fn Solver.find_with(edit self, required: [Literal], edit budget: Budget) -> Bool {
   require @phase is not :at_solution
 
   claim every values: Assignment {
     if succeeds and (old self).will_list(values) {
-      @will_list(values) and (result or any literal in wanted { not values.makes_true(literal) })
+      @will_list(values) and (result or any literal in required { not values.makes_true(literal) })
     }
   }
 
@@ -235,7 +235,7 @@ pub fn Solver.find_with(edit self, wanted: [Literal], edit budget: Budget) -> Bo
   if not @guesses.is_empty() { @undo(1, edit budget) }
 
   // Any solution will do here, so the agenda has no reason to wait. And to start it at a dead end
-  // would take back the guesses of the wanted literals.
+  // would take back the guesses of the required literals.
   @agenda.start()
   var placed: Size = 0, depth: Size = 0
   while @phase is :searching {
@@ -243,9 +243,9 @@ pub fn Solver.find_with(edit self, wanted: [Literal], edit budget: Budget) -> Bo
       if (old self).will_list(values) { @phase is :searching and @can_reach(values) }
     }
 
-    // The first `depth` guesses are wanted, so a dead end that rests on them alone is final.
-    invariant depth <= @guesses.size and (depth == @guesses.size or placed >= wanted.size)
-    invariant every at in 0..depth { wanted.has(@guesses[at].literal) }
+    // The first `depth` guesses are required, so a dead end that rests on them alone is final.
+    invariant depth <= @guesses.size and (depth == @guesses.size or placed >= required.size)
+    invariant every at in 0..depth { required.has(@guesses[at].literal) }
     decreases budget.steps_left
 
     budget.spend(1)
@@ -254,9 +254,9 @@ pub fn Solver.find_with(edit self, wanted: [Literal], edit budget: Budget) -> Bo
       proof meeting_it_parts_from_a_guess(self, @clauses[broken].literals, level)
       if level <= depth { return false }
       @leave_dead_end(broken, edit budget)
-    } else if placed < wanted.size {
-      if @is_false(wanted[placed]) { return false }
-      @guess(wanted[placed])
+    } else if placed < required.size {
+      if @is_false(required[placed]) { return false }
+      @guess(required[placed])
       placed += 1
       depth = @guesses.size
     } else if 2 * @next_variable == @truths.size {
@@ -386,10 +386,10 @@ fn Solver.guess_next_variable(edit self) {
   claim @loses_nothing_from(old self) and @stored_size() <= (old self).stored_size()
   claim (old @guesses).is_prefix_of(@guesses)
 
-  suspect = @suspects.pop()
-  var variable = suspect else @next_variable, value = true
+  latest = @urgent.pop()
+  var variable = latest else @next_variable, value = true
   if edit @agenda is :started(agenda) {
-    variable = agenda.next(suspect) else @next_variable
+    variable = agenda.next(latest) else @next_variable
     value = agenda.first_value(variable)
   }
 
@@ -641,7 +641,7 @@ pub spec fn Solver.value(self, variable: Int) -> Bool { @truths.get(2 * variable
 
 // What can grow as the search goes on. All else has a few items for each variable or clause.
 pub spec fn Solver.stored_size(self) -> Int {
-  @clauses.sum(clause => clause.literals.size) + @suspects.size
+  @clauses.sum(clause => clause.literals.size) + @urgent.size
 }
 
 // The search hasn't started.

@@ -142,7 +142,7 @@ test "assuming literals leaves just the solutions that have them" (
     == solutions_of(formula).filter(values => assumed.all(((at, value)) => values[at] == value))
 }
 
-test "each search with wanted literals finds a solution just if one has them" (
+test "each search with required literals finds a solution just if one has them" (
   formula: Formula,
   stages: [Variable; variable_count],
   searches: List<List<Term>>,
@@ -150,10 +150,10 @@ test "each search with wanted literals finds a solution just if one has them" (
   var solver = solver_for(formula, if each(false, true) { agenda_of(stages) } else { none })
   var budget = Budget.new(1_000_000)
   for terms in searches {
-    wanted = terms.first_items(3)
+    required = terms.first_items(3)
     solutions =
-      solutions_of(formula).filter(values => wanted.all(((at, value)) => values[at] == value))
-    is_found = solver.find_with(wanted.map(literal_of), edit budget)
+      solutions_of(formula).filter(values => required.all(((at, value)) => values[at] == value))
+    is_found = solver.find_with(required.map(literal_of), edit budget)
     expect if is_found { solutions.has(solver.values()) } else { solutions.is_empty() }
   }
 }

@@ -25,7 +25,7 @@ pub fn Trials.meet(
   proved require remainder.is_of(graph) and @is_for(graph, remainder, question.goal)
 
   claim every labels: List<Label> {
-    if succeeds and is_sought(graph, remainder, question, labels) { result }
+    if succeeds and fits_question(graph, remainder, question, labels) { result }
   }
 
   claim if succeeds { @is_for(graph, remainder, question.goal) }
@@ -56,7 +56,7 @@ fn Trials.try_dispute(
   proved require remainder.is_of(graph) and @is_for(graph, remainder, question.goal)
 
   claim every labels: List<Label> {
-    if succeeds and is_sought(graph, remainder, question, labels) { result is not none }
+    if succeeds and fits_question(graph, remainder, question, labels) { result is not none }
   }
 
   claim if succeeds { @is_for(graph, remainder, question.goal) }
@@ -80,18 +80,18 @@ fn DisputeSearch.find_with(edit self, pins: [Label?], edit budget: Budget) -> Li
   }
 
   budget.spend(@size)
-  var wanted = List<Literal>()
+  var required = List<Literal>()
   for member, pin in pins {
     invariant every way: List<Label> {
       if keeps_to(way, pins) {
-        every literal in wanted { encoded(way).makes_true(literal) }
+        every literal in required { encoded(way).makes_true(literal) }
       }
     }
 
-    if pin is some(label) { wanted.extend(@layout().literals_for(member, label)) }
+    if pin is some(label) { required.extend(@layout().literals_for(member, label)) }
   }
 
-  if not @solver.find_with(wanted, edit budget) { return none }
+  if not @solver.find_with(required, edit budget) { return none }
   @current_way()
 }
 

@@ -17,7 +17,7 @@ pub fn find_outcomes(
   proved require remainder.is_of(graph)
 
   claim every labels: List<Label> {
-    if succeeds and is_sought(graph, remainder, question, labels) { result is not none }
+    if succeeds and fits_question(graph, remainder, question, labels) { result is not none }
   }
 
   claim budget.spent_since(old budget) >= 0
@@ -47,7 +47,7 @@ fn find_way(
   proved require remainder.is_of(graph) and remainder.disputes.has(dispute)
 
   claim every labels: List<Label> {
-    if succeeds and is_sought(graph, remainder, question, labels) { result is not none }
+    if succeeds and fits_question(graph, remainder, question, labels) { result is not none }
   }
 
   claim budget.spent_since(old budget) >= 0
@@ -58,9 +58,9 @@ fn find_way(
     question.goal is :maximal and nodes.any(node => question.pins.get(node) == :undecided)
   var known = Set<List<Size>>()
   loop {
-    // No alliance's clause has ruled out a settlement that's sought.
+    // No alliance's clause has ruled out a settlement that fits.
     invariant every labels: List<Label> {
-      if is_sought(graph, remainder, question, labels) {
+      if fits_question(graph, remainder, question, labels) {
         search.solver.will_list(encoded(remainder.way_in(labels, dispute)))
       }
     }
@@ -77,7 +77,7 @@ fn find_way(
     search.solver.start_over(edit budget)
     for alliance in alliances {
       invariant every labels: List<Label> {
-        if is_sought(graph, remainder, question, labels) {
+        if fits_question(graph, remainder, question, labels) {
           search.solver.will_list(encoded(remainder.way_in(labels, dispute)))
         }
       }

@@ -66,12 +66,12 @@ fn even_ring() {
 // One claim and each of the others attack one another.
 fn star() {
   var debate = Debate<Int>.new()
-  hub: Id = debate.add(0)
-  for n in 1..size { debate.add_attack(hub, debate.object_to(hub, n)) }
-  check(count_settlements(debate, :total) == 2, "the hub wins, or all the others do")
+  center: Id = debate.add(0)
+  for n in 1..size { debate.add_attack(center, debate.object_to(center, n)) }
+  check(count_settlements(debate, :total) == 2, "the center wins, or all the others do")
   check(count_settlements(debate, :maximal) == 2, "no other settlement is maximal")
   check(
-    debate.evaluate().outlook(hub, 500 * size, :maximal).undecided is :ruled_out,
+    debate.evaluate().outlook(center, 500 * size, :maximal).undecided is :ruled_out,
     "one side wins",
   )
 }

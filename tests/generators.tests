@@ -15,11 +15,11 @@ pub fn contested(one_way: [(Node, Node)], mutual: [(Node, Node)]) -> Sketch {
   sketch_of(mutual.flat_map(((a, b)) => [(a, b), (b, a)]) + one_way)
 }
 
-// Claim 0 is a hub, which ten others attack. They come in groups, with any attacks within each.
+// Claim 0 is a hub, which ten others attack. They come in pieces, with any attacks within each.
 pub fn around_a_hub(seed: u64) -> Sketch {
   var rng = random.new(seed), sketch = Sketch { size: 11, attacks: [] }
-  groups = List.filled_by(10, n => n + 1).group_by(_ => rng.below(3))
-  for _, nodes in groups {
+  pieces = List.filled_by(10, n => n + 1).group_by(_ => rng.below(3))
+  for _, nodes in pieces {
     for node in nodes {
       attacker = nodes[rng.below(nodes.size)]
       sketch.attacks.extend([(node, 0), (attacker, node)])
