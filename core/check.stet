@@ -24,6 +24,8 @@ pub fn check_outcomes(
   claim question.is_met_by(remainder.labels(outcomes))
 
   check_way(graph, remainder, question.goal, remainder.whole(), outcomes)
+  prove every node in remainder.nodes { obeys(graph, remainder.labels(outcomes), node) }
+  prove every node in 0..graph.size() { obeys(graph, remainder.labels(outcomes), node) }
   check_pins(remainder, question, outcomes)
 }
 
@@ -54,7 +56,6 @@ pub fn replace_way(
     is_in(remainder, dispute, node) or after[node] == before[node]
   }
 
-  prove every node in remainder.nodes_of(dispute) { obeys(graph, after, node) }
   prove every node in 0..graph.size() {
     if is_in(remainder, dispute, node) {
       remainder.nodes_of(dispute)[remainder.slots[node] - dispute.start] == node
@@ -73,6 +74,12 @@ fn check_way(
   dispute: Dispute,
   outcomes: [Label],
 ) {
+  proved require remainder.default_labels.size == graph.size()
+  proved require dispute.start <= dispute.end <= remainder.nodes.size
+
+  claim outcomes.size == remainder.nodes.size and goal.allows(outcomes[dispute.start..dispute.end])
+  claim every node in remainder.nodes_of(dispute) { obeys(graph, remainder.labels(outcomes), node) }
+
   is_settled = outcomes.size == remainder.nodes.size
     and remainder.nodes_of(dispute).all(node => obeys_rules(graph, remainder, node, outcomes))
 
