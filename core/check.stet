@@ -80,10 +80,11 @@ fn check_way(
   claim outcomes.size == remainder.nodes.size and goal.allows(outcomes[dispute.start..dispute.end])
   claim every node in remainder.nodes_of(dispute) { obeys(graph, remainder.labels(outcomes), node) }
 
-  is_settled = outcomes.size == remainder.nodes.size
-    and remainder.nodes_of(dispute).all(node => obeys_rules(graph, remainder, node, outcomes))
+  if outcomes.size != remainder.nodes.size { panic("the search left out a claim") }
+  for node in remainder.nodes_of(dispute) {
+    if not obeys_rules(graph, remainder, node, outcomes) { panic("the search broke the rules") }
+  }
 
-  if not is_settled { panic("the search broke the rules") }
   if goal is :total and outcomes[dispute.start..dispute.end].has(:undecided) {
     panic("the search left a claim undecided")
   }
@@ -99,8 +100,11 @@ pub fn check_pins(remainder: Remainder, question: Question, outcomes: [Label]) {
 
 fn obeys_rules(graph: AttackGraph, remainder: Remainder, node: Size, outcomes: [Label]) -> Bool {
   attackers = graph.attackers[node]
-  all_defeated = attackers.all(attacker => remainder.label(attacker, outcomes) is :defeated)
-  any_accepted = attackers.any(attacker => remainder.label(attacker, outcomes) is :accepted)
   label = remainder.label(node, outcomes)
-  (label is :accepted) == all_defeated and (label is :defeated) == any_accepted
+  if attackers.all(attacker => remainder.label(attacker, outcomes) is :defeated) {
+    return label is :accepted
+  }
+
+  any_accepted = attackers.any(attacker => remainder.label(attacker, outcomes) is :accepted)
+  if any_accepted { label is :defeated } else { label is :undecided }
 }

@@ -102,9 +102,10 @@ fn attackers_within(
   }
 
   node = remainder.nodes[dispute.start + member]
-  members = graph.attackers[node]
-    .filter(attacker => remainder.default_labels[attacker] is :undecided)
-    .map(attacker => remainder.member_of(dispute, attacker))
+  members = graph.attackers[node].filter_map(attacker => {
+    if remainder.default_labels[attacker] is not :undecided { return none }
+    remainder.member_of(dispute, attacker)
+  })
 
   prove every other in members {
     dispute.start + other < dispute.end

@@ -387,15 +387,15 @@ fn Solver.guess_next_variable(edit self) {
   claim (old @guesses).is_prefix_of(@guesses)
 
   latest = @urgent.pop()
-  var variable = latest else @next_variable, value = true
-  if edit @agenda is :started(agenda) {
+  literal = if edit @agenda is :started(agenda) {
     variable = agenda.next(latest) else @next_variable
-    value = agenda.first_value(variable)
+    if agenda.first_value(variable) { Literal.of(variable) } else { Literal.of(variable).negated() }
+  } else {
+    Literal.of(latest else @next_variable)
   }
 
-  literal = Literal.of(variable)
-  @guess(if value { literal } else { literal.negated() })
-  if variable == @next_variable { @next_variable += 1 }
+  @guess(literal)
+  if literal.variable() == @next_variable { @next_variable += 1 }
 }
 
 // Does nothing if the literal's variable has a value already.
