@@ -1,4 +1,6 @@
 // Works out which claims still stand, in a graph of claims that attack one another.
+//
+// core/README.md explains the code's words, and says which file to read next.
 
 pub module
 
