@@ -1,13 +1,17 @@
 # standing
-A Stet package that works out which claims still stand. You give it claims of any type, and the attacks between them. It labels each claim accepted, defeated or undecided, explains each label as a tree of challenges and answers, and lists the self-consistent ways to settle what's undecided. Without going through those, it can say whether a claim can stand, whether it must, and what follows once you rule on a few disputes.
+This Stet package works out which claims still stand, for review tools and reasoning systems that collect objections, and then objections to those. You give it claims of any type, and the attacks between them. It labels each claim accepted, defeated or undecided, and explains each label as a tree of challenges and answers.
 
-It accepts the unattacked, defeats whatever they attack, and repeats until nothing changes. Claims in a circular dispute that nothing outside it resolves stay undecided, as do those that hang on one.
+It accepts the unattacked, defeats whatever they attack, and repeats until nothing changes. That gives the *default verdict*. Claims in a circular dispute that nothing outside it resolves stay undecided, as do those that hang on one. The simplest such dispute is a *standoff*, in which two claims attack each other.
+
+A *settlement* is a self-consistent way to label what's undecided. The package can list the settlements. Without going through them, it can also say whether a claim can stand, whether it must, and what follows once you rule on a few disputes.
 
 ## Using it
-Add this folder to your project with `stet add DIR local/standing`.
+Add this folder to your project with `stet add DIR local/standing`. Then build a debate, evaluate it, and ask the verdict your questions.
 
 ```stet
 import local/standing { Debate }
+
+const max_steps = 1_000_000
 
 fn main() {
   var debate = Debate<Text>.new()
@@ -16,28 +20,40 @@ fn main() {
   reply = debate.object_to(objection, "The tests pass")
   Console.print(debate.evaluate().explain(plan).outline(id => debate.get(id)))
 
-  // Now the objection and the reply attack each other, so all three are undecided.
+  // Now the objection and the reply attack each other.
   debate.add_attack(objection, reply)
-  match debate.evaluate().settle(1_000_000, :maximal) {
-    :all(ways) => for way in ways { Console.print("The plan may be {way.label(plan).name}.") }
+  verdict = debate.evaluate()
+  Console.print("The reply is {verdict.label(reply).name}.")
+  Console.print("The plan is {verdict.label(plan).name}.")
+
+  // How could that be settled?
+  match verdict.settle(max_steps, :maximal) {
+    :all(settlements) => for settlement in settlements {
+      Console.print("The plan may be {settlement.label(plan).name}.")
+    }
     :more(_) | :out_of_steps(_) => Console.print("The search was cut short.")
   }
 
-  verdict = debate.evaluate()
-  Console.print(verdict.outlook(plan, 1_000_000, :maximal).summary().name)
-  Console.print(verdict.outlook(plan, 1_000_000, :maximal, [:accepted(reply)]).summary().name)
-  match verdict.find_clash(1_000_000, :maximal, [:accepted(plan), :defeated(reply)]) {
+  // Does the plan stand? Does it if we rule that the reply is right?
+  Console.print(verdict.outlook(plan, max_steps, :maximal).summary().name)
+  Console.print(verdict.outlook(plan, max_steps, :maximal, [:accepted(reply)]).summary().name)
+
+  // Can we rule for the plan, and against the reply?
+  match verdict.find_clash(max_steps, :maximal, [:accepted(plan), :defeated(reply)]) {
     :fits(_) => Console.print("Both can hold.")
     :clash(clash) => Console.print("Take back one of {clash.size} rulings.")
     :out_of_steps => Console.print("The search was cut short.")
   }
 }
 ```
+It prints this:
 ```text
 Ship on Friday [accepted]
   challenged by: The tests fail [defeated]
     answered by: The tests pass [accepted, unchallenged]
 
+The reply is undecided.
+The plan is undecided.
 The plan may be accepted.
 The plan may be defeated.
 sometimes_stands
@@ -46,6 +62,26 @@ Take back one of 2 rulings.
 ```
 demo/main.stet is a longer example, whose claims are records.
 
+## Choosing a goal and a budget
+Labels and explanations need neither. But `settle`, `outlook` and `find_clash` have to search, so they take a goal, which says which settlements count, and a budget, `max_steps`.
+
+**Ask for `:maximal` to learn whether a claim must stand once the disputes are settled.** The default goal, `:consistent`, can't tell you that about an undecided claim, since it counts leaving everything as it is. But it's the one least likely to run out of steps for an outlook or a clash, and it's enough to learn whether a claim can stand, or whether your rulings clash. Ask for `:total` only if nothing may stay undecided.
+
+| Goal | The settlements that count | In the literature |
+|-|-|-|
+| `:consistent` | Every self-consistent labeling counts, including the default verdict. | complete |
+| `:maximal` | Those that can't be taken any further count. There's at least one. | preferred |
+| `:total` | Those that leave nothing undecided count. There may be none. | stable |
+
+**Start with a million steps.** The budget counts work, and not time. A million steps take 2 to 110 ms, and up to about 30 MB. They're usually enough for the first twenty settlements of a review with a thousand comments.
+
+**If the steps run out,** the answer says so, as `:out_of_steps` or `:unknown`, and whatever it did find is right. Then try these:
+1. Ask again with ten times the steps, and then a hundred times. A larger budget keeps all that a smaller one found.
+2. Ask for less. An outlook answers for one claim without a list, and `max_count` keeps a list short.
+3. Ask for the outlook or the clash with `:consistent`, which doesn't search the disputes that are apart from your question.
+4. If 100 million steps don't answer that, the debate probably has a tangle, which more steps may not get through. Show the default verdict and its explanation, which need no search.
+
+## The calls
 | Type | Call | What it does |
 |-|-|-|
 | `Debate<T>` | `add(claim)`, `object_to(target, claim)` | Add a claim and return its `Id`. The second also has it attack `target`. |
@@ -66,21 +102,19 @@ demo/main.stet is a longer example, whose claims are records.
 
 Use an `Id` only with the debate that made it. It's just a position, so another debate takes it for its own claim at that position, and `has(id)` can't tell. If there's no claim there, `has` and `has_attack` return false, `remove_attack` does nothing, and any other call panics.
 
-**Explanations.** Under an accepted or undecided claim are all its challenges, and under a defeated one is an accepted claim that defeats it. That's the one with the shortest defense, which means the fewest levels, though it may take more lines than another. A claim that comes up again points back to its first step, so a tree is never much larger than its debate. An outline repeats the claim's words each time, so that each line can be read alone. Have `describe` shorten long ones.
+A call that takes suppositions checks each one's id, so the compiler may warn you of a `slow-guard`. The call goes through them anyway, so you can put `// allow(slow-guard): why` above the function that makes it.
 
-**Settlements.** The goal says which to list:
+### Explanations
+Under an accepted or undecided claim are all its challenges, and under a defeated one is an accepted claim that defeats it. That's the one with the shortest defense, which means the fewest levels, though it may take more lines than another. A claim that comes up again points back to its first step, so a tree is never much larger than its debate. An outline repeats the claim's words each time, so that each line can be read alone. Have `describe` shorten long ones.
 
-| Goal | Lists | In the literature |
-|-|-|-|
-| `:consistent`, the default | Every self-consistent labeling. The default verdict is one of them, and comes last. | complete |
-| `:maximal` | Those that can't be taken any further. There's at least one. | preferred |
-| `:total` | Those that leave nothing undecided. There may be none. | stable |
+### Settlements
+`settle` lists the settlements that the goal asks for. For `:consistent`, the default verdict is one of them, and comes last. The answer is `:all(list)` if there are no others, `:more(list)` if there are more than `max_count`, or `:out_of_steps(list)` if the budget ran out, perhaps before any was found.
 
-The answer is `:all(list)` if there are no others, `:more(list)` if there are more than `max_count`, or `:out_of_steps(list)` if the budget ran out, perhaps before any was found.
+### Suppositions
+`supposing` is a list such as `[:accepted(reply), :defeated(plan)]`. A settlement *fits* if the goal asks for it, and it gives each supposed claim that label. Supposing only picks among settlements. It's no evidence, and overturns no default label. `settle` then lists just those that fit.
 
-**Suppositions.** `supposing` is a list such as `[:accepted(reply), :defeated(plan)]`. A settlement *fits* if the goal asks for it, and it gives each supposed claim that label. Supposing only picks among settlements. It's no evidence, and overturns no default label. `settle` then lists just those that fit.
-
-**Outlooks.** A list that's cut short can mislead, since a claim may keep one label throughout and yet have others. An outlook speaks of all the settlements that fit. Each label's prospect is `:possible(witness)`, with a settlement that fits and gives the claim that label, `:ruled_out` if there's none, or `:unknown` if the steps ran out.
+### Outlooks
+A list that's cut short can mislead, since a claim may keep one label throughout and yet have others. An outlook speaks of all the settlements that fit. Each label's prospect is `:possible(witness)`, with a settlement that fits and gives the claim that label, `:ruled_out` if there's none, or `:unknown` if the steps ran out.
 
 | `summary()` | When |
 |-|-|
@@ -90,31 +124,35 @@ The answer is `:all(list)` if there are no others, `:more(list)` if there are mo
 | `:nothing_fits` | All three are ruled out. |
 | `:unknown` | Anything else. |
 
-The default verdict is itself a `:consistent` settlement, so to ask whether an undecided claim must stand once the disputes are settled, use `:maximal` or `:total`.
+### Clashes
+`find_clash` answers `:fits(witness)`, `:out_of_steps` or `:clash(list)`. A clash is some of the suppositions, in the order given, that fit nothing by themselves, and would fit something if any one were dropped. The rest may hold another clash, so ask again after you take one back. It's empty when the goal has no settlement at all.
 
-**Clashes.** `find_clash` answers `:fits(witness)`, `:out_of_steps` or `:clash(list)`. A clash is some of the suppositions, in the order given, that fit nothing by themselves, and would fit something if any one were dropped. The rest may hold another clash, so ask again after you take one back. It's empty when the goal has no settlement at all.
+## Cost
+`evaluate` and `explain` take linear time. A million claims with four million attacks are labeled in about 0.4 s. `settle`, `outlook` and `find_clash` make one pass over the debate and the suppositions. The rest of their time and memory, counting all that the search remembers, is in proportion to `max_steps`.
 
-**Cost.** `evaluate` and `explain` take linear time. A million claims with four million attacks are labeled in about 0.4 s. `settle`, `outlook` and `find_clash` make one pass over the debate and the suppositions, and the rest of their time and memory is in proportion to `max_steps`. A million steps take 2 to 110 ms, and up to about 30 MB, counting all that the search remembers. They're usually enough for the first twenty settlements of a review with a thousand comments.
+An outlook takes at most a search for each label, which costs at most about as much as listing one settlement. The exception is undecided for `:maximal`, which may search again for each dispute that the claim hangs on. A clash takes a few cheaper searches for each supposition that's in it, or a few dozen if it's among thousands.
 
-The search learns from each dead end, so standoffs (two claims that attack each other) that have no part in it don't multiply the work. A plan with thirty objections in standoffs, and a circular one, is answered within a million steps in whatever order it was added, and one with 300 within 100 million. Where many dead ends bear on the same claim, the work can grow as the square of their number, or rarely faster.
-
-What the default verdict already shows costs no steps, if the goal is `:consistent` and no supposition differs from that verdict. It's then the witness for a claim's default label and for `find_clash`, with a budget of 0 or any other. So a claim that's accepted by default stands always, and one that's defeated by default never stands, however large or tangled the rest is. An undecided claim's other two labels are still searched for.
+### What's free
+If the goal is `:consistent`, and no supposition differs from the default verdict, that verdict is the witness for a claim's default label and for `find_clash`, with a budget of 0 or any other. So a claim that's accepted by default stands always, and one that's defeated by default never stands, however large or tangled the rest is. An undecided claim's other two labels are still searched for.
 
 With anything undecided, the default verdict isn't `:total`, may not be `:maximal`, and fits no supposition about an undecided claim. So for those questions, even a claim that nothing attacks needs a search for its witness. `settle` pays for the default verdict as it does for any settlement.
 
-Claims are *apart* if no chain of attacks joins them through claims that are undecided by default, whichever way each attack points. Disputes that are apart are searched separately, so a tangle, which is a dispute that's too hard for the budget, only holds up some questions:
+### Budgets that are enough
+These hold in any order of adding.
 
-| Goal | Beside a tangle that's apart from the claim asked about, and from every supposed claim |
+| Question | Steps |
 |-|-|
-| `:consistent` | It costs an outlook or a clash no steps, and their witnesses leave it undecided. A list may still wait on it. |
-| `:maximal` | It doesn't hold up naming a clash, or saying that nothing fits. |
-| `:total` | The smallest disputes are searched first, so it can't hide that a smaller one has no total settlement. A clash that isn't empty waits on it, since the suppositions are only to blame if something fits without them. |
+| A plan with 30 objections in standoffs, and a circular one | A million |
+| The same with 300 standoffs | 100 million |
+| The outlook or the clash of a plan that hangs on 30 small disputes, and attacks none of them | Ten million |
+| The outlook of any of 1,000 comments that each attack one earlier comment, which may attack back | 100 million |
+| All 131,072 `:maximal` settlements of a plan on 17 standoffs | 500 million |
 
-**A `:maximal` or `:total` witness may still wait on a tangle anywhere in the debate,** since it has to settle that too. A label is only called possible with a witness, so it's then `:unknown`, as are any that were still to be searched for.
+A small dispute has at most eight claims, and meets the others only at the plan. Larger ones are promised no figure. Each of such a plan's `:maximal` settlements costs about the same to list, however many there are.
 
-Beyond what's free, an outlook takes a search for each label, which costs at most about as much as listing one settlement. The exception is undecided for `:maximal`, which may search again for each dispute that the claim hangs on. A clash takes a few cheaper searches for each supposition that's in it, or a few dozen if it's among thousands.
+The search learns from each dead end, so standoffs that have no part in it don't multiply the work. Where many dead ends bear on the same claim, the work can grow as the square of their number, or rarely faster.
 
-Ten million steps are enough for the outlook or the clash of a plan that hangs on 30 small disputes, and attacks none of them, in any order of adding. A small dispute has at most eight claims, and only meets the others at the plan. Larger ones are promised no figure. Each of such a plan's `:maximal` settlements costs about the same to list, however many there are. These were measured:
+Most questions take less than is promised. These were measured:
 
 | Question | Steps |
 |-|-|
@@ -128,7 +166,22 @@ Ten million steps are enough for the outlook or the clash of a plan that hangs o
 | All 131,072 `:maximal` settlements of a plan on 17 standoffs | About 75 million |
 | All 262,144 with 18 standoffs | About 155 million |
 
-A truly tangled debate can still take exponential time. Say that eleven talks need ten slots. Each booking of a talk in a slot is a claim, which attacks every other booking of that talk or that slot. For each talk, the claim that it's left out attacks itself, and is attacked by its bookings. That's 121 claims, and 100 million steps don't show that they have no `:total` settlement. A plan that attacks back into many disputes that it hangs on ties them into one, and may also count as truly tangled. For `:maximal`, ruling out that it's undecided can then take exponential time. That was rare in generated debates, and the other two labels are searched first. For one that 100 million steps don't answer, repeat the claims c to j 30 times, with the attacks `ae ja cd dc cg gc ch ed ef eh hi if dj fj hj ij jc`, in which a is the plan, and `ae` means that a attacks e.
+### Tangles
+A *tangle* is a dispute that's too hard for the budget. Claims are *apart* if no chain of attacks joins them through claims that are undecided by default, whichever way each attack points. Disputes that are apart are searched separately, so a tangle that's apart from the claim asked about, and from every supposed claim, only holds up some questions:
+
+| Goal | Beside such a tangle |
+|-|-|
+| `:consistent` | It costs an outlook or a clash no steps, and their witnesses leave it undecided. A list may still wait on it. |
+| `:maximal` | It doesn't hold up naming a clash, or saying that nothing fits. |
+| `:total` | It can't hide that a dispute with fewer claims has no total settlement. A clash that isn't empty waits on it, since the suppositions are only to blame if something fits without them. |
+
+Two limits follow:
+- **A `:maximal` or `:total` witness may wait on a tangle anywhere in the debate,** since it has to settle that too. A label is only called possible with a witness, so it's then `:unknown`, as are any that were still to be searched for.
+- **A dispute with no total settlement may wait on a tangle that has fewer claims,** or just as many, since the smallest disputes are searched first. The steps may then run out before the answer that there's none.
+
+A tangle can take exponential time, and needn't be large. Here are two:
+- Say that eleven talks need ten slots. Each booking of a talk in a slot is a claim, which attacks every other booking of that talk or that slot. For each talk, the claim that it's left out attacks itself, and is attacked by its bookings. That's 121 claims, and 100 million steps don't show that they have no `:total` settlement.
+- A plan that attacks back into many disputes that it hangs on ties them into one. For `:maximal`, ruling out that it's undecided can then take exponential time. That was rare in generated debates, and the other two labels are searched first. For one that 100 million steps don't answer, repeat the claims c to j 30 times, with the attacks `ae ja cd dc cg gc ch ed ef eh hi if dj fj hj ij jc`, in which a is the plan, and `ae` means that a attacks e.
 
 ## What's proved
 - A claim is accepted exactly when all its attackers are defeated, and defeated exactly when an accepted claim attacks it.
@@ -160,14 +213,17 @@ The proofs are checked for the types of claim that this project uses, such as Te
 Each settlement that a search finds is checked before it's listed or given as a witness, and one that failed would be a panic. It's proved that those that pass, and the default verdict when it's a free witness, obey the first rule under "What's proved", overturn nothing that the default verdict decided, give each supposed claim its label, and leave nothing undecided if the goal is `:total`. An outlook's witness also gives the claim the label that it's a witness for.
 
 ## What's only tested
-- That no settlement is listed twice, that those for `:maximal` are maximal, that `:more` means there's another, and the order that they come in. The settlements are compared with brute force on every debate of up to four claims, and on generated ones of seven, eleven and twelve. On debates of thirty, the goals are compared with each other. Suppositions, outlooks and clashes are compared with brute force on every debate of three claims, and on generated ones of seven and eleven.
-- That a clash is in the order given, that a larger budget keeps what a smaller one found, and that a budget of 0 answers everything when nothing is undecided, and finds a `:consistent` clash with a label that's decided by default.
-- That the search's work is in proportion to its budget. Each part of the search is proved to spend steps on what it does, such as visiting a clause or remembering a dead end, but no proof adds up all of its work.
-- That a fair budget is enough for an ordinary debate, and for a plan on many standoffs or small disputes, which is tried in many orders and in generated shapes. So is the cost of a long `:maximal` list.
-- That a tangle holds up no more than Cost says, which is tried with generated debates beside one.
-- That the check on every call lets a right settlement through.
-- That the earliest round means the defense with the fewest levels, and that no step has the same child twice.
-- An explanation's order, roles, depths and outline, that a claim's words can't start a line of their own, and whether a step is circular or just repeated.
-- `get`, and speed, which is tried on debates of a million claims.
+- No settlement is listed twice, those for `:maximal` are maximal, `:more` means that there's another, and they come in the right order. The settlements are compared with brute force on every debate of up to four claims, and on generated ones of seven, eleven and twelve. On debates of thirty, the goals are compared with each other. Suppositions, outlooks and clashes are compared with brute force on every debate of three claims, and on generated ones of seven and eleven.
+- A clash is in the order given, and a larger budget keeps what a smaller one found. A budget of 0 answers everything when nothing is undecided, and finds a `:consistent` clash with a label that's decided by default.
+- The search's work is in proportion to its budget. Each part of the search is proved to spend steps on what it does, such as visiting a clause or remembering a dead end, but no proof adds up all of its work.
+- The budgets under Cost are enough, and a long `:maximal` list has a steady cost. They're tried in many orders of adding, and on generated shapes.
+- A tangle holds up no more than Cost says, which is tried with generated debates beside one.
+- The check on every call lets a right settlement through.
+- The earliest round means the defense with the fewest levels, and no step has the same child twice.
+- An explanation has the right order, roles, depths and outline, and tells a circular step from a repeated one. A claim's words can't start a line of their own.
+- `get` returns the right claim, and the calls are fast enough for debates of a million claims.
 
-No test or proof checks how much memory a call takes. The figure under Cost was measured by hand, as were those in its table.
+No test or proof checks how much memory a call takes. The figure under Cost was measured by hand, as were the times and the steps that it gives as measured.
+
+## Changing the package
+core/README.md explains the code's words, and says which file to read first. A change has to pass `stet prove --thorough`, and then `stet test --thorough --scripts`.
