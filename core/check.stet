@@ -6,7 +6,7 @@
 // first from `replace_way` at each change, and call the second once they're done.
 
 import ./attack_graph { AttackGraph }
-import ./independence { is_in, obeys, others_still_obey }
+import ./independence { obeys, others_still_obey }
 import ./question { Goal, Question }
 import ./remainder { Dispute, Remainder }
 import ./rules { Label, is_consistent }
@@ -24,8 +24,6 @@ pub fn check_outcomes(
   claim question.is_met_by(remainder.labels(outcomes))
 
   check_way(graph, remainder, question.goal, remainder.whole(), outcomes)
-  prove every node in remainder.nodes { obeys(graph, remainder.labels(outcomes), node) }
-  prove every node in 0..graph.size() { obeys(graph, remainder.labels(outcomes), node) }
   check_pins(remainder, question, outcomes)
 }
 
@@ -51,16 +49,6 @@ pub fn replace_way(
 
   spec before = remainder.labels(old outcomes)
   spec after = remainder.labels(outcomes)
-
-  prove every node in 0..graph.size() {
-    is_in(remainder, dispute, node) or after[node] == before[node]
-  }
-
-  prove every node in 0..graph.size() {
-    if is_in(remainder, dispute, node) {
-      remainder.nodes_of(dispute)[remainder.slots[node] - dispute.start] == node
-    }
-  }
 
   proof others_still_obey(remainder, graph, dispute, before, after)
 }

@@ -59,7 +59,7 @@ proof fn run_is_enclosed(remainder: Remainder, graph: AttackGraph, first: Int, l
 
 // The proofs are written in these terms.
 
-pub spec fn is_in(remainder: Remainder, dispute: Dispute, node: Int) -> Bool {
+spec fn is_in(remainder: Remainder, dispute: Dispute, node: Int) -> Bool {
   remainder.default_labels.get(node) == :undecided
     and dispute.start <= remainder.slots[node] < dispute.end
 }
