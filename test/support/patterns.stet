@@ -3,7 +3,7 @@
 
 import random
 import standing { Debate, Id, Verdict }
-import ./sketch { Sketch }
+import ./sketch { Sketch, is_sketch }
 
 // A sketch in which the claims from `start` up to `end` come `count` times, with all their attacks.
 pub data Pattern { sketch: Sketch, start: Int, end: Int, count: Int }
@@ -93,6 +93,8 @@ pub fn side_by_side(first: Sketch, second: Sketch) -> Pattern {
 
 // Claim a is a plan, and all the others are repeated.
 pub fn thirty_of(attacks: Str) -> Pattern {
+  require is_sketch(attacks)
+
   sketch = Sketch.parse(attacks)
   Pattern { sketch, start: 1, end: sketch.size, count: 30 }
 }

@@ -7,6 +7,8 @@ pub data Sketch { size: Int, attacks: List<(Int, Int)> }
 
 // Reads a list such as "ab bc d", in which a attacks b, b attacks c, and d stands apart.
 pub fn Sketch.parse(text: Str) -> Sketch {
+  require is_sketch(text)
+
   var sketch = Sketch { size: 0, attacks: [] }
   for word in text.words() {
     nodes = word.bytes.map(letter => Int(letter - 'a'))
@@ -16,6 +18,8 @@ pub fn Sketch.parse(text: Str) -> Sketch {
 
   sketch
 }
+
+pub fn is_sketch(text: Str) -> Bool { text.bytes.all(byte => byte.is_space() or byte is 'a'..='z') }
 
 // The claims are the letters from a on.
 pub fn Sketch.debate(self) -> Debate<Text> {
